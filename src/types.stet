@@ -1,0 +1,121 @@
+// The program's types, and the layouts that the input gives them.
+//
+// A type gets its id when it's first mentioned, so layouts can come in any order and can refer to
+// each other through pointers.
+import ./rows { Rows }
+import ./syntax { BadInput, Line, Term }
+
+pub type TypeId = index of Types.entries
+
+// A position in the table of names, which holds those of types and of fields.
+pub type NameId = u32
+
+// Two types have pointers at the same positions exactly when their `pointers` are equal.
+pub data Layout { size: Int, pointers: u32 }
+
+pub data Field { type_id: TypeId, offset: Int, line: Int }
+
+type Entry { spelling: Text, layout: Layout? = none }
+
+pub type Types {
+  names: Set<Text>,
+  terms: Rows,  // For each type, its name and then its arguments.
+  entries: List<Entry> = [],
+  fields: Map<(TypeId, NameId), Field>,
+  pointer_sets: Rows,
+}
+
+pub fn Types.new() -> Types {
+  Types { names: Set(), terms: Rows.new(), fields: Map(), pointer_sets: Rows.new() }
+}
+
+pub fn Types.spelling(self, id: TypeId) -> Str { @entries[id].spelling }
+
+pub fn Types.layout(self, id: TypeId) -> Layout? { @entries[id].layout }
+
+pub fn Types.field(self, owner: TypeId, name: NameId) -> Field? { @fields.get((owner, name)) }
+
+// Returns the positions that a Layout's `pointers` stands for, in rising order.
+pub fn Types.pointer_positions(self, pointers: Int) -> [Int] { @pointer_sets.row(pointers) }
+
+pub fn Types.add_name(edit self, name: Str) -> NameId {
+  if @names.position(name) is some(known) { return u32(known) }
+  @names.add(name)
+  u32(@names.size - 1)
+}
+
+// Returns the id of a type that's written out in full.
+pub fn Types.mention(edit self, term: Term, line: Line) -> TypeId {
+  if not term.path.is_empty() { fail line.error("only a routine's summary can name a field") }
+
+  var row: List<Int> = [@add_name(term.name)]
+  for argument in term.arguments { row.push(Int(@mention(argument, line))) }
+  id = @terms.add(row)
+  if id == @entries.size { @entries.push(Entry { spelling: @spell(row) }) }
+  TypeId(id)
+}
+
+// Spells a name and its arguments, which needn't be a type that was mentioned.
+pub fn Types.spell(self, row: [Int]) -> Text {
+  syntax.spell(@names.key_at(row[0]), row[1..].map(id => copy @spelling(TypeId(id))))
+}
+
+// Reads what follows the keyword in `type NAME size N [pointers N...]`.
+pub fn Types.read_layout(edit self, edit line: Line) -> TypeId {
+  id = @mention(line.term(), line)
+  if @layout(id) is not none { fail line.error("{@spelling(id)} already has a layout") }
+  line.keyword("size")
+  size = line.byte_count()
+
+  var positions = List<Int>()
+  if not line.is_at_end() {
+    line.keyword("pointers")
+    positions.push(line.byte_count())
+    while not line.is_at_end() { positions.push(line.byte_count()) }
+  }
+
+  positions.sort()
+  positions.dedup()
+  if positions.last() is some(last) and last >= size {
+    fail line.error("the pointer at {last} is outside {@spelling(id)}")
+  }
+
+  @entries[id].layout = Layout { size, pointers: @pointer_sets.add(positions) }
+  id
+}
+
+// Reads what follows the keyword in `field NAME TYPE at N`.
+pub fn Types.read_field(edit self, owner: TypeId, edit line: Line) {
+  name = @add_name(line.name("the field's name"))
+  if @fields.has((owner, name)) {
+    fail line.error("{@spelling(owner)} already has a field {@names.key_at(name)}")
+  }
+
+  type_id = @mention(line.term(), line)
+  line.keyword("at")
+  @fields[(owner, name)] = Field { type_id, offset: line.byte_count(), line: line.number }
+}
+
+// Once every layout is read, this checks that each field fits in its type. A pointer that the type
+// left out would let copies merge that the garbage collector has to tell apart.
+pub fn Types.check_fields(self) {
+  for (owner, _), field in @fields {
+    if @field_problem(owner, field) is some(message) { fail BadInput { line: field.line, message } }
+  }
+}
+
+fn Types.field_problem(self, owner: TypeId, field: Field) -> Text? {
+  outer = @layout(owner) else panic("a field is only read after its type's layout")
+  inner = @layout(field.type_id) else return "{@spelling(field.type_id)} has no layout"
+  if field.offset > outer.size - inner.size { return "the field ends outside {@spelling(owner)}" }
+
+  listed = @pointer_positions(outer.pointers)
+  for inner_position in @pointer_positions(inner.pointers) {
+    position = field.offset + inner_position
+    if listed.get(listed.partition_point(other => other < position)) != position {
+      return "the field puts a pointer at {position}, which {@spelling(owner)} doesn't list"
+    }
+  }
+
+  none
+}
