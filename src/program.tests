@@ -51,3 +51,46 @@ test "a line that can't be read is refused" {
   expect problem("type A size 8\nfield x A at 0 0") == "2: expected the end of the line"
   expect problem(['\n', 0xff]) == "2: this isn't UTF-8"
 }
+
+// Lists the facts of a routine f<T> that has this summary.
+fn facts_of(summary: Str) -> Text {
+  program = Program.parse("routine f<T> bytes 1\n{summary}")
+  routine = program.routines[0]
+  routine.facts
+    .map(fact => "{fact.kind.name} {routine.spell(fact.place, program.types)}")
+    .join(", ")
+}
+
+test "each action uses the facts that it needs, and no others" {
+  expect facts_of("copies T") == "size T, pointers T"
+  expect facts_of("{each("copies", "reads")} T.a.b") == "offset T.a.b, size T.a.b, pointers T.a.b"
+  expect facts_of("addresses T.a") == "offset T.a"
+  expect facts_of("measures T.p.*.a") == "size T.p.*.a"
+  expect facts_of("scans Pair<T.a, *u8>.b") == "pointers Pair<T.a, *u8>.b"
+  expect facts_of("addresses T\ncalls f<T.p.*>") == ""
+}
+
+test "finding what's behind a pointer reads the pointer" {
+  expect facts_of("addresses T.p.*.a") == "offset T.p, size T.p, pointers T.p, offset T.p.*.a"
+  expect facts_of("copies T.*") == "size T, pointers T, size T.*, pointers T.*"
+}
+
+test "a fact or a call that's repeated counts once" {
+  expect facts_of("measures T\ncopies T") == "size T, pointers T"
+  program = Program.parse("routine f<T> bytes 1\ncalls g<T>\ncalls g<T>\nroutine g<U> bytes 1")
+  expect program.routines[0].calls.keys() == [routine.Call { callee: 1, arguments: [0] }]
+}
+
+test "a summary or a use that makes no sense is refused" {
+  expect problem("routine f bytes 1\nroutine f<T> bytes 1") == "2: f already has a summary"
+  expect problem("routine f<T, T> bytes 1") == "1: there are two parameters named T"
+  expect problem("routine f<*T> bytes 1") == "1: a parameter has to be a plain name"
+  expect problem("routine *f bytes 1") == "1: expected a routine's name and parameters"
+  expect problem("routine f<T>") == "1: expected `bytes`"
+  expect problem("routine f<T> bytes 1 2") == "1: expected the end of the line"
+  expect problem("routine f<T> bytes 1\ncopies T<u8>") == "2: the parameter T has arguments"
+  expect problem("routine f<T> bytes 1\ncalls g<T>") == "2: g has no summary"
+  expect problem("routine f<T> bytes 1\ncalls f<T, T>") == "2: f takes 1 type, not 2"
+  expect problem("routine f bytes 1\nuse f.x") == "2: a routine has no fields"
+  expect problem("routine f bytes 1\nuse f\nreads A") == "3: `reads` belongs below a `routine`"
+}

@@ -29,6 +29,8 @@ pub fn Types.new() -> Types {
   Types { names: Set(), terms: Rows.new(), fields: Map(), pointer_sets: Rows.new() }
 }
 
+pub fn Types.name(self, id: NameId) -> Str { @names.key_at(id) }
+
 pub fn Types.spelling(self, id: TypeId) -> Str { @entries[id].spelling }
 
 pub fn Types.layout(self, id: TypeId) -> Layout? { @entries[id].layout }
@@ -88,7 +90,7 @@ pub fn Types.read_layout(edit self, edit line: Line) -> TypeId {
 pub fn Types.read_field(edit self, owner: TypeId, edit line: Line) {
   name = @add_name(line.name("the field's name"))
   if @fields.has((owner, name)) {
-    fail line.error("{@spelling(owner)} already has a field {@names.key_at(name)}")
+    fail line.error("{@spelling(owner)} already has a field {@name(name)}")
   }
 
   type_id = @mention(line.term(), line)
