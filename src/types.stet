@@ -37,6 +37,15 @@ pub fn Types.layout(self, id: TypeId) -> Layout? { @entries[id].layout }
 
 pub fn Types.field(self, owner: TypeId, name: NameId) -> Field? { @fields.get((owner, name)) }
 
+// Finds the type with this name and these arguments, if the input mentions it.
+pub fn Types.find(self, row: [Int]) -> TypeId? { @terms.find(row).map(id => TypeId(id)) }
+
+// Returns what a type points to, or none if it isn't a pointer.
+pub fn Types.target(self, id: TypeId) -> TypeId? {
+  row = @terms.row(Int(id))
+  if @names.key_at(row[0]) == syntax.star { TypeId(row[1]) } else { none }
+}
+
 // Returns the positions that a Layout's `pointers` stands for, in rising order.
 pub fn Types.pointer_positions(self, pointers: Int) -> [Int] { @pointer_sets.row(pointers) }
 
