@@ -1,0 +1,153 @@
+// Splits the nodes of a graph into the fewest blocks in which all have the same label, and their
+// first edges lead to one block, and so do their second edges, and so on.
+//
+// This is Hopcroft's algorithm for minimizing an automaton. It begins by supposing that nodes with
+// the same label are alike, and only splits them for a reason, so cycles need no special care. The
+// smaller part of each split becomes the new block and only new blocks cause more splits, so it
+// takes O(edges * log nodes).
+//
+// It works in rounds, so that round r splits exactly the nodes whose nearest difference is r edges
+// away.
+import graph { Graph }
+
+// A block's members are members[start..end], and the first `marked` of those are about to be split
+// from the rest. It was split from `parent` in `round`, unless that's 0.
+type Block { start: u32, end: u32, marked: u32 = 0, parent: u32 = 0, round: u32 = 0 }
+
+type Seat { block: u32, position: u32 }
+
+// An edge, seen from its target: it's the source's edge number `slot`.
+type Arrival { source: u32, slot: u32 }
+
+pub type Partition { blocks: List<Block>, members: List<u32>, seats: List<Seat> }
+
+// The labels have to count up from 0 with no gaps, and nodes with the same label need the same
+// number of edges.
+pub fn Partition.new(labels: [u32], edges: Graph) -> Partition {
+  require labels.size == edges.node_count
+
+  var partition = Partition.by_label(labels)
+  partition.refine(edges)
+  partition
+}
+
+pub fn Partition.block_count(self) -> Int { @blocks.size }
+
+pub fn Partition.block_of(self, node: Int) -> u32 { @seats[node].block }
+
+// Returns how many edges two nodes have to follow in step before their labels can differ, or none
+// if they never do. A block is at most half the size of its parent, so this takes O(log nodes).
+pub fn Partition.distance_to_difference(self, a: Int, b: Int) -> Int? {
+  var older = @block_of(a), newer = @block_of(b)
+  if older == newer { return none }
+  loop {
+    if newer < older { swap(edit newer, edit older) }
+    block = @blocks[newer]
+    if block.round == 0 or block.parent == older { return Int(block.round) }
+    newer = block.parent
+  }
+}
+
+fn Partition.by_label(labels: [u32]) -> Partition {
+  (starts, members) = group(labels, labels.max().map(last => Int(last) + 1) else 0)
+  var seats = labels.map(label => Seat { block: label, position: 0 })
+  for position, node in members { seats[node].position = u32(position) }
+  blocks = List.filled_by(starts.size - 1, i => Block { start: starts[i], end: starts[i + 1] })
+  Partition { blocks, members, seats }
+}
+
+fn Partition.refine(edit self, edges: Graph) {
+  (first_arrival, arrivals) = arrivals_by_target(edges)
+  var sources_by_slot = List<List<u32>>(), used_slots = List<u32>(), touched = List<u32>()
+  var first_new = 0, round = u32(0)
+  while first_new < @blocks.size {
+    round += 1
+
+    // These blocks may be split during the round, but each range keeps the same members.
+    splitters = @blocks[first_new..].map(block => (block.start, block.end))
+    first_new = @blocks.size
+    for (start, end) in splitters {
+      for node in @members[start..end] {
+        for arrival in arrivals[first_arrival[node]..first_arrival[node + 1]] {
+          sources_by_slot.grow_to(Int(arrival.slot) + 1, [])
+          edit sources = sources_by_slot[arrival.slot]
+          if sources.is_empty() { used_slots.push(arrival.slot) }
+          sources.push(arrival.source)
+        }
+      }
+
+      for slot in used_slots {
+        for source in sources_by_slot[slot] { @mark(source, edit touched) }
+        for block in touched { @split(block, round) }
+        touched.clear()
+        sources_by_slot[slot].clear()
+      }
+
+      used_slots.clear()
+    }
+  }
+}
+
+// Moves an unmarked node to the marked part of its block.
+fn Partition.mark(edit self, node: u32, edit touched: List<u32>) {
+  seat = @seats[node]
+  edit block = @blocks[seat.block]
+  if block.end - block.start == 1 { return }
+  if block.marked == 0 { touched.push(seat.block) }
+
+  position = block.start + block.marked
+  block.marked += 1
+  displaced = @members[position]
+  @members.swap(position, seat.position)
+  @seats[displaced].position = seat.position
+  @seats[node].position = position
+}
+
+fn Partition.split(edit self, parent: u32, round: u32) {
+  edit block = @blocks[parent]
+  middle = block.start + replace(edit block.marked, 0)
+  if middle == block.end { return }
+
+  smaller = if middle - block.start <= block.end - middle {
+    Block { start: replace(edit block.start, middle), end: middle, parent, round }
+  } else {
+    Block { start: middle, end: replace(edit block.end, middle), parent, round }
+  }
+
+  for node in @members[smaller.start..smaller.end] { @seats[node].block = u32(@blocks.size) }
+  @blocks.push(smaller)
+}
+
+// The edges that lead to node n are arrivals[starts[n]..starts[n + 1]].
+fn arrivals_by_target(edges: Graph) -> (List<u32>, List<Arrival>) {
+  starts = group_starts(edges.targets, edges.node_count)
+  var next = copy starts
+  var arrivals = List.filled(edges.targets.size, Arrival { source: 0, slot: 0 })
+  for source in 0..edges.node_count {
+    for slot, target in edges.successors(source) {
+      arrivals[next[target]] = Arrival { source: u32(source), slot: u32(slot) }
+      next[target] += 1
+    }
+  }
+
+  (starts, arrivals)
+}
+
+// A counting sort. The positions that have key k are positions[starts[k]..starts[k + 1]], in order.
+pub fn group(keys: [u32], key_count: Size) -> (List<u32>, List<u32>) {
+  starts = group_starts(keys, key_count)
+  var next = copy starts, positions = List.filled(keys.size, u32(0))
+  for position, key in keys {
+    positions[next[key]] = u32(position)
+    next[key] += 1
+  }
+
+  (starts, positions)
+}
+
+fn group_starts(keys: [u32], key_count: Size) -> List<u32> {
+  var starts = List.filled(key_count + 1, u32(0))
+  for key in keys { starts[Int(key) + 1] += 1 }
+  for key in 0..key_count { starts[key + 1] += starts[key] }
+  starts
+}
