@@ -31,14 +31,17 @@ pub fn Partition.new(labels: [u32], edges: Graph) -> Partition {
   partition
 }
 
-pub fn Partition.block_count(self) -> Int { @blocks.size }
-
-pub fn Partition.block_of(self, node: Int) -> u32 { @seats[node].block }
+// Returns, for each node, the lowest node in its block.
+pub fn Partition.first_members(self) -> List<u32> {
+  var firsts = List.filled(@blocks.size, u32(0))
+  for node, seat in reverse @seats { firsts[seat.block] = u32(node) }
+  @seats.map(seat => firsts[seat.block])
+}
 
 // Returns how many edges two nodes have to follow in step before their labels can differ, or none
 // if they never do. A block is at most half the size of its parent, so this takes O(log nodes).
 pub fn Partition.distance_to_difference(self, a: Int, b: Int) -> Int? {
-  var older = @block_of(a), newer = @block_of(b)
+  var older = @seats[a].block, newer = @seats[b].block
   if older == newer { return none }
   loop {
     if newer < older { swap(edit newer, edit older) }

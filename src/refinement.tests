@@ -39,7 +39,7 @@ test "every pair is as far from a difference as the plain version says" (seed: u
 
 test "cycles of different lengths are alike" {
   partition = Partition.new([0, 0, 0, 0, 0], Graph.of_lists([[1], [0], [3], [4], [2]]))
-  expect partition.block_count() == 1
+  expect partition.first_members() == [0, 0, 0, 0, 0]
 }
 
 test "a difference at the end of a long chain splits all of it" {
@@ -47,8 +47,8 @@ test "a difference at the end of a long chain splits all of it" {
   labels = List.filled_by(count, node => u32(Int(node == count - 1)))
   edges = Graph.of_lists(List.filled_by(count, node => [min(node + 1, count - 1)]))
   partition = Partition.new(labels, edges)
-  expect partition.block_count() == count
+  expect partition.first_members() == List.filled_by(count, node => u32(node))
   expect partition.distance_to_difference(0, 1) == count - 2
 }
 
-expect Partition.new([], Graph.new()).block_count() == 0
+expect Partition.new([], Graph.new()).first_members().is_empty()

@@ -1,0 +1,99 @@
+// Decides which copies share a body. The refinement proposes, and a small proved check decides.
+import graph { Graph }
+import ./copies { Copies }
+import ./refinement { Partition }
+
+// A body goes by its leader, which is the first of its copies.
+pub type Bodies {
+  pub readonly copies: Copies,
+  pub readonly partition: Partition,
+  pub readonly leaders: List<u32>,  // for each copy
+}
+  claim all_match_leaders(@copies.labels, @copies.calls, @leaders)
+
+pub fn Bodies.new(take copies: Copies) -> Bodies {
+  partition = Partition.new(copies.labels, copies.calls)
+  leaders = partition.first_members()
+  if not can_share(copies.labels, copies.calls, leaders) {
+    panic("the refinement merged copies that differ")
+  }
+
+  Bodies { copies, partition, leaders }
+}
+
+fn can_share(labels: [u32], calls: Graph, leaders: [u32]) -> Bool {
+  claim if result { all_match_leaders(labels, calls, leaders) }
+
+  if leaders.size != labels.size or calls.node_count != labels.size { return false }
+  for id, leader in leaders {
+    invariant every done in 0..id { matches_leader(labels, calls, leaders, done) }
+
+    if leader >= labels.size or labels[id] != labels[leader] { return false }
+    if not call_same_bodies(calls.successors(id), calls.successors(leader), leaders) {
+      return false
+    }
+  }
+
+  true
+}
+
+fn call_same_bodies(callees: [u32], others: [u32], leaders: [u32]) -> Bool {
+  claim result == same_bodies(callees, others, leaders)
+
+  if callees.size != others.size { return false }
+  for slot, callee in callees {
+    other = others[slot]
+    if callee >= leaders.size or other >= leaders.size { return false }
+    if leaders[callee] != leaders[other] { return false }
+  }
+
+  true
+}
+
+spec fn all_match_leaders(labels: [u32], calls: Graph, leaders: [u32]) -> Bool {
+  leaders.size == labels.size
+    and calls.node_count == labels.size
+    and every id in 0..labels.size { matches_leader(labels, calls, leaders, id) }
+}
+
+spec fn matches_leader(labels: [u32], calls: Graph, leaders: [u32], id: Int) -> Bool {
+  0 <= id < labels.size
+    and leaders.size == labels.size
+    and calls.node_count == labels.size
+    and leaders[id] < labels.size
+    and labels[id] == labels[leaders[id]]
+    and same_bodies(calls.successors(id), calls.successors(leaders[id]), leaders)
+}
+
+spec fn same_bodies(callees: [u32], others: [u32], leaders: [u32]) -> Bool {
+  callees.size == others.size and every slot in 0..callees.size {
+    callees[slot] < leaders.size
+      and others[slot] < leaders.size
+      and leaders[callees[slot]] == leaders[others[slot]]
+  }
+}
+
+// The copy that's running after `start` makes its call number path[0], and that callee makes its
+// call number path[1], and so on. It's none if there are no such calls.
+pub spec fn reached(calls: Graph, start: Int, path: [Int]) -> Int? {
+  slot = path.last() else return if 0 <= start < calls.node_count { start } else { none }
+  caller = try reached(calls, start, path[..path.size - 1])
+  if not 0 <= caller < calls.node_count { return none }
+  callees = calls.successors(caller)
+  if 0 <= slot < callees.size and callees[slot] < calls.node_count { callees[slot] } else { none }
+}
+
+// Rule 1. If two copies share a body, then whatever chain of calls one can make, so can the other,
+// and the two copies that they reach have the same facts.
+pub proof fn merged_copies_agree(bodies: Bodies, a: Size, b: Size, path: [Int]) {
+  require a < bodies.leaders.size, b < bodies.leaders.size, bodies.leaders[a] == bodies.leaders[b]
+  claim if reached(bodies.copies.calls, a, path) is some(x) {
+    reached(bodies.copies.calls, b, path) is some(y)
+      and 0 <= x < bodies.leaders.size
+      and 0 <= y < bodies.leaders.size
+      and bodies.leaders[x] == bodies.leaders[y]
+      and bodies.copies.labels[x] == bodies.copies.labels[y]
+  }
+
+  if path.size > 0 { merged_copies_agree(bodies, a, b, path[..path.size - 1]) }
+}
