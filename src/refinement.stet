@@ -9,6 +9,7 @@
 // It works in rounds, so that round r splits exactly the nodes whose nearest difference is r edges
 // away.
 import graph { Graph }
+import ./groups { Groups, group_starts }
 
 // A block's members are members[start..end], and the first `marked` of those are about to be split
 // from the rest. It was split from `parent` in `round`, unless that's 0.
@@ -52,10 +53,11 @@ pub fn Partition.distance_to_difference(self, a: Int, b: Int) -> Int? {
 }
 
 fn Partition.by_label(labels: [u32]) -> Partition {
-  (starts, members) = group(labels, labels.max().map(last => Int(last) + 1) else 0)
+  label_count = labels.max().map(last => Int(last) + 1) else 0
+  Groups { starts, positions: members } = Groups.new(labels, label_count)
   var seats = labels.map(label => Seat { block: label, position: 0 })
   for position, node in members { seats[node].position = u32(position) }
-  blocks = List.filled_by(starts.size - 1, i => Block { start: starts[i], end: starts[i + 1] })
+  blocks = List.filled_by(label_count, i => Block { start: starts[i], end: starts[i + 1] })
   Partition { blocks, members, seats }
 }
 
@@ -134,23 +136,4 @@ fn arrivals_by_target(edges: Graph) -> (List<u32>, List<Arrival>) {
   }
 
   (starts, arrivals)
-}
-
-// A counting sort. The positions that have key k are positions[starts[k]..starts[k + 1]], in order.
-pub fn group(keys: [u32], key_count: Size) -> (List<u32>, List<u32>) {
-  starts = group_starts(keys, key_count)
-  var next = copy starts, positions = List.filled(keys.size, u32(0))
-  for position, key in keys {
-    positions[next[key]] = u32(position)
-    next[key] += 1
-  }
-
-  (starts, positions)
-}
-
-fn group_starts(keys: [u32], key_count: Size) -> List<u32> {
-  var starts = List.filled(key_count + 1, u32(0))
-  for key in keys { starts[Int(key) + 1] += 1 }
-  for key in 0..key_count { starts[key + 1] += starts[key] }
-  starts
 }

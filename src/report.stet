@@ -1,0 +1,72 @@
+// Writes the report: for each routine its bodies and what they save, and then the totals.
+import ./bodies { Bodies }
+import ./groups { Groups }
+
+// One routine's bodies, each given by its leader.
+type Section { name: Str, body_bytes: Int, copy_count: Int = 0, leaders: List<u32> = [] }
+
+// A routine's size can be any Int, so a total needs more bits.
+fn Section.bytes_before(self) -> i128 { i128(@body_bytes) * @copy_count }
+fn Section.bytes_after(self) -> i128 { i128(@body_bytes) * @leaders.size }
+fn Section.bytes_saved(self) -> i128 { @bytes_before() - @bytes_after() }
+
+pub fn write<E>(bodies: Bodies, add: fn([u8]) fails E) {
+  members = Groups.new(bodies.leaders, bodies.leaders.size)
+  sections = sections_of(bodies)
+  for section in sections {
+    counts = describe_counts(section.copy_count, section.leaders.size)
+    add("{section.name}: {counts}, {describe_bytes(section.bytes_saved())} saved\n")
+    for index, leader in section.leaders {
+      add("  body {index + 1}: ")
+      for id in members.members(leader) {
+        if id != leader { add(" = ") }
+        add(bodies.copies.spelling(id))
+      }
+
+      add("\n")
+    }
+
+    add("\n")
+  }
+
+  add(describe_totals(sections))
+}
+
+// The routines that save the most come first, and those with no copies are left out.
+fn sections_of(bodies: Bodies) -> List<Section> {
+  var sections = List<Section>()
+  for routine in bodies.copies.program.routines {
+    sections.push(Section { name: routine.name, body_bytes: routine.bytes })
+  }
+
+  for id, leader in bodies.leaders {
+    edit section = sections[bodies.copies.routine_id(id)]
+    section.copy_count += 1
+    if leader == id { section.leaders.push(leader) }
+  }
+
+  sections.retain(section => section.copy_count > 0)
+  sections.sort_by(section => -section.bytes_saved())
+  sections
+}
+
+fn describe_totals(sections: [Section]) -> Text {
+  var before: i128 = 0, after: i128 = 0
+  for section in sections {
+    before += section.bytes_before()
+    after += section.bytes_after()
+  }
+
+  copy_count = sections.sum(section => section.copy_count)
+  counts = describe_counts(copy_count, sections.sum(section => section.leaders.size))
+  "total: {counts}, {describe_bytes(before - after)} saved ({before} before, {after} after)\n"
+}
+
+fn describe_counts(copy_count: Int, body_count: Int) -> Text {
+  copies = if copy_count == 1 { "copy" } else { "copies" }
+  "{copy_count} {copies} in {body_count} {if body_count == 1 { "body" } else { "bodies" }}"
+}
+
+fn describe_bytes(count: i128) -> Text {
+  if count == 1 { "1 byte" } else { "{count} bytes" }
+}
