@@ -1,0 +1,139 @@
+// The plain version of the whole command. It works on names, compares copies a pair at a time, and
+// calls none of the real code.
+import ./worlds { Instance, Operand, World }
+
+// The numbers are one size or offset, or the positions of all the pointers.
+data Observation { kind: Text, place: Text, numbers: List<Int> }
+
+// Two copies that were reached by the same `depth` calls.
+data Pair { left: Instance, right: Instance, depth: Int }
+
+// Returns the type and the offset that an operand has after some of its steps.
+fn locate(world: World, instance: Instance, operand: Operand, step_count: Int) -> (Text, Int) {
+  var name = copy instance.arguments[operand.parameter], offset = 0
+  if operand.wrapper is some(wrapper) { name = "{wrapper}<{name}>" }
+  for step in operand.path[..step_count] {
+    if step == "*" {
+      name = copy name.trim_prefix("*")
+      offset = 0
+    } else {
+      member = copy world.shapes[name].fields[step]
+      name = copy member.type_name
+      offset += member.offset
+    }
+  }
+
+  (name, offset)
+}
+
+fn observe(world: World, instance: Instance) -> List<Observation> {
+  var seen = List<Observation>()
+  for (keyword, operand) in world.summaries[instance.routine].actions {
+    is_located = keyword != "measures" and keyword != "scans"
+    for count in 0..=operand.path.size {
+      is_last = count == operand.path.size
+      if not is_last and not (is_located and operand.path[count] == "*") { continue }
+
+      action = if is_last { keyword[..] } else { "reads" }
+      (name, offset) = locate(world, instance, operand, count)
+      shape = world.shapes[name]
+      place = operand.spelling(count)
+      if is_located and count > 0 and operand.path[count - 1] != "*" {
+        seen.push(Observation { kind: "offset", place, numbers: [offset] })
+      }
+
+      if action != "addresses" and action != "scans" {
+        seen.push(Observation { kind: "size", place, numbers: [shape.size] })
+      }
+
+      if action != "addresses" and action != "measures" {
+        seen.push(Observation { kind: "pointers", place, numbers: shape.pointers })
+      }
+    }
+  }
+
+  seen
+}
+
+fn callees(world: World, instance: Instance) -> List<Instance> {
+  world.summaries[instance.routine].calls.map(((routine, operands)) => {
+    arguments = operands.map(operand => locate(world, instance, operand, operand.path.size).0)
+    Instance { routine, arguments }
+  })
+}
+
+pub fn all_instances(world: World) -> List<Instance> {
+  var found = Set.of(world.roots), at = 0
+  while at < found.size {
+    next = callees(world, found.key_at(at))
+    found.extend(next)
+    at += 1
+  }
+
+  found.keys()
+}
+
+// Lists the pairs that two copies reach by making the same calls, the nearest first.
+fn pairs_below(world: World, a: Instance, b: Instance) -> List<Pair> {
+  var pairs: List<Pair> = [Pair { left: a, right: b, depth: 0 }], at = 0
+  var seen = Set<(Instance, Instance)>()
+  while at < pairs.size {
+    pair = copy pairs[at]
+    rights = callees(world, pair.right)
+    for slot, left in callees(world, pair.left) {
+      right = rights[slot]
+      if seen.add((copy left, copy right)) {
+        pairs.push(Pair { left, right, depth: pair.depth + 1 })
+      }
+    }
+
+    at += 1
+  }
+
+  pairs
+}
+
+fn can_merge(world: World, a: Instance, b: Instance) -> Bool {
+  pairs_below(world, a, b).all(pair => observe(world, pair.left) == observe(world, pair.right))
+}
+
+fn bodies_of(world: World, instances: [Instance]) -> List<List<Instance>> {
+  var bodies = List<List<Instance>>()
+  for instance in instances {
+    match bodies.find_where(body => can_merge(world, body[0], instance)) {
+      some(at) => bodies[at].push(instance)
+      none => bodies.push([instance])
+    }
+  }
+
+  bodies
+}
+
+fn counts(copy_count: Int, body_count: Int) -> Text {
+  "{copy_count.with_noun("copy", "copies")} in {body_count.with_noun("body", "bodies")}"
+}
+
+pub fn expected_report(world: World) -> Text {
+  everything = all_instances(world)
+  var sections = List<(Int, Text)>(), body_count = 0, before = 0, after = 0
+  for routine, summary in world.summaries {
+    instances = everything.filter(instance => instance.routine == routine)
+    if instances.is_empty() { continue }
+    bodies = bodies_of(world, instances)
+    saved = summary.bytes * bodies.sum(body => body.size - 1)
+    var text = "f{routine}: {counts(instances.size, bodies.size)}, {saved} bytes saved\n"
+    for at, body in bodies {
+      text.add("  body {at + 1}: {body.map(instance => instance.spelling()).join(" = ")}\n")
+    }
+
+    sections.push((saved, "{text}\n"))
+    body_count += bodies.size
+    before += summary.bytes * instances.size
+    after += summary.bytes * bodies.size
+  }
+
+  saved = sections.sum(section => section.0)
+  sections.sorted_by(section => -section.0).map(section => copy section.1).join("")
+    + "total: {counts(everything.size, body_count)}, {saved} bytes saved"
+    + " ({before} before, {after} after)\n"
+}
