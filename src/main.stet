@@ -1,4 +1,4 @@
-// share-code report FILE
+// share-code report FILE [--all-pairs]
 //
 // Reads type layouts and summaries of generic routines, and says which copies can share a body.
 import cli
@@ -12,9 +12,14 @@ import ./syntax { BadInput }
 
 // Finds the copies of generic routines that can share one body. A FILE of - is standard input.
 type Command =
-  | report(file: cli.FileOrDash)  // list each routine's bodies, and the bytes saved
+  | report(file: cli.FileOrDash, ReportOptions)  // list each routine's bodies, and the bytes saved
+
+data ReportOptions {
+  all_pairs: Bool,  // give a difference for every pair of bodies, and not just for neighbors
+}
 
 Command is cli.Cli
+ReportOptions is cli.Cli
 
 // The ways that a run can fail. Each one holds the message for the user.
 type Failure = bad_input(Text) | read_failed(Text)
@@ -30,9 +35,9 @@ fn load(file: cli.FileOrDash) -> Bodies {
 
 fn run(command: Command) {
   match command {
-    :report(file) => {
+    :report(file, options) => {
       bodies = load(file)
-      io.with_stdout(add => report.write(bodies, add))
+      io.with_stdout(add => report.write(bodies, options.all_pairs, add))
     }
   }
 }

@@ -15,6 +15,13 @@ test "the example's report, from a file or from standard input" with scenarios {
   })
 }
 
+test "--all-pairs also compares bodies that aren't neighbors" with scenarios {
+  line = "  1 and 3 differ: the size of T.key is 8 in matches<User> but 4 in matches<Tag>\n"
+  with_tool(() => {
+    expect run_command("report lists --all-pairs").stdout.contains(line)
+  })
+}
+
 test "an empty program saves nothing" with scenarios {
   with_tool(() => {
     expect run_command("report -", input: "").stdout

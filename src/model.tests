@@ -109,11 +109,51 @@ fn bodies_of(world: World, instances: [Instance]) -> List<List<Instance>> {
   bodies
 }
 
+// Returns the nearest pair of copies whose own facts differ, and the first such fact of each.
+fn first_difference(world: World, a: Instance, b: Instance) -> (Pair, Observation, Observation) {
+  for pair in pairs_below(world, a, b) {
+    rights = observe(world, pair.right)
+    for at, left in observe(world, pair.left) {
+      if left != rights[at] { return (pair, left, rights[at]) }
+    }
+  }
+
+  panic("these copies can merge")
+}
+
+fn describe_difference(world: World, a: Instance, b: Instance) -> Text {
+  (pair, left, right) = first_difference(world, a, b)
+  (first, second) = (pair.left.spelling(), pair.right.spelling())
+  if left.kind != "pointers" {
+    values = "{left.numbers[0]} in {first} but {right.numbers[0]} in {second}"
+    return "the {left.kind} of {left.place} is {values}"
+  }
+
+  var at = 0
+  while left.numbers.has(at) == right.numbers.has(at) { at += 1 }
+  (yes, no) = if left.numbers.has(at) { (first, second) } else { (second, first) }
+  "{left.place} has a pointer at {at} in {yes} but not in {no}"
+}
+
+fn refusals(world: World, leaders: [Instance], all_pairs: Bool) -> Text {
+  var text = ""
+  for j, b in leaders {
+    for i, a in leaders[..j] {
+      if not all_pairs and i + 1 != j { continue }
+      depth = first_difference(world, a, b).0.depth
+      down = if depth == 0 { "" } else { " {depth.with_noun("call")} down" }
+      text.add("  {i + 1} and {j + 1} differ{down}: {describe_difference(world, a, b)}\n")
+    }
+  }
+
+  text
+}
+
 fn counts(copy_count: Int, body_count: Int) -> Text {
   "{copy_count.with_noun("copy", "copies")} in {body_count.with_noun("body", "bodies")}"
 }
 
-pub fn expected_report(world: World) -> Text {
+pub fn expected_report(world: World, all_pairs: Bool) -> Text {
   everything = all_instances(world)
   var sections = List<(Int, Text)>(), body_count = 0, before = 0, after = 0
   for routine, summary in world.summaries {
@@ -126,6 +166,8 @@ pub fn expected_report(world: World) -> Text {
       text.add("  body {at + 1}: {body.map(instance => instance.spelling()).join(" = ")}\n")
     }
 
+    leaders = bodies.map(body => copy body[0])
+    text.add(refusals(world, leaders, all_pairs))
     sections.push((saved, "{text}\n"))
     body_count += bodies.size
     before += summary.bytes * instances.size

@@ -1,5 +1,7 @@
-// Writes the report: for each routine its bodies and what they save, and then the totals.
+// Writes the report: for each routine its bodies, what they save and why they differ, and then the
+// totals.
 import ./bodies { Bodies }
+import ./differences
 import ./groups { Groups }
 
 // One routine's bodies, each given by its leader.
@@ -10,26 +12,52 @@ fn Section.bytes_before(self) -> i128 { i128(@body_bytes) * @copy_count }
 fn Section.bytes_after(self) -> i128 { i128(@body_bytes) * @leaders.size }
 fn Section.bytes_saved(self) -> i128 { @bytes_before() - @bytes_after() }
 
-pub fn write<E>(bodies: Bodies, add: fn([u8]) fails E) {
+// Each body is compared with the one before it, or with `all_pairs`, with every one before it.
+pub fn write<E>(bodies: Bodies, all_pairs: Bool, add: fn([u8]) fails E) {
   members = Groups.new(bodies.leaders, bodies.leaders.size)
   sections = sections_of(bodies)
   for section in sections {
     counts = describe_counts(section.copy_count, section.leaders.size)
     add("{section.name}: {counts}, {describe_bytes(section.bytes_saved())} saved\n")
-    for index, leader in section.leaders {
-      add("  body {index + 1}: ")
-      for id in members.members(leader) {
-        if id != leader { add(" = ") }
-        add(bodies.copies.spelling(id))
-      }
-
-      add("\n")
-    }
-
+    write_bodies(bodies, section.leaders, members, add)
+    write_differences(bodies, section.leaders, all_pairs, add)
     add("\n")
   }
 
   add(describe_totals(sections))
+}
+
+fn write_bodies<E>(bodies: Bodies, leaders: [u32], members: Groups, add: fn([u8]) fails E) {
+  for index, leader in leaders {
+    add("  body {index + 1}: ")
+    for id in members.members(leader) {
+      if id != leader { add(" = ") }
+      add(bodies.copies.spelling(id))
+    }
+
+    add("\n")
+  }
+}
+
+fn write_differences<E>(bodies: Bodies, leaders: [u32], all_pairs: Bool, add: fn([u8]) fails E) {
+  var path = List<Int>()
+  for later in 1..leaders.size {
+    for earlier in (if all_pairs { 0 } else { later - 1 })..later {
+      difference = differences.find(bodies, leaders[earlier], leaders[later], edit path)
+      where_found = describe_depth(difference.depth)
+      add(
+        "  {earlier + 1} and {later + 1} differ{where_found}: {difference.describe(bodies.copies)}\n"
+      )
+    }
+  }
+}
+
+fn describe_depth(depth: Int) -> Text {
+  match depth {
+    0 => ""
+    1 => " 1 call down"
+    else => " {depth} calls down"
+  }
 }
 
 // The routines that save the most come first, and those with no copies are left out.

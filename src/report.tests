@@ -3,15 +3,15 @@ import ./model
 import ./program { Program }
 import ./worlds { World }
 
-fn report_of(input: Str) -> Text {
+fn report_of(input: Str, all_pairs: Bool = false) -> Text {
   var output = List<u8>()
-  write(Bodies.new(Copies.find_all(Program.parse(input))), bytes => output.extend(bytes))
+  write(Bodies.new(Copies.find_all(Program.parse(input))), all_pairs, bytes => output.extend(bytes))
   output.utf8_lossy()
 }
 
-test "the whole report is the plain version's" (seed: u32) {
+test "the whole report is the plain version's" (seed: u32, all_pairs: Bool) {
   world = World.from_seed(seed)
-  expect report_of(world.input()) == model.expected_report(world)
+  expect report_of(world.input(), all_pairs) == model.expected_report(world, all_pairs)
 }
 
 // No summary in a World names these fields, or depends on the size of a Pair.
