@@ -60,6 +60,18 @@ pub fn Copies.spelling(self, id: Int) -> Text {
   syntax.spell(@routine(id).name, arguments)
 }
 
+// Finds a copy by its spelling, in which spaces don't matter.
+pub fn Copies.find(self, spelling: Str) -> Size? {
+  wanted = spelling.replace(" ", "")
+  for id in 0..@count() {
+    if wanted.starts_with(@routine(id).name) and @spelling(id).replace(" ", "") == wanted {
+      return id
+    }
+  }
+
+  none
+}
+
 // Gives the next copy its label and its calls. `found` and `row` are scratch space.
 fn Copies.expand(edit self, id: Int, edit found: List<Found>, edit row: List<Int>) {
   routine_id = @routine_id(id)

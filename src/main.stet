@@ -1,4 +1,5 @@
 // share-code report FILE [--all-pairs]
+// share-code why FILE FIRST SECOND
 //
 // Reads type layouts and summaries of generic routines, and says which copies can share a body.
 import cli
@@ -9,10 +10,12 @@ import ./copies { Copies }
 import ./program { Program }
 import ./report
 import ./syntax { BadInput }
+import ./why
 
 // Finds the copies of generic routines that can share one body. A FILE of - is standard input.
 type Command =
   | report(file: cli.FileOrDash, ReportOptions)  // list each routine's bodies, and the bytes saved
+  | why(file: cli.FileOrDash, first: Text, second: Text)  // compare two copies, such as 'swap<A>'
 
 data ReportOptions {
   all_pairs: Bool,  // give a difference for every pair of bodies, and not just for neighbors
@@ -22,7 +25,7 @@ Command is cli.Cli
 ReportOptions is cli.Cli
 
 // The ways that a run can fail. Each one holds the message for the user.
-type Failure = bad_input(Text) | read_failed(Text)
+type Failure = bad_input(Text) | read_failed(Text) | unknown_copy(Text)
 
 fn load(file: cli.FileOrDash) -> Bodies {
   input = io.reader_or_stdin(file.path()).read_all() catch e { fail Failure.read_failed("{e}") }
@@ -33,11 +36,21 @@ fn load(file: cli.FileOrDash) -> Bodies {
   Bodies.new(copies)
 }
 
+fn find_copy(copies: Copies, spelling: Str) -> Size {
+  copies.find(spelling) else fail Failure.unknown_copy("the program has no copy {spelling}")
+}
+
 fn run(command: Command) {
   match command {
     :report(file, options) => {
       bodies = load(file)
       io.with_stdout(add => report.write(bodies, options.all_pairs, add))
+    }
+    :why(file, first, second) => {
+      bodies = load(file)
+      answer =
+        why.explain(bodies, find_copy(bodies.copies, first), find_copy(bodies.copies, second))
+      io.with_stdout(add => add(answer))
     }
   }
 }
@@ -52,7 +65,7 @@ fn main() -> u8 {
   run(command) catch failure {
     return match failure {
       Failure(:bad_input(message)) => report_error(1, message)
-      Failure(:read_failed(message)) => report_error(2, message)
+      Failure(:read_failed(message) | :unknown_copy(message)) => report_error(2, message)
       io.Error(e) => report_error(3, "the output is incomplete: {e.text()}")
     }
   }

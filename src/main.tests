@@ -22,6 +22,22 @@ test "--all-pairs also compares bodies that aren't neighbors" with scenarios {
   })
 }
 
+test "why compares any two copies" with scenarios {
+  with_tool(() => {
+    expect run_command("why lists find<User> find<File>")
+      == CommandResult { stdout: "find<User> and find<File> share a body\n" }
+    expect run_command("why lists find<Tag> find<File>").stdout == """
+      find<Tag> and find<File> can't share a body:
+        line 29 calls matches<Tag> and matches<File>
+        the size of T.key is 4 in matches<Tag> but 8 in matches<File>
+
+      """
+    expect run_command("why lists find<Job> swap<Job>").stdout.ends_with("different routines\n")
+    expect run_command("why lists swap<Job> swap<Tag>")
+      == CommandResult { exit_code: 2, stderr: "share-code: the program has no copy swap<Tag>\n" }
+  })
+}
+
 test "an empty program saves nothing" with scenarios {
   with_tool(() => {
     expect run_command("report -", input: "").stdout

@@ -93,7 +93,7 @@ fn pairs_below(world: World, a: Instance, b: Instance) -> List<Pair> {
   pairs
 }
 
-fn can_merge(world: World, a: Instance, b: Instance) -> Bool {
+pub fn can_merge(world: World, a: Instance, b: Instance) -> Bool {
   pairs_below(world, a, b).all(pair => observe(world, pair.left) == observe(world, pair.right))
 }
 
@@ -121,7 +121,7 @@ fn first_difference(world: World, a: Instance, b: Instance) -> (Pair, Observatio
   panic("these copies can merge")
 }
 
-fn describe_difference(world: World, a: Instance, b: Instance) -> Text {
+pub fn describe_difference(world: World, a: Instance, b: Instance) -> Text {
   (pair, left, right) = first_difference(world, a, b)
   (first, second) = (pair.left.spelling(), pair.right.spelling())
   if left.kind != "pointers" {
