@@ -53,12 +53,17 @@ fn first_different_fact(copies: Copies, a: Size, b: Size) -> Size {
   panic("copies with different labels have the same facts")
 }
 
+// Spells what the fact is about, as in "T.key".
+pub fn Difference.place(self, copies: Copies) -> Text {
+  routine = copies.routine(@left)
+  routine.spell(routine.facts.key_at(@fact).place, copies.program.types)
+}
+
 // Returns words such as "the size of T is 8 in swap<A> but 16 in swap<B>".
 pub fn Difference.describe(self, copies: Copies) -> Text {
   types = copies.program.types
-  routine = copies.routine(@left)
-  fact = routine.facts.key_at(@fact)
-  place = routine.spell(fact.place, types)
+  fact = copies.routine(@left).facts.key_at(@fact)
+  place = @place(copies)
   (left, right) = (copies.spelling(@left), copies.spelling(@right))
   left_value = copies.fact_values(@left)[@fact]
   right_value = copies.fact_values(@right)[@fact]

@@ -149,6 +149,61 @@ fn refusals(world: World, leaders: [Instance], all_pairs: Bool) -> Text {
   text
 }
 
+// Lists each fact that differs among these copies or their callees, with its value in each of them.
+fn varying_facts(world: World, instances: [Instance]) -> List<List<Observation>> {
+  var varying = List<List<Observation>>(), reached = Set<List<Instance>>(), at = 0
+  reached.add(instances)
+  while at < reached.size {
+    in_step = copy reached.key_at(at)
+    observations = in_step.map(instance => observe(world, instance))
+    for fact, first in observations[0] {
+      values = observations.map(each => copy each[fact])
+      if values.any(value => value != first) { varying.push(values) }
+    }
+
+    calls = in_step.map(instance => callees(world, instance))
+    for slot in 0..calls[0].size { reached.add(calls.map(each => copy each[slot])) }
+    at += 1
+  }
+
+  varying
+}
+
+// Each copy passes the first fact that varies. All that vary have to be that plus a constant.
+pub fn one_argument_unites(world: World, instances: [Instance]) -> Bool {
+  varying = varying_facts(world, instances)
+  varying.all(values => values[0].kind == "offset") and varying.all(values => {
+    constants = List.filled_by(values.size, i => values[i].numbers[0] - varying[0][i].numbers[0])
+    Set.of(constants).size == 1
+  })
+}
+
+fn near_matches(world: World, leaders: [Instance], bytes: Int) -> Text {
+  var sets = Set<List<Int>>(), text = ""
+  positions = List.filled_by(leaders.size, at => at)
+  for i, a in leaders {
+    for b in leaders[i + 1..] {
+      if not one_argument_unites(world, [a, b]) { continue }
+      sets.add(positions.filter(at => one_argument_unites(world, [a, b, leaders[at]])))
+    }
+  }
+
+  for members in sets {
+    varying = varying_facts(world, members.map(at => copy leaders[at]))
+    pair = first_difference(world, leaders[members[0]], leaders[members[1]]).0
+    offsets = varying[0].map(value => "{value.numbers[0]}").join(", ")
+    text.add("  near match of {members.map(at => "{at + 1}").join(", ")}: pass the offset of ")
+    text.add("{varying[0][0].place} in f{pair.left.routine} ({offsets})")
+    if varying.any(values => values[0].numbers != varying[0][0].numbers) {
+      text.add(" and find the others from it")
+    }
+
+    text.add(" to save up to {bytes * (members.size - 1)} bytes\n")
+  }
+
+  text
+}
+
 fn counts(copy_count: Int, body_count: Int) -> Text {
   "{copy_count.with_noun("copy", "copies")} in {body_count.with_noun("body", "bodies")}"
 }
@@ -168,6 +223,7 @@ pub fn expected_report(world: World, all_pairs: Bool) -> Text {
 
     leaders = bodies.map(body => copy body[0])
     text.add(refusals(world, leaders, all_pairs))
+    text.add(near_matches(world, leaders, summary.bytes))
     sections.push((saved, "{text}\n"))
     body_count += bodies.size
     before += summary.bytes * instances.size

@@ -12,6 +12,11 @@ import ./rows { Rows }
 // `lowest` to `highest`.
 pub data Shift { amount: Int, lowest: Int, highest: Int }
 
+// Returns the words that follow "pass the offset", if it isn't the only one that differs.
+pub fn Shift.caveat(self) -> Str {
+  if @lowest == @highest { "" } else { " and find the others from it" }
+}
+
 // Returns none if no one argument can stand for both.
 fn combine(so_far: Shift?, next: Shift) -> Shift? {
   some(known) = so_far else return next

@@ -14,6 +14,15 @@ test "the whole report is the plain version's" (seed: u32, all_pairs: Bool) {
   expect report_of(world.input(), all_pairs) == model.expected_report(world, all_pairs)
 }
 
+// Only about one World in a hundred has a near match of three bodies, so this tries many more.
+test "the report is the plain version's for the first two thousand seeds" {
+  set_time_limit(120s)
+  for seed in 0..2000 {
+    world = World.from_seed(seed)
+    expect report_of(world.input()) == model.expected_report(world, false)
+  }
+}
+
 // No summary in a World names these fields, or depends on the size of a Pair.
 test "fields that no routine depends on change nothing" (seed: u32, offsets: List<u8>) {
   world = World.from_seed(seed)

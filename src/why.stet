@@ -1,6 +1,7 @@
 // Says whether two copies share a body, and if not, which calls lead to their difference.
 import ./bodies { Bodies }
 import ./differences
+import ./near { Finder }
 
 pub fn explain(bodies: Bodies, a: Size, b: Size) -> Text {
   copies = bodies.copies
@@ -21,5 +22,10 @@ pub fn explain(bodies: Bodies, a: Size, b: Size) -> Text {
   }
 
   text.add("  {difference.describe(copies)}\n")
+  var finder = Finder.new(bodies)
+  if finder.shift(a, b) is some(shift) {
+    text.add("  near match: pass that offset{shift.caveat()} to unite them\n")
+  }
+
   text
 }

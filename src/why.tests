@@ -16,6 +16,7 @@ test "it answers as the plain version does, for any two copies of a routine" (se
         expect answer == "{a.spelling()} and {b.spelling()} share a body\n"
       } else {
         expect answer.contains("\n  {model.describe_difference(world, a, b)}\n")
+        expect answer.contains("near match") == model.one_argument_unites(world, [a, b])
       }
     }
   }
