@@ -1,0 +1,66 @@
+# Writes a large input: awk -v kind=KIND -v n=N -f generate.awk
+
+function record(name, size, key, tag, following) {
+  print "type *" name " size 8 pointers 0"
+  print "type " name " size " size " pointers 0"
+  print "  field next *" following " at 0"
+  print "  field key u64 at " key
+  print "  field tag u64 at " tag
+}
+
+BEGIN {
+  print "type u64 size 8"
+
+  # A big project: n types in 12 layouts, each used with 200 routines that call each other.
+  if (kind == "wide") {
+    for (i = 0; i < n; i++) {
+      record("S" i, 64 + 8 * (i % 3), 8 + 8 * (i % 4), 56, "S" i)
+      print "use f0<S" i ">"
+    }
+    for (r = 0; r < 200; r++) {
+      print "routine f" r "<T> bytes 100"
+      print (r % 2 ? "  reads T.key" : r < 100 ? "  copies T" : "  reads T.tag")
+      for (c = 2 * r + 1; c <= 2 * r + 2 && c < 200; c++) print "  calls f" c "<T>"
+      print "  calls f" r "<T.next.*>"
+    }
+  }
+
+  # A chain of n routines. Only the last tells A from B, by an offset, or A from C, by two.
+  if (kind == "deep-calls") {
+    record("A", 64, 8, 40, "A"); record("B", 64, 16, 40, "B"); record("C", 64, 24, 32, "C")
+    print "use f0<A>\nuse f0<B>\nuse f0<C>"
+    for (r = 0; r < n; r++) {
+      print "routine f" r "<T> bytes 100"
+      print (r < n - 1 ? "  calls f" (r + 1) "<T>" : "  reads T.key\n  reads T.tag")
+    }
+  }
+
+  # One recursive routine on a chain of n types, of which only the last has another size.
+  if (kind == "deep-types") {
+    for (i = 0; i < n; i++) record("S" i, i < n - 1 ? 64 : 72, 8, 16, "S" (i < n - 1 ? i + 1 : i))
+    print "routine f<T> bytes 100\n  copies T\n  calls f<T.next.*>\nuse f<S0>"
+  }
+
+  # Like a visitor of syntax trees: n routines that all reach each other, used with 30 types. Just
+  # one routine reads the fields, and the types make 3 near matches of 10, and 10 of 3.
+  if (kind == "tangle") {
+    for (i = 0; i < 30; i++) {
+      record("S" i, 4096, 8 + 8 * (i % 10), 1000 + 1000 * int(i / 10), "S" i)
+      print "use f0<S" i ">"
+    }
+    for (r = 0; r < n; r++) {
+      print "routine f" r "<T> bytes 100"
+      print "  calls f" (r + 1) % n "<T>\n  calls f" (2 * r) % n "<T>\n  calls f" (3 * r) % n "<T>"
+      if (r == n - 1) print "  reads T.key\n  reads T.tag"
+    }
+  }
+
+  # n bodies that differ only in offsets. One argument unites them all, or no two of them.
+  if (kind == "all-near" || kind == "none-near") {
+    for (i = 0; i < n; i++) {
+      record("S" i, 2 * n + 16, 8 + i, kind == "all-near" ? 8 : 8 + 2 * i, "S" i)
+      print "use f<S" i ">"
+    }
+    print "routine f<T> bytes 100\n  reads T.key\n  reads T.tag"
+  }
+}

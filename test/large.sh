@@ -1,0 +1,42 @@
+#!/bin/sh
+# Runs large inputs through the built program, $PROGRAM, and checks answers worked out by hand.
+set -eu
+
+generate() { awk -v kind="$1" -v n="$2" -f "$(dirname "$0")/generate.awk" > in; }
+
+expect_line() {
+  grep -qxF -- "$1" out || { echo "missing: $1"; tail -n 1 out; exit 1; }
+}
+
+expect_near_matches() {
+  count=$(grep -c 'near match' out || true)
+  [ "$count" = "$1" ] || { echo "expected $1 near matches, but got $count"; exit 1; }
+}
+
+generate wide 10000
+"$PROGRAM" report in > out
+expect_line 'f0: 10000 copies in 12 bodies, 998800 bytes saved'
+expect_line 'f199: 10000 copies in 4 bodies, 999600 bytes saved'
+"$PROGRAM" why in 'f0<S1>' 'f0<S9997>' > out
+expect_line 'f0<S1> and f0<S9997> share a body'
+
+generate deep-calls 5000
+"$PROGRAM" report in > out
+expect_line '  1 and 2 differ 4999 calls down: the offset of T.key is 8 in f4999<A> but 16 in f4999<B>'
+expect_near_matches 5000
+
+generate deep-types 200000
+"$PROGRAM" why in 'f<S0>' 'f<S1>' > out
+expect_line '  the size of T is 64 in f<S199998> but 72 in f<S199999>'
+
+generate tangle 1000
+"$PROGRAM" report in > out
+expect_near_matches 13000
+
+generate all-near 20000
+"$PROGRAM" report in > out
+expect_near_matches 1
+
+generate none-near 5000
+"$PROGRAM" report in > out
+expect_near_matches 0
