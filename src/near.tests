@@ -1,3 +1,5 @@
+import ./bodies { Bodies }
+import ./copies { Copies }
 import ./program { Program }
 
 // Makes a type for each pair of offsets, with the fields x and y there, and uses f on each.
@@ -14,7 +16,7 @@ fn bodies_for(summary: Str, offsets: [(Int, Int)]) -> Bodies {
 fn matches_of(summary: Str, offsets: [(Int, Int)]) -> List<List<Int>> {
   bodies = bodies_for(summary, offsets)
   var finder = Finder.new(bodies)
-  finder.near_matches(bodies.leaders[..offsets.size]).map(near => copy near.members)
+  find_matches(edit finder, bodies.leaders[..offsets.size]).map(found => copy found.members)
 }
 
 const both = "reads T.x\nreads T.y"
@@ -40,19 +42,4 @@ test "the largest offsets don't overflow" {
   top = Int.max_value() - 1
   expect matches_of(both, [(0, top), (top, top), (top, 0)]) == [[0, 1], [1, 2]]
   expect matches_of(both, [(0, 0), (top, 0), (top, top)]) == [[0, 1], [0, 2], [1, 2]]
-}
-
-test "a recursion is near only if one offset serves every level" {
-  var input = "routine walk<T> bytes 1\naddresses T.key\ncalls walk<T.next.*>\n"
-  for (name, next, key) in [("Odd", "Even", 8), ("Even", "Odd", 16), ("B", "B", 0), ("C", "C", 8)] {
-    input.add("type {name} size 32\nfield key *{name} at {key}\nfield next *{next} at 24\n")
-    input.add("type *{name} size 8\nuse walk<{name}>\n")
-  }
-
-  bodies = Bodies.new(Copies.find_all(Program.parse(input)))
-  var finder = Finder.new(bodies)
-  (odd, even, b, c) = (0, 1, 2, 3)
-  expect finder.shift(b, c) == Shift { amount: 8, lowest: 0, highest: 0 }
-  expect finder.shift(c, odd) == Shift { amount: 8, lowest: 8, highest: 8 }
-  expect finder.shift(b, odd) is none and finder.shift(odd, even) is none
 }

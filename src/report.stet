@@ -3,7 +3,8 @@
 import ./bodies { Bodies }
 import ./differences
 import ./groups { Groups }
-import ./near { Finder, NearMatch }
+import ./near { NearMatch }
+import ./shifts { Finder }
 
 // One routine's bodies, each given by its leader.
 type Section { name: Str, body_bytes: Int, copy_count: Int = 0, leaders: List<u32> = [] }
@@ -23,8 +24,8 @@ pub fn write<E>(bodies: Bodies, all_pairs: Bool, add: fn([u8]) fails E) {
     add("{section.name}: {counts}, {describe_bytes(section.bytes_saved())} saved\n")
     write_bodies(bodies, section.leaders, members, add)
     write_differences(bodies, section.leaders, all_pairs, add)
-    for near in finder.near_matches(section.leaders) {
-      add(describe_near_match(bodies, section, near))
+    for found in near.find_matches(edit finder, section.leaders) {
+      add(describe_near_match(bodies, section, found))
     }
 
     add("\n")
@@ -59,17 +60,17 @@ fn write_differences<E>(bodies: Bodies, leaders: [u32], all_pairs: Bool, add: fn
 }
 
 // The argument is the offset in which the first two members differ first.
-fn describe_near_match(bodies: Bodies, section: Section, near: NearMatch) -> Text {
+fn describe_near_match(bodies: Bodies, section: Section, found: NearMatch) -> Text {
   var path = List<Int>()
-  (first, second) = (section.leaders[near.members[0]], section.leaders[near.members[1]])
+  (first, second) = (section.leaders[found.members[0]], section.leaders[found.members[1]])
   difference = differences.find(bodies, first, second, edit path)
   offset = bodies.copies.fact_values(difference.left)[difference.fact]
-  offsets = ["{offset}"] + near.shifts.map(shift => "{offset + shift.amount}")
-  numbers = near.members.map(member => "{member + 1}").join(", ")
-  saving = describe_bytes(i128(section.body_bytes) * (near.members.size - 1))
+  offsets = ["{offset}"] + found.shifts.map(shift => "{offset + shift.amount}")
+  numbers = found.members.map(member => "{member + 1}").join(", ")
+  saving = describe_bytes(i128(section.body_bytes) * (found.members.size - 1))
   place = "{difference.place(bodies.copies)} in {bodies.copies.routine(difference.left).name}"
   "  near match of {numbers}: pass the offset of {place} ({offsets.join(", ")})"
-    + "{near.shifts[0].caveat()} to save up to {saving}\n"
+    + "{found.shifts[0].caveat()} to save up to {saving}\n"
 }
 
 fn describe_depth(depth: Int) -> Text {

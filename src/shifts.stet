@@ -1,0 +1,164 @@
+// Decides whether passing one offset as an argument would unite two copies.
+//
+// That works when nothing but offsets differs, in the copies or in anything they call, and every
+// offset that differs does so by the same amount. The united body takes one of them as an argument,
+// hands it on to its callees, and finds the others at a fixed distance from it.
+import ./bodies { Bodies }
+import ./copies { Copies }
+import ./groups { Groups }
+import ./refinement { Partition }
+import ./rows { Rows }
+
+// A search that visits no more pairs than this is cheaper to repeat than to remember.
+const short_search = 32
+
+// Past this many verdicts, which take about half a gigabyte, they're all forgotten.
+const max_remembered = 1 << 23
+
+// Each offset that differs is `amount` larger in the second copy. `only` is their value in the
+// first, if they all have the same one.
+pub data Shift { amount: Int, only: Int? }
+
+// Returns the words that follow "pass the offset", if it isn't the only one that differs.
+pub fn Shift.caveat(self) -> Str {
+  if @only is none { " and find the others from it" } else { "" }
+}
+
+type Verdict = equal | near(Shift) | far
+
+// Returns the verdict on two sets of facts together. It can change a verdict at most three times.
+fn join(a: Verdict, b: Verdict) -> Verdict {
+  match (a, b) {
+    (:equal, _) => b
+    (_, :equal) => a
+    (:near(x), :near(y)) if x.amount == y.amount => {
+      :near(Shift { amount: x.amount, only: if x.only == y.only { x.only } else { none } })
+    }
+    else => :far
+  }
+}
+
+// Two bodies that are reached by the same calls, each given by its leader.
+type Pair = (u32, u32)
+
+pub type Finder {
+  bodies: read Bodies,
+  pub readonly families: List<u32>,  // It's the same for copies that differ in nothing but offsets.
+  // Between searches, each verdict covers all that its pair calls. Without them, each routine of a
+  // large recursion would search the whole of it again.
+  verdicts: Map<Pair, Verdict>,
+  // The calls between the pairs that a search adds, as positions counted from the first of them.
+  callers: List<u32> = [],
+  callees: List<u32> = [],
+  short_search: Int,
+}
+
+pub fn Finder.new(bodies: Bodies) -> Finder {
+  partition = Partition.new(labels_without_offsets(bodies.copies), bodies.copies.calls)
+  Finder { bodies, families: partition.first_members(), verdicts: Map(), short_search }
+}
+
+fn labels_without_offsets(copies: Copies) -> List<u32> {
+  var rows = Rows.new(), row = List<Int>()
+  List.filled_by(copies.count(), id => {
+    row.clear()
+    row.push(copies.routine_id(id))
+    for at, value in copies.fact_values(id) {
+      if copies.routine(id).facts.key_at(at).kind is not :offset { row.push(value) }
+    }
+
+    rows.add(row)
+  })
+}
+
+// Returns how two copies differ, if they don't share a body and one offset would unite them.
+pub fn Finder.shift(edit self, a: Int, b: Int) -> Shift? {
+  pair = (@bodies.leaders[a], @bodies.leaders[b])
+  if @families[a] != @families[b] or own_verdict(@bodies.copies, pair) is :far { return none }
+  if @verdicts.size > max_remembered { @verdicts.clear() }
+
+  first = @verdicts.size
+  root = @position(pair)
+  verdict = if root < first { @verdicts.value_at(root) } else { @search(first) }
+  if verdict is :near(shift) { shift } else { none }
+}
+
+// Returns the pair's position in `verdicts`. If it's new, its verdict covers only its own facts.
+fn Finder.position(edit self, pair: Pair) -> Int {
+  if @verdicts.position(pair) is some(known) { return known }
+  @verdicts[pair] = own_verdict(@bodies.copies, pair)
+  @verdicts.size - 1
+}
+
+// Visits all that the newest pair calls, which is at `first`, and returns its full verdict.
+fn Finder.search(edit self, first: Int) -> Verdict {
+  var overall = Verdict.equal, at = first
+  @callers.clear()
+  @callees.clear()
+  while at < @verdicts.size {
+    // Nothing that a far pair calls can change its verdict.
+    if @verdicts.value_at(at) is not :far { @add_callees(at, first) }
+    overall = join(overall, @verdicts.value_at(at))
+    at += 1
+    if at - first <= @short_search and (overall is :far or at == @verdicts.size) {
+      while @verdicts.size > first {
+        @verdicts.swap_remove(copy @verdicts.key_at(@verdicts.size - 1))
+      }
+
+      return overall
+    }
+  }
+
+  @pass_verdicts_to_callers(first)
+  overall
+}
+
+fn Finder.add_callees(edit self, caller: Int, first: Int) {
+  bodies = @bodies
+  (left, right) = @verdicts.key_at(caller)
+  right_callees = bodies.copies.calls.successors(right)
+  for slot, left_callee in bodies.copies.calls.successors(left) {
+    pair = (bodies.leaders[left_callee], bodies.leaders[right_callees[slot]])
+    if pair.0 == pair.1 { continue }
+
+    callee = @position(pair)
+    if callee < first {
+      _ = @absorb(caller, callee)
+    } else {
+      @callers.push(u32(caller - first))
+      @callees.push(u32(callee - first))
+    }
+  }
+}
+
+fn Finder.pass_verdicts_to_callers(edit self, first: Int) {
+  count = @verdicts.size - first
+  calls_to = Groups.new(@callees, count)
+  var changed = List.filled_by(count, callee => callee)
+  while changed.pop() is some(callee) {
+    for call in calls_to.members(callee) {
+      caller = Int(@callers[call])
+      if @absorb(first + caller, first + callee) { changed.push(caller) }
+    }
+  }
+}
+
+// Returns whether the callee's verdict changed the caller's.
+fn Finder.absorb(edit self, caller: Int, callee: Int) -> Bool {
+  joined = join(@verdicts.value_at(caller), @verdicts.value_at(callee))
+  replace(edit @verdicts.value_at(caller), joined) != joined
+}
+
+// The pair is in one family, so any fact that differs is an offset.
+fn own_verdict(copies: Copies, pair: Pair) -> Verdict {
+  var verdict = Verdict.equal
+  others = copies.fact_values(pair.1)
+  for at, value in copies.fact_values(pair.0) {
+    amount = others[at] - value
+    if amount != 0 {
+      verdict = join(verdict, :near(Shift { amount, only: value }))
+    }
+  }
+
+  verdict
+}

@@ -1,0 +1,39 @@
+import ./model
+import ./program { Program }
+import ./worlds { World }
+
+test "a recursion is near only if one offset serves every level" {
+  var input = "routine walk<T> bytes 1\naddresses T.key\ncalls walk<T.next.*>\n"
+  for (name, next, key) in [("Odd", "Even", 8), ("Even", "Odd", 16), ("B", "B", 0), ("C", "C", 8)] {
+    input.add("type {name} size 32\nfield key *{name} at {key}\nfield next *{next} at 24\n")
+    input.add("type *{name} size 8\nuse walk<{name}>\n")
+  }
+
+  bodies = Bodies.new(Copies.find_all(Program.parse(input)))
+  var finder = Finder.new(bodies)
+  (odd, even, b, c) = (0, 1, 2, 3)
+  expect finder.shift(b, c) == Shift { amount: 8, only: 0 }
+  expect finder.shift(c, odd) == Shift { amount: 8, only: 8 }
+  expect finder.shift(b, odd) is none and finder.shift(odd, even) is none
+}
+
+// A World is too small for a long search, so this lowers the length at which one is remembered.
+test "remembered verdicts are the same as fresh ones, and as the plain version's" {
+  set_time_limit(120s)
+  for seed in 0..1000 {
+    world = World.from_seed(seed)
+    bodies = Bodies.new(Copies.find_all(Program.parse(world.input())))
+    instances = model.all_instances(world)
+    var fresh = Finder.new(bodies), remembering = Finder.new(bodies)
+    fresh.short_search = Int.max_value()
+    remembering.short_search = seed % 4
+    for a, left in instances.first_items(30) {
+      for b, right in instances.first_items(30) {
+        if left.routine != right.routine or bodies.leaders[a] == bodies.leaders[b] { continue }
+        shift = remembering.shift(a, b)
+        expect shift == fresh.shift(a, b)
+        expect (shift is not none) == model.one_argument_unites(world, [left, right])
+      }
+    }
+  }
+}
