@@ -3,6 +3,8 @@ import ./routine { Action, Routine }
 import ./syntax { BadInput, Line, Term }
 import ./types { TypeId, Types }
 
+const byte_order_mark: [u8] = [0xef, 0xbb, 0xbf]
+
 // A copy that the rest of the program calls.
 pub data Use { routine: Int, arguments: List<TypeId>, line: Int }
 
@@ -33,7 +35,7 @@ pub fn Program.parse(input: [u8]) -> Program {
 // Passes on each line that isn't blank, after reading its first word.
 fn each_line(input: [u8], visit: fn(Str, edit Line) fails BadInput) {
   var number = 0
-  for bytes in input.split('\n') {
+  for bytes in (input.strip_prefix(byte_order_mark) else input).split('\n') {
     number += 1
     text = bytes.utf8() else fail BadInput { line: number, message: "this isn't UTF-8" }
     var line = Line.new(number, text)

@@ -42,6 +42,10 @@ test "a layout that contradicts itself is refused" {
     == "2: the field puts a pointer at 8, which A doesn't list"
 }
 
+test "a byte-order mark is skipped" {
+  expect problem(concat([[0xef, 0xbb, 0xbf], "type A size 1"])) == "accepted"
+}
+
 test "a line that can't be read is refused" {
   expect problem("\ntypo A size 1") == "2: `typo` isn't a keyword"
   expect problem("field x A at 0") == "1: `field` belongs below a `type`"
