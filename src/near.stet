@@ -34,6 +34,9 @@ pub fn find_matches(edit finder: Finder, leaders: [u32]) -> List<NearMatch> {
         matches[at].shifts.push(shift)
         unions[other].push(at)
       }
+
+      // If one argument unites the whole family, there's no other pair to try.
+      if matches.size > first_new and matches[first_new].members.size == family.size { break }
     }
   }
 

@@ -33,7 +33,7 @@ generate tangle 1000
 "$PROGRAM" report in > out
 expect_near_matches 13000
 
-generate all-near 20000
+generate all-near 100000
 "$PROGRAM" report in > out
 expect_near_matches 1
 
