@@ -12,3 +12,18 @@
 4. A near match is reported exactly when passing one offset would unite the bodies.
 5. The bytes saved are those of the copies that are no longer needed, and no copy is lost or counted twice.
 6. Input that's incomplete or contradicts itself is refused with its line number. It never gives a report, a crash or an endless run.
+
+## Other rules
+- Only copies of the same routine are merged, and each has the size that its `routine` line gives.
+- Routines are listed by the bytes that they save, and then in the input's order. One with no copies is left out.
+- Copies and bodies are in the order in which they're found: the `use` lines first, and then breadth first.
+- The difference that's shown is the fewest calls away, and of those, the first in the summaries' order.
+- An offset counts from the start of the whole object, so `T.a.b` depends only on the sum of the two offsets.
+- A type needs a layout if it's a field's type, is passed to a routine, or has its size or pointers used. So a recursion over ever larger types is an error, and `*void` needs no layout for `void`.
+- Fields may overlap, as in a union, and a layout needn't list the fields that no summary names.
+- A pointer position exists only if a layout lists it, so a pointer type that lists none is one that the collector ignores.
+- A summary's fields and types are only checked in the copies that are made of it.
+- A name can have any characters but spaces, ASCII control characters and `< > , . * #`. A parameter hides a type of the same name.
+- Types can nest 1,000 deep, and numbers go up to 2^63 - 1.
+- Only one mistake is reported, and it needn't be the first in the file.
+- `why` exits with 0 whether or not the copies can merge, and with 2 if the program has no such copy.
