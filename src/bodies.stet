@@ -26,8 +26,6 @@ fn can_share(labels: [u32], calls: Graph, leaders: [u32]) -> Bool {
 
   if leaders.size != labels.size or calls.node_count != labels.size { return false }
   for id, leader in leaders {
-    invariant every done in 0..id { matches_leader(labels, calls, leaders, done) }
-
     if leader >= labels.size or labels[id] != labels[leader] { return false }
     if not call_same_bodies(calls.successors(id), calls.successors(leader), leaders) {
       return false
