@@ -42,6 +42,19 @@ test "a layout that contradicts itself is refused" {
     == "2: the field puts a pointer at 8, which A doesn't list"
 }
 
+test "a type can't contain itself, except behind a pointer" {
+  size = each(0, 8)
+  (a, b, c) = ("type A size {size}\n", "type B size {size}\n", "type C size {size}\n")
+  expect problem("{a}field a A at 0") == "2: the field makes A contain itself"
+  expect problem("{a}field b B at 0\n{b}field a A at 0") == "2: the field makes A contain itself"
+
+  // A only holds the types that are at fault.
+  expect problem("{a}field b B at 0\n{b}field c C at 0\n{c}field b B at 0")
+    == "4: the field makes B contain itself"
+  expect problem("{a}field b B at 0\nfield c C at 0\n{b}field c C at 0\n{c}") == "accepted"
+  expect problem("{a}field a *A at 0\ntype *A size {size}") == "accepted"
+}
+
 test "a byte-order mark is skipped" {
   expect problem(concat([[0xef, 0xbb, 0xbf], "type A size 1"])) == "accepted"
 }

@@ -2,6 +2,7 @@
 //
 // A type gets its id when it's first mentioned, so layouts can come in any order and can refer to
 // each other through pointers.
+import graph { Graph }
 import ./rows { Rows }
 import ./syntax { BadInput, Line, Term }
 
@@ -112,6 +113,23 @@ pub fn Types.read_field(edit self, owner: TypeId, edit line: Line) {
 pub fn Types.check_fields(self) {
   for (owner, _), field in @fields {
     if @field_problem(owner, field) is some(message) { fail BadInput { line: field.line, message } }
+  }
+
+  @check_containment()
+}
+
+// A type that holds nothing but itself fits in itself, so the sizes don't rule that out.
+fn Types.check_containment(self) {
+  edges = @fields.map(((owner, _), field) => (Int(owner), Int(field.type_id)))
+  holds = Graph.from_edges(@entries.size, edges) else panic("there are too many fields")
+  cycles = holds.cycles()
+  for (owner, _), field in @fields {
+    if cycles[Int(owner)] is some(cycle) and cycles[Int(field.type_id)] == cycle {
+      fail BadInput {
+        line: field.line,
+        message: "the field makes {@spelling(owner)} contain itself",
+      }
+    }
   }
 }
 

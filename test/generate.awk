@@ -41,6 +41,11 @@ BEGIN {
     print "routine f<T> bytes 100\n  copies T\n  calls f<T.next.*>\nuse f<S0>"
   }
 
+  # Each of n types holds the next, and the last holds the first.
+  if (kind == "nested-ring") {
+    for (i = 0; i < n; i++) print "type S" i " size 8\n  field inner S" (i + 1) % n " at 0"
+  }
+
   # Like a visitor of syntax trees: n routines that all reach each other, used with 30 types. Just
   # one routine reads the fields, and the types make 3 near matches of 10, and 10 of 3.
   if (kind == "tangle") {

@@ -29,6 +29,12 @@ generate deep-types 200000
 "$PROGRAM" why in 'f<S0>' 'f<S1>' > out
 expect_line '  the size of T is 64 in f<S199998> but 72 in f<S199999>'
 
+generate nested-ring 200000
+code=0
+"$PROGRAM" report in 2> out || code=$?
+[ "$code" = 1 ] || { echo "expected exit code 1, but got $code"; exit 1; }
+expect_line 'share-code: line 3: the field makes S0 contain itself'
+
 generate tangle 1000
 "$PROGRAM" report in > out
 expect_near_matches 13000
