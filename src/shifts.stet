@@ -50,12 +50,14 @@ pub type Finder {
   // The calls between the pairs that a search adds, as positions counted from the first of them.
   callers: List<u32> = [],
   callees: List<u32> = [],
-  short_search: Int,
+  // Tests lower these limits.
+  short_search: Int = short_search,
+  max_remembered: Int = max_remembered,
 }
 
 pub fn Finder.new(bodies: Bodies) -> Finder {
   partition = Partition.new(labels_without_offsets(bodies.copies), bodies.copies.calls)
-  Finder { bodies, families: partition.first_members(), verdicts: Map(), short_search }
+  Finder { bodies, families: partition.first_members(), verdicts: Map() }
 }
 
 fn labels_without_offsets(copies: Copies) -> List<u32> {
@@ -75,7 +77,7 @@ fn labels_without_offsets(copies: Copies) -> List<u32> {
 pub fn Finder.shift(edit self, a: Int, b: Int) -> Shift? {
   pair = (@bodies.leaders[a], @bodies.leaders[b])
   if @families[a] != @families[b] or own_verdict(@bodies.copies, pair) is :far { return none }
-  if @verdicts.size > max_remembered { @verdicts.clear() }
+  if @verdicts.size > @max_remembered { @verdicts.clear() }
 
   first = @verdicts.size
   root = @position(pair)

@@ -17,9 +17,10 @@ test "a recursion is near only if one offset serves every level" {
   expect finder.shift(b, odd) is none and finder.shift(odd, even) is none
 }
 
-// A World is too small for a long search, so this lowers the length at which one is remembered.
-test "remembered verdicts are the same as fresh ones, and as the plain version's" {
+// A World is too small for a long search or a full memory, so this lowers both limits.
+test "verdicts are the plain version's, whether they're fresh, remembered or forgotten" {
   set_time_limit(120s)
+  var times_forgotten = 0
   for seed in 0..1000 {
     world = World.from_seed(seed)
     bodies = Bodies.new(Copies.find_all(Program.parse(world.input())))
@@ -27,13 +28,22 @@ test "remembered verdicts are the same as fresh ones, and as the plain version's
     var fresh = Finder.new(bodies), remembering = Finder.new(bodies)
     fresh.short_search = Int.max_value()
     remembering.short_search = seed % 4
+    var forgetting = Finder.new(bodies)
+    forgetting.short_search = seed % 2
+    forgetting.max_remembered = seed % 7
     for a, left in instances.first_items(30) {
       for b, right in instances.first_items(30) {
         if left.routine != right.routine or bodies.leaders[a] == bodies.leaders[b] { continue }
         shift = remembering.shift(a, b)
         expect shift == fresh.shift(a, b)
         expect (shift is not none) == model.one_argument_unites(world, [left, right])
+
+        remembered = forgetting.verdicts.size
+        expect shift == forgetting.shift(a, b)
+        if forgetting.verdicts.size < remembered { times_forgotten += 1 }
       }
     }
   }
+
+  expect times_forgotten >= 100
 }
