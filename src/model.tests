@@ -10,8 +10,12 @@ data Pair { left: Instance, right: Instance, depth: Int }
 
 // Returns the type and the offset that an operand has after some of its steps.
 fn locate(world: World, instance: Instance, operand: Operand, step_count: Int) -> (Text, Int) {
-  var name = copy instance.arguments[operand.parameter], offset = 0
-  if operand.wrapper is some(wrapper) { name = "{wrapper}<{name}>" }
+  var name = match world.summaries[instance.routine].parameters.find(operand.name) {
+    some(at) => copy instance.arguments[at]
+    none => worlds.applied(operand.name, types_of(world, instance, operand.arguments))
+  }
+
+  var offset = 0
   for step in operand.path[..step_count] {
     if step == "*" {
       name = copy name.trim_prefix("*")
@@ -24,6 +28,10 @@ fn locate(world: World, instance: Instance, operand: Operand, step_count: Int) -
   }
 
   (name, offset)
+}
+
+fn types_of(world: World, instance: Instance, operands: [Operand]) -> List<Text> {
+  operands.map(operand => locate(world, instance, operand, operand.path.size).0)
 }
 
 fn observe(world: World, instance: Instance) -> List<Observation> {
@@ -57,8 +65,7 @@ fn observe(world: World, instance: Instance) -> List<Observation> {
 
 fn callees(world: World, instance: Instance) -> List<Instance> {
   world.summaries[instance.routine].calls.map(((routine, operands)) => {
-    arguments = operands.map(operand => locate(world, instance, operand, operand.path.size).0)
-    Instance { routine, arguments }
+    Instance { routine, arguments: types_of(world, instance, operands) }
   })
 }
 
@@ -193,7 +200,7 @@ fn near_matches(world: World, leaders: [Instance], bytes: Int) -> Text {
     pair = first_difference(world, leaders[members[0]], leaders[members[1]]).0
     offsets = varying[0].map(value => "{value.numbers[0]}").join(", ")
     text.add("  near match of {members.map(at => "{at + 1}").join(", ")}: pass the offset of ")
-    text.add("{varying[0][0].place} in f{pair.left.routine} ({offsets})")
+    text.add("{varying[0][0].place} in {pair.left.routine} ({offsets})")
     if varying.any(values => values[0].numbers != varying[0][0].numbers) {
       text.add(" and find the others from it")
     }
@@ -216,7 +223,7 @@ pub fn expected_report(world: World, all_pairs: Bool) -> Text {
     if instances.is_empty() { continue }
     bodies = bodies_of(world, instances)
     saved = summary.bytes * bodies.sum(body => body.size - 1)
-    var text = "f{routine}: {counts(instances.size, bodies.size)}, {saved} bytes saved\n"
+    var text = "{routine}: {counts(instances.size, bodies.size)}, {saved} bytes saved\n"
     for at, body in bodies {
       text.add("  body {at + 1}: {body.map(instance => instance.spelling()).join(" = ")}\n")
     }

@@ -35,3 +35,38 @@ test "fields that no routine depends on change nothing" (seed: u32, offsets: Lis
 
   expect report_of(changed.input()) == report_of(world.input())
 }
+
+// If an edit to the Worlds lost one of these, the tests above would still pass.
+test "the Worlds have calls of every kind, and reports of every kind" {
+  set_time_limit(120s)
+  var counts = Map<Text, Int>()
+  for seed in 0..2000 {
+    world = World.from_seed(seed)
+    var seen = Set<Text>()
+    for instance in model.all_instances(world).filter(each => not world.roots.has(each)) {
+      seen.add("{instance.arguments.size} types")
+      for name in instance.arguments {
+        if name.starts_with("*") { seen.add("pointer") }
+        if name.starts_with("Vec<") { seen.add("built type") }
+        if name == "u32" { seen.add("fixed type") }
+        if world.shapes[name].size == 0 { seen.add("size 0") }
+      }
+    }
+
+    report = report_of(world.input())
+    for words in [
+      " = ",
+      "2 calls down",
+      "has a pointer",
+      "near match of 1, 2, ",
+      "find the others",
+    ] {
+      if report.contains(words) { seen.add(words) }
+    }
+
+    for kind in seen { counts.increment(kind) }
+  }
+
+  expect counts.size == 13
+  expect counts.filter((_, count) => count < 10).is_empty()
+}

@@ -6,7 +6,7 @@ import ./worlds { World }
 test "it answers as the plain version does, for any two copies of a routine" (seed: u32) {
   world = World.from_seed(seed)
   bodies = Bodies.new(Copies.find_all(Program.parse(world.input())))
-  instances = model.all_instances(world).filter(instance => instance.routine == 0)
+  instances = model.all_instances(world).filter(instance => instance.routine == "f0")
   for a in instances.first_items(6) {
     for b in instances.last_items(6) {
       left = bodies.copies.find(a.spelling()) else panic("{a.spelling()} is missing")
