@@ -20,6 +20,7 @@
 - The difference that's shown is the fewest calls away, and of those, the first in the summaries' order.
 - An offset counts from the start of the whole object, so `T.a.b` depends only on the sum of the two offsets.
 - A type needs a layout if it's a field's type, is passed to a routine, or has its size or pointers used. So a recursion over ever larger types is an error, and `*void` needs no layout for `void`.
+- A type that a summary names has to appear in a `type` line, if only as a part of another type's name.
 - Fields may overlap, as in a union, and a layout needn't list the fields that no summary names.
 - A type can't contain itself, directly or through other types' fields, even if its size is 0.
 - A pointer position exists only if a layout lists it, so a pointer type that lists none is one that the collector ignores.

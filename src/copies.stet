@@ -80,9 +80,8 @@ fn Copies.expand(edit self, id: Int, edit found: List<Found>, edit row: List<Int
 
   row.clear()
   row.push(routine_id)
-  for fact in routine.facts {
+  for fact, line in routine.facts {
     Found { type_id, offset } = found[fact.place]
-    line = routine.places.value_at(fact.place)
     row.push(match fact.kind {
       :offset => offset
       :size => layout_of(@program.types, type_id, line).size

@@ -72,6 +72,12 @@ test "a copy that its types don't suit is refused" {
   expect listing("{heading}use f<u33>") == "3: u33 has no layout"
 }
 
+test "a missing layout is blamed on the line that needs it, and not the first that names it" {
+  heading = "use f<*void>\nroutine f<T> bytes 1\n"
+  expect listing("{heading}addresses T.*\nmeasures T.*") == "4: in f<*void>, void has no layout"
+  expect listing("{heading}calls f<*void>\nscans void") == "4: in f<*void>, void has no layout"
+}
+
 test "a recursion over ever larger types ends with an error" {
   expect listing("routine f<T> bytes 1\ncalls f<Vec<T>>\nuse f<u32>")
     == "2: in f<Vec<u32>>, Vec<Vec<u32>> has no layout"

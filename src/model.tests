@@ -44,18 +44,17 @@ fn observe(world: World, instance: Instance) -> List<Observation> {
 
       action = if is_last { keyword[..] } else { "reads" }
       (name, offset) = locate(world, instance, operand, count)
-      shape = world.shapes[name]
       place = operand.spelling(count)
       if is_located and count > 0 and operand.path[count - 1] != "*" {
         seen.push(Observation { kind: "offset", place, numbers: [offset] })
       }
 
       if action != "addresses" and action != "scans" {
-        seen.push(Observation { kind: "size", place, numbers: [shape.size] })
+        seen.push(Observation { kind: "size", place, numbers: [world.shapes[name].size] })
       }
 
       if action != "addresses" and action != "measures" {
-        seen.push(Observation { kind: "pointers", place, numbers: shape.pointers })
+        seen.push(Observation { kind: "pointers", place, numbers: world.shapes[name].pointers })
       }
     }
   }
@@ -136,8 +135,8 @@ pub fn describe_difference(world: World, a: Instance, b: Instance) -> Text {
     return "the {left.kind} of {left.place} is {values}"
   }
 
-  var at = 0
-  while left.numbers.has(at) == right.numbers.has(at) { at += 1 }
+  lone = (left.numbers + right.numbers).filter(n => left.numbers.has(n) != right.numbers.has(n))
+  at = lone.sorted()[0]
   (yes, no) = if left.numbers.has(at) { (first, second) } else { (second, first) }
   "{left.place} has a pointer at {at} in {yes} but not in {no}"
 }
@@ -205,7 +204,7 @@ fn near_matches(world: World, leaders: [Instance], bytes: Int) -> Text {
       text.add(" and find the others from it")
     }
 
-    text.add(" to save up to {bytes * (members.size - 1)} bytes\n")
+    text.add(" to save up to {byte_count(i128(bytes) * (members.size - 1))}\n")
   }
 
   text
@@ -215,15 +214,17 @@ fn counts(copy_count: Int, body_count: Int) -> Text {
   "{copy_count.with_noun("copy", "copies")} in {body_count.with_noun("body", "bodies")}"
 }
 
+fn byte_count(count: i128) -> Text { "{count} byte{if count == 1 { "" } else { "s" }}" }
+
 pub fn expected_report(world: World, all_pairs: Bool) -> Text {
   everything = all_instances(world)
-  var sections = List<(Int, Text)>(), body_count = 0, before = 0, after = 0
+  var sections = List<(i128, Text)>(), body_count = 0, before = i128(0), after = i128(0)
   for routine, summary in world.summaries {
     instances = everything.filter(instance => instance.routine == routine)
     if instances.is_empty() { continue }
     bodies = bodies_of(world, instances)
-    saved = summary.bytes * bodies.sum(body => body.size - 1)
-    var text = "{routine}: {counts(instances.size, bodies.size)}, {saved} bytes saved\n"
+    saved = i128(summary.bytes) * bodies.sum(body => body.size - 1)
+    var text = "{routine}: {counts(instances.size, bodies.size)}, {byte_count(saved)} saved\n"
     for at, body in bodies {
       text.add("  body {at + 1}: {body.map(instance => instance.spelling()).join(" = ")}\n")
     }
@@ -233,12 +234,13 @@ pub fn expected_report(world: World, all_pairs: Bool) -> Text {
     text.add(near_matches(world, leaders, summary.bytes))
     sections.push((saved, "{text}\n"))
     body_count += bodies.size
-    before += summary.bytes * instances.size
-    after += summary.bytes * bodies.size
+    before += i128(summary.bytes) * instances.size
+    after += i128(summary.bytes) * bodies.size
   }
 
-  saved = sections.sum(section => section.0)
+  var total = i128(0)
+  for section in sections { total += section.0 }
   sections.sorted_by(section => -section.0).map(section => copy section.1).join("")
-    + "total: {counts(everything.size, body_count)}, {saved} bytes saved"
+    + "total: {counts(everything.size, body_count)}, {byte_count(total)} saved"
     + " ({before} before, {after} after)\n"
 }

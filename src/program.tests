@@ -74,7 +74,7 @@ fn facts_of(summary: Str) -> Text {
   program = Program.parse("routine f<T> bytes 1\n{summary}")
   routine = program.routines[0]
   routine.facts
-    .map(fact => "{fact.kind.name} {routine.spell(fact.place, program.types)}")
+    .map((fact, _) => "{fact.kind.name} {routine.spell(fact.place, program.types)}")
     .join(", ")
 }
 

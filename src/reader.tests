@@ -123,7 +123,7 @@ fn Tokens.statement(edit self) -> Statement? {
 
 pub fn read_input(input: [u8]) -> Reading {
   var reading = Reading { world: World {}, faults: Set() }
-  statements = reading.read_lines(input)
+  statements = reading.read_lines(input.strip_prefix("\u{feff}") else input)
   for placed in statements {
     if not reading.world.has_routine_for(placed.statement) { reading.faults.add(placed.line) }
   }

@@ -28,12 +28,12 @@ pub table Action | is_located: Bool | uses_size: Bool | uses_pointers: Bool {
   scans          | false            | false           | true
 }
 
-// Each Map gives the line that first has the place or the call.
+// Each Map gives the line that first has the place, the fact or the call.
 pub type Routine {
   pub readonly name: Text,
   pub readonly bytes: Int,
   pub readonly places: Map<Place, Int>,  // The parameters come first.
-  pub readonly facts: Set<Fact>,
+  pub readonly facts: Map<Fact, Int>,
   pub readonly calls: Map<Call, Int>,
 }
 
@@ -56,18 +56,18 @@ pub fn Routine.read_heading(edit line: Line, edit types: Types) -> Routine {
   }
 
   line.keyword("bytes")
-  Routine { name: heading.name, bytes: line.byte_count(), places, facts: Set(), calls: Map() }
+  Routine { name: heading.name, bytes: line.byte_count(), places, facts: Map(), calls: Map() }
 }
 
 pub fn Routine.add_action(edit self, action: Action, operand: Term, line: Line, edit types: Types) {
   var place = @add_root(operand, line, edit types)
   for step in operand.path {
     // To find what's behind a pointer, the routine reads the pointer.
-    if step == syntax.star and action.is_located { @add_facts(:reads, place) }
+    if step == syntax.star and action.is_located { @add_facts(:reads, place, line) }
     place = @add_step(place, step, line, edit types)
   }
 
-  @add_facts(action, place)
+  @add_facts(action, place, line)
 }
 
 // A call's arguments are only types, so naming a field in one uses no fact.
@@ -76,13 +76,18 @@ pub fn Routine.add_call(edit self, callee: Int, arguments: [Term], line: Line, e
   _ = @calls.position_or_insert(call, line.number)
 }
 
-fn Routine.add_facts(edit self, action: Action, place: PlaceId) {
+fn Routine.add_facts(edit self, action: Action, place: PlaceId, line: Line) {
   if action.is_located and @places.key_at(place) is :field(_, _) {
-    @facts.add(Fact { kind: :offset, place })
+    _ = @facts.position_or_insert(Fact { kind: :offset, place }, line.number)
   }
 
-  if action.uses_size { @facts.add(Fact { kind: :size, place }) }
-  if action.uses_pointers { @facts.add(Fact { kind: :pointers, place }) }
+  if action.uses_size {
+    _ = @facts.position_or_insert(Fact { kind: :size, place }, line.number)
+  }
+
+  if action.uses_pointers {
+    _ = @facts.position_or_insert(Fact { kind: :pointers, place }, line.number)
+  }
 }
 
 fn Routine.add_type(edit self, term: Term, line: Line, edit types: Types) -> PlaceId {

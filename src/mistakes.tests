@@ -1,0 +1,152 @@
+// Rule 6, on damaged and drawn input. The plain reader says which inputs have mistakes, and where.
+import random
+import ./bodies { Bodies }
+import ./copies { Copies }
+import ./model
+import ./program { Program }
+import ./reader
+import ./report
+import ./syntax { BadInput }
+import ./worlds { World }
+
+// Returns the message, or none if the input was rightly accepted and got the right report.
+fn check(input: [u8]) -> Text? {
+  reading = reader.read_input(input)
+  copies = Copies.find_all(Program.parse(input)) catch BadInput(bad) {
+    expect reading.faults.has(bad.line)
+    return bad.message
+  }
+
+  expect reading.faults.is_empty()
+  var output = List<u8>()
+  report.write(Bodies.new(copies), false, bytes => output.extend(bytes))
+  expect output.utf8_lossy() == model.expected_report(reading.world, false)
+  none
+}
+
+fn pick(choices: [Str], edit rng: random.Rng) -> Text { copy choices[rng.below(choices.size)] }
+
+const odd_words =
+  "0 1 7 200 9223372036854775807 9223372036854775808 -1 void *void T T.* é < > , . * #"
+
+// Changes one line, or one of its words.
+fn damage_line(input: Str, edit rng: random.Rng) -> Text {
+  var lines = input.lines().map(line => copy line)
+
+  // Most lines are layouts, and they come last.
+  at = rng.below(1 + rng.below(lines.size))
+  other = copy lines[rng.below(lines.size)]
+  match rng.below(8) {
+    0 => _ = lines.remove(at)
+    1 => lines.insert(at, other)
+    2 => lines.swap(at, rng.below(lines.size))
+    else => {
+      var words = lines[at].split(' ').map(word => copy word)
+      position = rng.below(words.size)
+
+      // The same word of a similar line often makes sense here too.
+      similar = lines.filter(line => line.starts_with(words[0]))
+      words[position] = if rng.chance(0.7) {
+        similar[rng.below(similar.size)].split(' ').get(position) else ""
+      } else {
+        pick(odd_words.words().list(), edit rng)
+      }
+
+      lines[at] = words.join(" ")
+    }
+  }
+
+  lines.join("\n")
+}
+
+fn damage_byte(input: Str, edit rng: random.Rng) -> List<u8> {
+  var bytes = copy input.bytes
+  at = rng.below(1 + rng.below(bytes.size))
+  match rng.below(4) {
+    0 => bytes.truncate(at)
+    1 => _ = bytes.remove(at)
+    2 => bytes.insert(at, " \t\r\n<>,.*#0"[rng.below(11)])
+    else => bytes[at] = u8(rng.below(256))
+  }
+
+  bytes
+}
+
+fn damaged_input(seed: Int) -> List<u8> {
+  var rng = random.new(seed), input = World.from_seed(seed).input()
+  if rng.chance(0.3) { return damage_byte(input, edit rng) }
+  for _ in 0..=rng.below(2) { input = damage_line(input, edit rng) }
+  input.into_bytes()
+}
+
+// Draws well-formed lines from so few words that they often fit together, and often clash.
+fn drawn_input(seed: Int) -> Text {
+  var rng = random.new(seed), input = ""
+  names = ["A", "B", "*A", "*void", "V<A>"]
+  for name in names {
+    if rng.chance(0.1) { continue }
+    size = pick(["8", "8", "8", "8", "16", "0", "9223372036854775807"], edit rng)
+    input.add("type {name} size {size}{if rng.chance(0.1) { " pointers 0" } else { "" }}\n")
+    if name.starts_with("*") or rng.chance(0.3) { continue }
+    offset = pick(["0", "0", "0", "0", "0", "8"], edit rng)
+    input.add("field a {pick(names, edit rng)} at {offset}\n")
+  }
+
+  operands = "T T T T.a T.a T.* T.a.* T.a.a *T V<T> V<T>.a A B.a void *void C".words().list()
+  for routine in ["f", "g"] {
+    input.add("routine {routine}<T> bytes {rng.below(3)}\n")
+    for _ in 0..rng.below(4) {
+      operand = pick(operands, edit rng)
+      keyword = pick(["calls", "calls", "reads", "addresses", "measures", "scans"], edit rng)
+      callee = pick(["f", "g"], edit rng)
+      input.add(
+        if keyword == "calls" { "calls {callee}<{operand}>\n" } else { "{keyword} {operand}\n" }
+      )
+    }
+  }
+
+  for _ in 0..=rng.below(3) { input.add("use f<{pick(names, edit rng)}>\n") }
+  input
+}
+
+test "a damaged program is refused at a line that's at fault, or is reported on" (seed: u32) {
+  _ = check(damaged_input(seed))
+}
+
+test "so is a drawn one" (seed: u32) { _ = check(drawn_input(seed)) }
+
+test "so are any bytes" (input: List<u8>) { _ = check(input) }
+
+expect check("\u{feff}") is none
+
+test "thousands of those are, and among them they have every kind of mistake" {
+  set_time_limit(120s)
+  var outcomes = List<Text>()
+  for seed in 0..3000 {
+    outcomes.push(check(damaged_input(seed)) else "accepted")
+    outcomes.push(check(drawn_input(seed)) else "accepted")
+  }
+
+  expect outcomes.count(outcome => outcome == "accepted") >= 500
+  kinds = [
+    "isn't UTF-8",
+    "isn't a keyword",
+    "isn't a number",
+    "expected the end",
+    "belongs below a `type`",
+    "belongs below a `routine`",
+    "already has a layout",
+    "already has a field",
+    "already has a summary",
+    "has no summary",
+    "has no layout",
+    "has no field",
+    "isn't a pointer",
+    "is outside",
+    "ends outside",
+    "doesn't list",
+    "contain itself",
+    " takes ",
+  ]
+  expect kinds.filter(kind => not outcomes.any(outcome => outcome.contains(kind))).is_empty()
+}
