@@ -1,6 +1,6 @@
 // Decides which copies share a body. The refinement proposes, and a small proved check decides.
 import graph { Graph }
-import ./copies { Copies }
+import ./copies { Copies, labels_are_facts }
 import ./refinement { Partition }
 
 // A body goes by its leader, which is the first of its copies.
@@ -82,7 +82,7 @@ pub spec fn reached(calls: Graph, start: Int, path: [Int]) -> Int? {
 }
 
 // Rule 1. If two copies share a body, then whatever chain of calls one can make, so can the other,
-// and the two copies that they reach have the same facts.
+// and the two copies that they reach are of one routine, and have the same values for its facts.
 pub proof fn merged_copies_agree(bodies: Bodies, a: Size, b: Size, path: [Int]) {
   require a < bodies.leaders.size, b < bodies.leaders.size, bodies.leaders[a] == bodies.leaders[b]
   claim if reached(bodies.copies.calls, a, path) is some(x) {
@@ -90,8 +90,12 @@ pub proof fn merged_copies_agree(bodies: Bodies, a: Size, b: Size, path: [Int]) 
       and 0 <= x < bodies.leaders.size
       and 0 <= y < bodies.leaders.size
       and bodies.leaders[x] == bodies.leaders[y]
-      and bodies.copies.labels[x] == bodies.copies.labels[y]
+      and bodies.copies.own_facts_agree(x, y)
   }
 
   if path.size > 0 { merged_copies_agree(bodies, a, b, path[..path.size - 1]) }
+  if reached(bodies.copies.calls, a, path) is some(x)
+      and reached(bodies.copies.calls, b, path) is some(y) {
+    labels_are_facts(bodies.copies, x, y)
+  }
 }

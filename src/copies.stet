@@ -4,6 +4,9 @@
 // Each type that's passed to a routine needs a layout. The input has only so many, so the search
 // ends even if a routine calls itself with ever larger types.
 import graph { Graph }
+import ./meaning {
+  has_callees, has_facts, is_callee, is_term, offset_at, type_at, types_at, value_of,
+}
 import ./program { Program }
 import ./routine { Routine }
 import ./rows { Rows }
@@ -14,50 +17,132 @@ import ./types { Layout, TypeId, Types }
 pub type Copies {
   pub readonly program: Program,
   pub readonly calls: Graph,  // A copy's edges are in the order of its routine's `calls`.
-  // Two copies have the same label exactly when they're of one routine and its own facts agree.
   pub readonly labels: List<u32> = [],
-  terms: Rows,      // For each copy, its routine and then its arguments.
+  pub readonly terms: Rows,  // For each copy, its routine and then its arguments.
   fact_rows: Rows,  // For each label, its routine and then the values of that routine's `facts`.
 }
+  claim @labels.size == @terms.all.size, @calls.node_count == @terms.all.size
+  // Each copy has the facts and the callees that its own types give it.
+  claim every id, label in @labels {
+    label < @fact_rows.all.size and has_facts(@program, @terms.all[id], @fact_rows.all[label])
+  }
+  claim every id, term in @terms.all {
+    has_callees(@program, term, @calls.successors(id), @terms.all)
+  }
 
 // What a place is in one copy.
 type Found { type_id: TypeId, offset: Int = 0 }
 
 pub fn Copies.find_all(take program: Program) -> Copies {
-  var copies = Copies { program, calls: Graph.new(), terms: Rows.new(), fact_rows: Rows.new() }
-  var row = List<Int>(), found = List<Found>()
-  for use in copies.program.uses {
+  var terms = terms_of_uses(program), fact_rows = Rows.new()
+  var labels = List<u32>(), calls = Graph.new()
+  var row = List<Int>(), found = List<Found>()  // These are scratch space.
+  while labels.size < terms.count() {
+    invariant labels.size <= terms.all.size and calls.node_count == labels.size
+    invariant calls.first_edge(calls.node_count) == calls.targets.size
+    invariant every id, label in labels {
+      label < fact_rows.all.size and has_facts(program, terms.all[id], fact_rows.all[label])
+    }
+
+    invariant every id in 0..labels.size {
+      has_callees(program, terms.all[id], calls.successors(id), terms.all)
+    }
+
+    id = labels.size
+    {
+      find_places(program, terms.row(id), edit found, edit row)
+      find_facts(program, terms.row(id), found, edit row)
+      labels.push(fact_rows.add(row))
+      add_callees(program, id, found, edit terms, edit calls, edit row)
+    } catch BadInput(bad) {
+      fail BadInput { line: bad.line, message: "in {spell(program, terms.row(id))}, {bad.message}" }
+    }
+  }
+
+  Copies { program, calls, labels, terms, fact_rows }
+}
+
+fn terms_of_uses(program: Program) -> Rows {
+  var terms = Rows.new(), row = List<Int>()
+  for use in program.uses {
     row = [use.routine]
     for argument in use.arguments {
-      _ = layout_of(copies.program.types, argument, use.line)
+      _ = layout_of(program.types, argument, use.line)
       row.push(Int(argument))
     }
 
-    _ = copies.terms.add(row)
+    _ = terms.add(row)
   }
 
-  while copies.count() < copies.terms.count() {
-    next = copies.count()
-    copies.expand(next, edit found, edit row) catch BadInput(bad) {
-      fail BadInput { line: bad.line, message: "in {copies.spelling(next)}, {bad.message}" }
-    }
-  }
-
-  copies
+  terms
 }
 
 pub fn Copies.count(self) -> Int { @labels.size }
 
-pub fn Copies.routine_id(self, id: Int) -> Int { @terms.row(id)[0] }
+pub fn Copies.routine_id(self, id: Int) -> Int {
+  claim 0 <= id < @labels.size and result == @routine_of(id)
+
+  @terms.row(id)[0]
+}
 
 pub fn Copies.routine(self, id: Int) -> read Routine { @program.routines[@routine_id(id)] }
 
 // Returns a value for each of the routine's `facts`. That of `pointers` is as in a Layout.
-pub fn Copies.fact_values(self, id: Int) -> [Int] { @fact_rows.row(@labels[id])[1..] }
+pub fn Copies.fact_values(self, id: Int) -> [Int] {
+  claim 0 <= id < @labels.size and result.size == @fact_count(id)
+  claim every fact, value in result { @value(id, fact) == value }
 
-pub fn Copies.spelling(self, id: Int) -> Text {
-  arguments = @terms.row(id)[1..].map(argument => copy @program.types.spelling(TypeId(argument)))
-  syntax.spell(@routine(id).name, arguments)
+  @fact_rows.row(@labels[id])[1..]
+}
+
+pub spec fn Copies.routine_of(self, id: Int) -> Int {
+  require 0 <= id < @labels.size
+  claim 0 <= result < @program.routines.size
+
+  @terms.all[id][0]
+}
+
+pub spec fn Copies.fact_count(self, id: Int) -> Int {
+  require 0 <= id < @labels.size
+
+  @program.routines[@routine_of(id)].facts.size
+}
+
+// The value that the copy's types give to its routine's fact number `fact`.
+pub spec fn Copies.value(self, id: Int, fact: Int) -> Int {
+  require 0 <= id < @labels.size, 0 <= fact < @fact_count(id)
+
+  routine = @program.routines[@routine_of(id)]
+  value_of(@program.types, routine, @terms.all[id][1..], routine.facts.key_at(fact)) else never
+}
+
+pub spec fn Copies.own_facts_agree(self, a: Int, b: Int) -> Bool {
+  0 <= a < @labels.size
+    and 0 <= b < @labels.size
+    and @routine_of(a) == @routine_of(b)
+    and every fact in 0..@fact_count(a) { @value(a, fact) == @value(b, fact) }
+}
+
+// A label stands for a routine and the values of its facts, and for nothing else.
+pub proof fn labels_are_facts(copies: Copies, a: Int, b: Int) {
+  require 0 <= a < copies.labels.size, 0 <= b < copies.labels.size
+  claim (copies.labels[a] == copies.labels[b]) == copies.own_facts_agree(a, b)
+
+  (left, right) = (copies.fact_rows.all[copies.labels[a]], copies.fact_rows.all[copies.labels[b]])
+  if copies.own_facts_agree(a, b) {
+    prove every at in 1..left.size {
+      left[at] == copies.value(a, at - 1) and right[at] == copies.value(b, at - 1)
+    }
+
+    prove left == right
+  }
+}
+
+pub fn Copies.spelling(self, id: Int) -> Text { spell(@program, @terms.row(id)) }
+
+fn spell(program: Program, term: [Int]) -> Text {
+  arguments = term[1..].map(argument => copy program.types.spelling(TypeId(argument)))
+  syntax.spell(program.routines[term[0]].name, arguments)
 }
 
 // Finds a copy by its spelling, in which spaces don't matter.
@@ -72,54 +157,132 @@ pub fn Copies.find(self, spelling: Str) -> Size? {
   none
 }
 
-// Gives the next copy its label and its calls. `found` and `row` are scratch space.
-fn Copies.expand(edit self, id: Int, edit found: List<Found>, edit row: List<Int>) {
-  routine_id = @routine_id(id)
-  routine = @program.routines[routine_id]
-  find_places(@program.types, routine, @terms.row(id)[1..], edit found, edit row)
+// Puts the copy's routine and the values of its facts in `row`.
+fn find_facts(program: Program, term: [Int], found: [Found], edit row: List<Int>) {
+  proved require has_places(program, term, found)
+  claim if succeeds { has_facts(program, term, row) }
 
+  routine = program.routines[term[0]]
   row.clear()
-  row.push(routine_id)
-  for fact, line in routine.facts {
+  row.push(term[0])
+  for at in 0..routine.facts.size {
+    invariant row.size == at + 1 and row[0] == term[0]
+    invariant every done in 0..at {
+      value_of(program.types, routine, term[1..], routine.facts.key_at(done)) == row[done + 1]
+    }
+
+    (fact, line) = (routine.facts.key_at(at), routine.facts.value_at(at))
     Found { type_id, offset } = found[fact.place]
     row.push(match fact.kind {
       :offset => offset
-      :size => layout_of(@program.types, type_id, line).size
-      :pointers => Int(layout_of(@program.types, type_id, line).pointers)
+      :size => layout_of(program.types, type_id, line).size
+      :pointers => Int(layout_of(program.types, type_id, line).pointers)
     })
   }
+}
 
-  @labels.push(@fact_rows.add(row))
+// Adds the copy's node to `calls`, and any of its callees that are new to `terms`.
+fn add_callees(
+  program: Program,
+  id: Size,
+  found: [Found],
+  edit terms: Rows,
+  edit calls: Graph,
+  edit row: List<Int>,
+) {
+  proved require id < terms.all.size and has_places(program, terms.all[id], found)
+  proved require calls.node_count == id and calls.first_edge(id) == calls.targets.size
+  claim (old terms.all).is_prefix_of(terms.all)
+  claim if succeeds {
+    calls.node_count == id + 1 and calls.first_edge(id + 1) == calls.targets.size
+  }
 
-  for call, line in routine.calls {
+  claim if succeeds {
+    every done in 0..id { calls.successors(done) == (old calls).successors(done) }
+  }
+
+  claim if succeeds {
+    has_callees(program, terms.all[id], calls.successors(id), terms.all)
+  }
+
+  routine = program.routines[terms.row(id)[0]]
+  spec arguments = terms.all[id][1..]
+  spec first = calls.targets.size
+  for slot in 0..routine.calls.size {
+    invariant (old terms.all).is_prefix_of(terms.all)
+    invariant calls.node_count == id and calls.targets.size == first + slot
+    invariant every done in 0..id + 1 { calls.first_edge(done) == (old calls).first_edge(done) }
+    invariant (old calls).targets.is_prefix_of(calls.targets)
+    invariant every done in 0..slot {
+      calls.targets[first + done] < terms.all.size
+        and is_callee(
+          program.types,
+          routine,
+          arguments,
+          routine.calls.key_at(done),
+          terms.all[calls.targets[first + done]],
+        )
+    }
+
+    call = routine.calls.key_at(slot)
     row.clear()
     row.push(call.callee)
-    for place in call.arguments {
-      _ = layout_of(@program.types, found[place].type_id, line)
+    for at, place in call.arguments {
+      invariant types_at(
+        program.types,
+        routine,
+        arguments,
+        call.arguments[..at],
+        routine.places.size,
+      ) is some(passed) and row == [call.callee] + passed
+
+      _ = layout_of(program.types, found[place].type_id, routine.calls.value_at(slot))
       row.push(Int(found[place].type_id))
     }
 
-    @calls.add(@terms.add(row))
+    calls.add(terms.add(row))
   }
 
-  @calls.end_node()
+  calls.end_node()
 }
 
-fn find_places(
-  types: Types,
-  routine: Routine,
-  arguments: [Int],
-  edit found: List<Found>,
-  edit row: List<Int>,
-) {
+spec fn is_found(types: Types, routine: Routine, arguments: [Int], found: [Found]) -> Bool {
+  every place, each in found {
+    type_at(types, routine, arguments, place) == each.type_id
+      and offset_at(types, routine, arguments, place) == each.offset
+  }
+}
+
+spec fn has_places(program: Program, term: [Int], found: [Found]) -> Bool {
+  is_term(program, term)
+    and found.size == program.routines[term[0]].places.size
+    and is_found(program.types, program.routines[term[0]], term[1..], found)
+}
+
+fn find_places(program: Program, term: [Int], edit found: List<Found>, edit row: List<Int>) {
+  claim if succeeds { has_places(program, term, found) }
+
+  types = program.types
+  routine = program.routines[term[0]]
+  arguments = term[1..]
   found.clear()
-  for place, line in routine.places {
+  for at in 0..routine.places.size {
+    invariant found.size == at and is_found(types, routine, arguments, found)
+
+    place = routine.places.key_at(at)
+    line = routine.places.value_at(at)
     next = match place {
-      :parameter(_) => Found { type_id: TypeId(arguments[found.size]) }
+      :parameter(_) => Found { type_id: TypeId(arguments[at]) }
       :applied(name, parts) => {
         row.clear()
         row.push(name)
-        for part in parts { row.push(Int(found[part].type_id)) }
+        for done, part in parts {
+          invariant types_at(types, routine, arguments, parts[..done], at) is some(known)
+            and row == [Int(name)] + known
+
+          row.push(Int(found[part].type_id))
+        }
+
         Found { type_id: types.find(row) else fail no_layout(types.spell(row), line) }
       }
       :field(base, name) => {

@@ -34,15 +34,25 @@ pub fn Types.name(self, id: NameId) -> Str { @names.key_at(id) }
 
 pub fn Types.spelling(self, id: TypeId) -> Str { @entries[id].spelling }
 
-pub fn Types.layout(self, id: TypeId) -> Layout? { @entries[id].layout }
+pub fn Types.layout(self, id: TypeId) -> Layout? {
+  claim result == @given_layout(id)
+
+  @entries[id].layout
+}
 
 pub fn Types.field(self, owner: TypeId, name: NameId) -> Field? { @fields.get((owner, name)) }
 
 // Finds the type with this name and these arguments, if the input mentions it.
-pub fn Types.find(self, row: [Int]) -> TypeId? { @terms.find(row).map(id => TypeId(id)) }
+pub fn Types.find(self, row: [Int]) -> TypeId? {
+  claim result == @with_term(row)
+
+  @terms.find(row).map(id => TypeId(id))
+}
 
 // Returns what a type points to, or none if it isn't a pointer.
 pub fn Types.target(self, id: TypeId) -> TypeId? {
+  claim result == @pointee(id)
+
   row = @terms.row(Int(id))
   if @names.key_at(row[0]) == syntax.star { TypeId(row[1]) } else { none }
 }
@@ -147,4 +157,17 @@ fn Types.field_problem(self, owner: TypeId, field: Field) -> Text? {
   }
 
   none
+}
+
+// These are `find`, `layout` and `target` for claims, which may ask about any number.
+pub spec fn Types.with_term(self, term: [Int]) -> TypeId? {
+  TypeId(try @terms.all.find_where(each => each == term))
+}
+
+pub spec fn Types.given_layout(self, id: TypeId) -> Layout? { (try @entries.get(Int(id))).layout }
+
+pub spec fn Types.pointee(self, id: TypeId) -> TypeId? {
+  [name, target, ..] = (try @terms.all.get(Int(id))) else return none
+  is_pointer = 0 <= name < @names.size and @names.key_at(name) == syntax.star
+  if is_pointer and 0 <= target <= u32.max_value() { TypeId(target) } else { none }
 }
