@@ -7,7 +7,7 @@ import graph { Graph }
 import ./meaning {
   has_callees, has_facts, is_callee, is_term, offset_at, type_at, types_at, value_of,
 }
-import ./program { Program }
+import ./program { Program, Use }
 import ./routine { Routine }
 import ./rows { Rows }
 import ./syntax { BadInput }
@@ -29,11 +29,19 @@ pub type Copies {
   claim every id, term in @terms.all {
     has_callees(@program, term, @calls.successors(id), @terms.all)
   }
+  // So no copy is lost, as long as those that the program uses are there.
+  claim has_uses(@program.uses, @terms.all)
+  // And none is there without a reason. Rows has no term twice.
+  claim every id, term in @terms.all {
+    is_used(@program.uses, term) or has_earlier_caller(@calls, id)
+  }
 
 // What a place is in one copy.
 type Found { type_id: TypeId, offset: Int = 0 }
 
 pub fn Copies.find_all(take program: Program) -> Copies {
+  claim if succeeds { identical(result.program, program) }
+
   var terms = terms_of_uses(program), fact_rows = Rows.new()
   var labels = List<u32>(), calls = Graph.new()
   var row = List<Int>(), found = List<Found>()  // These are scratch space.
@@ -46,6 +54,11 @@ pub fn Copies.find_all(take program: Program) -> Copies {
 
     invariant every id in 0..labels.size {
       has_callees(program, terms.all[id], calls.successors(id), terms.all)
+    }
+
+    invariant has_uses(program.uses, terms.all)
+    invariant every id, term in terms.all {
+      is_used(program.uses, term) or has_earlier_caller(calls, id)
     }
 
     id = labels.size
@@ -62,11 +75,37 @@ pub fn Copies.find_all(take program: Program) -> Copies {
   Copies { program, calls, labels, terms, fact_rows }
 }
 
+spec fn term_of(use: Use) -> [Int] { [use.routine] + use.arguments.map(id => Int(id)) }
+
+spec fn has_uses(uses: [Use], terms: [List<Int>]) -> Bool {
+  every use in uses { terms.has(term_of(use)) }
+}
+
+spec fn is_used(uses: [Use], term: [Int]) -> Bool {
+  any use in uses { term_of(use) == term }
+}
+
+spec fn has_earlier_caller(calls: Graph, id: Int) -> Bool {
+  any caller in 0..min(id, calls.node_count) {
+    any callee in calls.successors(caller) { callee == id }
+  }
+}
+
 fn terms_of_uses(program: Program) -> Rows {
+  claim if succeeds { has_uses(program.uses, result.all) }
+  claim if succeeds {
+    every term in result.all { is_used(program.uses, term) }
+  }
+
   var terms = Rows.new(), row = List<Int>()
-  for use in program.uses {
+  for done, use in program.uses {
+    invariant has_uses(program.uses[..done], terms.all)
+    invariant every term in terms.all { is_used(program.uses, term) }
+
     row = [use.routine]
-    for argument in use.arguments {
+    for at, argument in use.arguments {
+      invariant row == [use.routine] + use.arguments[..at].map(id => Int(id))
+
       _ = layout_of(program.types, argument, use.line)
       row.push(Int(argument))
     }
@@ -205,6 +244,10 @@ fn add_callees(
     has_callees(program, terms.all[id], calls.successors(id), terms.all)
   }
 
+  claim if succeeds {
+    every new in (old terms.all).size..terms.all.size { calls.successors(id).has(u32(new)) }
+  }
+
   routine = program.routines[terms.row(id)[0]]
   spec arguments = terms.all[id][1..]
   spec first = calls.targets.size
@@ -213,6 +256,10 @@ fn add_callees(
     invariant calls.node_count == id and calls.targets.size == first + slot
     invariant every done in 0..id + 1 { calls.first_edge(done) == (old calls).first_edge(done) }
     invariant (old calls).targets.is_prefix_of(calls.targets)
+    invariant every new in (old terms.all).size..terms.all.size {
+      calls.targets[first..].has(u32(new))
+    }
+
     invariant every done in 0..slot {
       calls.targets[first + done] < terms.all.size
         and is_callee(
