@@ -4,9 +4,18 @@
 pub data Groups { starts: List<u32>, positions: List<u32> }
 
 pub fn Groups.new(keys: [u32], key_count: Size) -> Groups {
+  claim result.starts.size == key_count + 1 and result.are_of(keys)
+
   starts = group_starts(keys, key_count)
   var next = copy starts, positions = List.filled(keys.size, u32(0))
   for position, key in keys {
+    invariant next.size == starts.size and positions.size == keys.size
+    invariant every k in 0..key_count { next[k] == starts[k] + count_before(keys, k, position) }
+    invariant every k in 0..key_count {
+      positions[starts[k]..next[k]] == positions_of(keys, k, position)
+    }
+
+    proof counts_grow(keys, key, position + 1, keys.size)
     positions[next[key]] = u32(position)
     next[key] += 1
   }
@@ -16,12 +25,84 @@ pub fn Groups.new(keys: [u32], key_count: Size) -> Groups {
 
 pub fn Groups.members(self, key: Int) -> [u32] { @positions[@starts[key]..@starts[key + 1]] }
 
+// Each position is in the group of its key, once, and in no other.
+pub spec fn Groups.are_of(self, keys: [u32]) -> Bool {
+  are_starts(@starts, keys) and @positions.size == keys.size and every key in 0..@starts.size - 1 {
+    @positions[@starts[key]..@starts[key + 1]] == positions_of(keys, key, keys.size)
+  }
+}
+
 // Returns just the `starts`, for a caller that places something other than positions.
 pub fn group_starts(keys: [u32], key_count: Size) -> List<u32> {
+  claim result.size == key_count + 1 and are_starts(result, keys)
+
   var starts = List.filled(key_count + 1, u32(0))
-  for key in keys { starts[Int(key) + 1] += 1 }
-  for key in 0..key_count { starts[key + 1] += starts[key] }
+  for done, key in keys {
+    invariant starts.size == key_count + 1 and starts[0] == 0
+    invariant every k in 0..key_count { starts[k + 1] == count_before(keys, k, done) }
+    invariant every k in keys[..done] { k < key_count }
+
+    starts[Int(key) + 1] += 1
+  }
+
+  for key in 0..key_count {
+    invariant starts.size == key_count + 1
+    invariant every k in 0..key + 1 { starts[k] == count_below(keys, k, keys.size) }
+    invariant every k in key..key_count { starts[k + 1] == count_before(keys, k, keys.size) }
+
+    starts[key + 1] += starts[key]
+  }
+
   starts
+}
+
+pub spec fn are_starts(starts: [u32], keys: [u32]) -> Bool {
+  starts.size > 0
+    and starts[0] == 0
+    and starts[starts.size - 1] == keys.size
+    and (every key in keys { key < starts.size - 1 })
+    and (every j in 0..starts.size {
+      every i in 0..j { starts[i] <= starts[j] }
+    })
+    and every key in 0..starts.size - 1 {
+      starts[key + 1] == starts[key] + count_before(keys, key, keys.size)
+    }
+}
+
+// The positions before `end` that have this key, in rising order.
+pub spec fn positions_of(keys: [u32], key: Int, end: Int) -> [u32] {
+  require 0 <= end <= keys.size <= u32.max_value()
+  claim result.size == count_before(keys, key, end)
+  claim every position in result { position < end and keys[position] == key }
+  claim every position in 0..end {
+    if keys[position] == key { result[count_before(keys, key, position)] == position }
+  }
+
+  claim every j in 0..result.size {
+    every i in 0..j { result[i] < result[j] }
+  }
+
+  if end == 0 { return [] }
+  earlier = positions_of(keys, key, end - 1)
+  if keys[end - 1] == key { earlier + [u32(end - 1)] } else { earlier }
+}
+
+pub spec fn count_before(keys: [u32], key: Int, end: Int) -> Int {
+  require 0 <= end <= keys.size
+  claim 0 <= result <= end
+
+  if end == 0 { 0 } else { count_before(keys, key, end - 1) + Int(keys[end - 1] == key) }
+}
+
+spec fn count_below(keys: [u32], key: Int, end: Int) -> Int {
+  require 0 <= end <= keys.size
+
+  if end == 0 { 0 } else { count_below(keys, key, end - 1) + Int(keys[end - 1] < key) }
+}
+
+pub proof fn counts_grow(keys: [u32], key: Int, early: Int, late: Int) {
+  require 0 <= early <= late <= keys.size
+  claim count_before(keys, key, early) <= count_before(keys, key, late)
 }
 
 test "each group has the positions of its key" (keys: List<u8>, key: u8) {
