@@ -4,6 +4,7 @@
 // Each type that's passed to a routine needs a layout. The input has only so many, so the search
 // ends even if a routine calls itself with ever larger types.
 import graph { Graph }
+import ./arrivals { is_finished }
 import ./meaning {
   has_callees, has_facts, is_callee, is_term, offset_at, type_at, types_at, value_of,
 }
@@ -21,7 +22,7 @@ pub type Copies {
   pub readonly terms: Rows,  // For each copy, its routine and then its arguments.
   fact_rows: Rows,  // For each label, its routine and then the values of that routine's `facts`.
 }
-  claim @labels.size == @terms.all.size, @calls.node_count == @terms.all.size
+  claim @labels.size == @terms.all.size, @calls.node_count == @terms.all.size, is_finished(@calls)
   // Each copy has the facts and the callees that its own types give it.
   claim every id, label in @labels {
     label < @fact_rows.all.size and has_facts(@program, @terms.all[id], @fact_rows.all[label])
@@ -47,7 +48,9 @@ pub fn Copies.find_all(take program: Program) -> Copies {
   var row = List<Int>(), found = List<Found>()  // These are scratch space.
   while labels.size < terms.count() {
     invariant labels.size <= terms.all.size and calls.node_count == labels.size
-    invariant calls.first_edge(calls.node_count) == calls.targets.size
+    invariant calls.first_edge(0) == 0 and calls.first_edge(calls.node_count) == calls.targets.size
+    invariant every id in 0..labels.size { calls.first_edge(id) <= calls.first_edge(id + 1) }
+    invariant every callee in calls.targets { callee < terms.all.size }
     invariant every id, label in labels {
       label < fact_rows.all.size and has_facts(program, terms.all[id], fact_rows.all[label])
     }
@@ -232,6 +235,8 @@ fn add_callees(
   proved require id < terms.all.size and has_places(program, terms.all[id], found)
   proved require calls.node_count == id and calls.first_edge(id) == calls.targets.size
   claim (old terms.all).is_prefix_of(terms.all)
+  claim (old calls).targets.is_prefix_of(calls.targets)
+  claim every done in 0..id + 1 { calls.first_edge(done) == (old calls).first_edge(done) }
   claim if succeeds {
     calls.node_count == id + 1 and calls.first_edge(id + 1) == calls.targets.size
   }

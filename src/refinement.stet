@@ -9,7 +9,8 @@
 // It works in rounds, so that round r splits exactly the nodes whose nearest difference is r edges
 // away.
 import graph { Graph }
-import ./groups { Groups, group_starts }
+import ./arrivals { Arrivals, is_finished }
+import ./groups { Groups }
 
 // A block's members are members[start..end], and the first `marked` of those are about to be split
 // from the rest. It was split from `parent` in `round`, unless that's 0.
@@ -17,15 +18,13 @@ type Block { start: u32, end: u32, marked: u32 = 0, parent: u32 = 0, round: u32 
 
 type Seat { block: u32, position: u32 }
 
-// An edge, seen from its target: it's the source's edge number `slot`.
-type Arrival { source: u32, slot: u32 }
-
 pub type Partition { blocks: List<Block>, members: List<u32>, seats: List<Seat> }
 
 // The labels have to count up from 0 with no gaps, and nodes with the same label need the same
 // number of edges.
 pub fn Partition.new(labels: [u32], edges: Graph) -> Partition {
   require labels.size == edges.node_count
+  proved require is_finished(edges)
 
   var partition = Partition.by_label(labels)
   partition.refine(edges)
@@ -62,7 +61,9 @@ fn Partition.by_label(labels: [u32]) -> Partition {
 }
 
 fn Partition.refine(edit self, edges: Graph) {
-  (first_arrival, arrivals) = arrivals_by_target(edges)
+  proved require is_finished(edges)
+
+  arrivals = Arrivals.new(edges)
   var sources_by_slot = List<List<u32>>(), used_slots = List<u32>(), touched = List<u32>()
   var first_new = 0, round = u32(0)
   while first_new < @blocks.size {
@@ -73,7 +74,7 @@ fn Partition.refine(edit self, edges: Graph) {
     first_new = @blocks.size
     for (start, end) in splitters {
       for node in @members[start..end] {
-        for arrival in arrivals[first_arrival[node]..first_arrival[node + 1]] {
+        for arrival in arrivals.at(node) {
           sources_by_slot.grow_to(Int(arrival.slot) + 1, [])
           edit sources = sources_by_slot[arrival.slot]
           if sources.is_empty() { used_slots.push(arrival.slot) }
@@ -121,19 +122,4 @@ fn Partition.split(edit self, parent: u32, round: u32) {
 
   for node in @members[smaller.start..smaller.end] { @seats[node].block = u32(@blocks.size) }
   @blocks.push(smaller)
-}
-
-// The edges that lead to node n are arrivals[starts[n]..starts[n + 1]].
-fn arrivals_by_target(edges: Graph) -> (List<u32>, List<Arrival>) {
-  starts = group_starts(edges.targets, edges.node_count)
-  var next = copy starts
-  var arrivals = List.filled(edges.targets.size, Arrival { source: 0, slot: 0 })
-  for source in 0..edges.node_count {
-    for slot, target in edges.successors(source) {
-      arrivals[next[target]] = Arrival { source: u32(source), slot: u32(slot) }
-      next[target] += 1
-    }
-  }
-
-  (starts, arrivals)
 }
