@@ -150,6 +150,12 @@ pub spec fn Copies.fact_count(self, id: Int) -> Int {
   @program.routines[@routine_of(id)].facts.size
 }
 
+pub spec fn Copies.is_offset(self, id: Int, fact: Int) -> Bool {
+  require 0 <= id < @labels.size, 0 <= fact < @fact_count(id)
+
+  @program.routines[@routine_of(id)].facts.key_at(fact).kind is :offset
+}
+
 // The value that the copy's types give to its routine's fact number `fact`.
 pub spec fn Copies.value(self, id: Int, fact: Int) -> Int {
   require 0 <= id < @labels.size, 0 <= fact < @fact_count(id)

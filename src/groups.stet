@@ -32,6 +32,55 @@ pub spec fn Groups.are_of(self, keys: [u32]) -> Bool {
   }
 }
 
+// The groups lie end to end, and together have every position once.
+pub proof fn is_arrangement(groups: Groups, keys: [u32]) {
+  require groups.are_of(keys)
+  claim every at, position in groups.positions {
+    position < keys.size and groups.starts[keys[position]] <= at < groups.starts[keys[position] + 1]
+  }
+
+  claim every i in 0..keys.size {
+    every j in 0..keys.size {
+      if groups.positions[i] == groups.positions[j] { i == j }
+    }
+  }
+
+  claim every position in 0..keys.size { groups.positions.has(u32(position)) }
+
+  prove every at in 0..keys.size { is_placed(groups, keys, at) } by {
+    placed_before(groups, keys, at, groups.starts.size - 1)
+  }
+
+  prove every position in 0..keys.size { groups.positions.has(u32(position)) } by {
+    key = keys[position]
+    rank = count_before(keys, key, position)
+    counts_grow(keys, key, position + 1, keys.size)
+    prove positions_of(keys, key, keys.size)[rank] == position
+    prove groups.positions[groups.starts[key] + rank] == position
+  }
+}
+
+// What's at this place is where the counting sort puts it.
+spec fn is_placed(groups: Groups, keys: [u32], at: Int) -> Bool {
+  groups.positions.get(at) is some(position)
+    and keys.get(position) is some(key)
+    and key < groups.starts.size - 1
+    and groups.starts[key] <= at < groups.starts[key + 1]
+    and at == groups.starts[key] + count_before(keys, key, position)
+}
+
+proof fn placed_before(groups: Groups, keys: [u32], at: Int, end: Int) {
+  require groups.are_of(keys), 0 <= end < groups.starts.size, 0 <= at < groups.starts[end]
+  claim is_placed(groups, keys, at)
+
+  if at < groups.starts[end - 1] {
+    placed_before(groups, keys, at, end - 1)
+  } else {
+    prove groups.positions[at]
+      == positions_of(keys, end - 1, keys.size)[at - groups.starts[end - 1]]
+  }
+}
+
 // Returns just the `starts`, for a caller that places something other than positions.
 pub fn group_starts(keys: [u32], key_count: Size) -> List<u32> {
   claim result.size == key_count + 1 and are_starts(result, keys)
@@ -73,7 +122,10 @@ pub spec fn are_starts(starts: [u32], keys: [u32]) -> Bool {
 pub spec fn positions_of(keys: [u32], key: Int, end: Int) -> [u32] {
   require 0 <= end <= keys.size <= u32.max_value()
   claim result.size == count_before(keys, key, end)
-  claim every position in result { position < end and keys[position] == key }
+  claim every rank, position in result {
+    position < end and keys[position] == key and count_before(keys, key, position) == rank
+  }
+
   claim every position in 0..end {
     if keys[position] == key { result[count_before(keys, key, position)] == position }
   }

@@ -61,16 +61,71 @@ pub fn Finder.new(bodies: Bodies) -> Finder {
 }
 
 fn labels_without_offsets(copies: Copies) -> List<u32> {
-  var rows = Rows.new(), row = List<Int>()
-  List.filled_by(copies.count(), id => {
+  claim result.size == copies.labels.size
+  claim every a in 0..result.size {
+    every b in 0..result.size {
+      (result[a] == result[b]) == differ_only_in_offsets(copies, a, b)
+    }
+  }
+
+  var rows = Rows.new(), row = List<Int>(), labels = List<u32>()
+  for id in 0..copies.count() {
+    invariant labels.size == id and every done, label in labels {
+      label < rows.all.size and is_row_without_offsets(copies, done, rows.all[label])
+    }
+
     row.clear()
     row.push(copies.routine_id(id))
     for at, value in copies.fact_values(id) {
-      if copies.routine(id).facts.key_at(at).kind is not :offset { row.push(value) }
+      invariant row.size == at + 1 and row[0] == copies.routine_of(id)
+      invariant every fact in 0..at {
+        row[fact + 1] == if copies.is_offset(id, fact) { 0 } else { copies.value(id, fact) }
+      }
+
+      row.push(if copies.routine(id).facts.key_at(at).kind is :offset { 0 } else { value })
     }
 
-    rows.add(row)
-  })
+    labels.push(rows.add(row))
+  }
+
+  prove every a in 0..labels.size {
+    every b in 0..labels.size {
+      (rows.all[labels[a]] == rows.all[labels[b]]) == differ_only_in_offsets(copies, a, b)
+    }
+  } by {
+    rows_show_differences(copies, a, b, rows.all[labels[a]], rows.all[labels[b]])
+  }
+
+  labels
+}
+
+spec fn differ_only_in_offsets(copies: Copies, a: Int, b: Int) -> Bool {
+  0 <= a < copies.labels.size
+    and 0 <= b < copies.labels.size
+    and copies.routine_of(a) == copies.routine_of(b)
+    and every fact in 0..copies.fact_count(a) {
+      copies.is_offset(a, fact) or copies.value(a, fact) == copies.value(b, fact)
+    }
+}
+
+spec fn is_row_without_offsets(copies: Copies, id: Int, row: [Int]) -> Bool {
+  0 <= id < copies.labels.size
+    and row.size == copies.fact_count(id) + 1
+    and row[0] == copies.routine_of(id)
+    and every fact in 0..copies.fact_count(id) {
+      row[fact + 1] == if copies.is_offset(id, fact) { 0 } else { copies.value(id, fact) }
+    }
+}
+
+proof fn rows_show_differences(copies: Copies, a: Int, b: Int, left: [Int], right: [Int]) {
+  require is_row_without_offsets(copies, a, left), is_row_without_offsets(copies, b, right)
+  claim (left == right) == differ_only_in_offsets(copies, a, b)
+
+  if differ_only_in_offsets(copies, a, b) {
+    prove every at in 1..left.size {
+      left[at] == if copies.is_offset(a, at - 1) { 0 } else { copies.value(b, at - 1) }
+    }
+  }
 }
 
 // Returns how two copies differ, if they don't share a body and one offset would unite them.
