@@ -10,8 +10,15 @@ pub type Bodies {
   pub readonly leaders: List<u32>,  // for each copy
 }
   claim all_match_leaders(@copies.labels, @copies.calls, @leaders)
+  claim @partition.has_reasons(@copies.labels, @copies.calls)
+  claim every id, leader in @leaders { leader <= id and @leaders[leader] == leader }
+  claim every a in 0..@leaders.size {
+    every b in 0..@leaders.size { (@leaders[a] != @leaders[b]) == @partition.are_apart(a, b) }
+  }
 
 pub fn Bodies.new(take copies: Copies) -> Bodies {
+  claim identical(result.copies, copies)
+
   partition = Partition.new(copies.labels, copies.calls)
   leaders = partition.first_members()
   if not can_share(copies.labels, copies.calls, leaders) {
@@ -97,5 +104,52 @@ pub proof fn merged_copies_agree(bodies: Bodies, a: Size, b: Size, path: [Int]) 
   if reached(bodies.copies.calls, a, path) is some(x)
       and reached(bodies.copies.calls, b, path) is some(y) {
     labels_are_facts(bodies.copies, x, y)
+  }
+}
+
+// The same chain of calls leads from these copies to two whose own facts differ.
+pub spec fn differ_after(copies: Copies, a: Int, b: Int, path: [Int]) -> Bool {
+  reached(copies.calls, a, path) is some(x)
+    and reached(copies.calls, b, path) is some(y)
+    and not copies.own_facts_agree(x, y)
+}
+
+// Rule 2. If no chain of calls shows two copies to differ in a fact that's used, they share a body.
+pub proof fn copies_that_agree_are_merged(bodies: Bodies, a: Size, b: Size) {
+  require a < bodies.leaders.size, b < bodies.leaders.size
+  require every path: List<Int> { not differ_after(bodies.copies, a, b, path) }
+  claim bodies.leaders[a] == bodies.leaders[b]
+
+  if bodies.leaders[a] != bodies.leaders[b] { follow_reasons(bodies, a, b, [], a, b) }
+}
+
+proof fn follow_reasons(bodies: Bodies, a: Int, b: Int, path: [Int], x: Int, y: Int) {
+  require reached(bodies.copies.calls, a, path) == x, reached(bodies.copies.calls, b, path) == y
+  require bodies.partition.are_apart(x, y),
+    path.size + bodies.partition.round_apart(x, y) <= u32.max_value()
+  require every slot in path { 0 <= slot <= u32.max_value() }
+  decreases bodies.partition.round_apart(x, y)
+  claim any longer: List<Int> { differ_after(bodies.copies, a, b, longer) }
+
+  calls = bodies.copies.calls
+  labels_are_facts(bodies.copies, x, y)
+  if not bodies.copies.own_facts_agree(x, y) {
+    prove differ_after(bodies.copies, a, b, path)
+    return
+  }
+
+  prove every slot: u32 {
+    if bodies.partition.is_reason(calls, x, y, slot) {
+      any longer: List<Int> { differ_after(bodies.copies, a, b, longer) }
+    }
+  } by {
+    follow_reasons(
+      bodies,
+      a,
+      b,
+      path + [Int(slot)],
+      calls.successors(x)[slot],
+      calls.successors(y)[slot],
+    )
   }
 }
