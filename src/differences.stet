@@ -1,6 +1,7 @@
 // Finds the concrete difference that keeps two copies apart.
 import ./bodies { Bodies, reached }
-import ./copies { Copies }
+import ./copies { Copies, labels_are_facts }
+import ./types { is_rising }
 
 // The copies `left` and `right` have different values for their routine's fact number `fact`. They
 // are `depth` calls below the two that were compared.
@@ -10,19 +11,26 @@ pub data Difference { left: Size, right: Size, fact: Size, depth: Size }
 // summaries' order. `path` gets the calls that lead to it, each as a position in its caller's list.
 pub fn find(bodies: Bodies, a: Size, b: Size, edit path: List<Int>) -> Difference {
   require a < bodies.leaders.size, b < bodies.leaders.size, bodies.leaders[a] != bodies.leaders[b]
+  require bodies.copies.routine_id(a) == bodies.copies.routine_id(b)
 
-  // Rule 3. The same calls really lead to both copies, and the two values really differ.
+  // Rule 3. There's always a difference. The same calls really lead to both of its copies, which
+  // are of one routine, and their types really give that routine's fact two values.
+  claim never panics
+  claim terminates
   claim result.depth == path.size
   claim reached(bodies.copies.calls, a, path) == result.left
   claim reached(bodies.copies.calls, b, path) == result.right
-  claim bodies.copies.fact_values(result.left)[result.fact]
-    != bodies.copies.fact_values(result.right)[result.fact]
+  claim result.is_real(bodies.copies)
 
   copies = bodies.copies
   var left = a, right = b
   path.clear()
   while copies.labels[left] == copies.labels[right] {
     invariant reached(copies.calls, a, path) == left and reached(copies.calls, b, path) == right
+    invariant bodies.partition.are_apart(left, right)
+      and copies.routine_of(left) == copies.routine_of(right)
+    invariant path.size + bodies.partition.round_apart(left, right) <= u32.max_value()
+    decreases bodies.partition.round_apart(left, right)
 
     slot = call_toward_difference(bodies, left, right)
     path.push(slot)
@@ -33,24 +41,49 @@ pub fn find(bodies: Bodies, a: Size, b: Size, edit path: List<Int>) -> Differenc
   Difference { left, right, fact: first_different_fact(copies, left, right), depth: path.size }
 }
 
-// The copies' own facts agree, so the difference is one call nearer to a pair of their callees.
+pub spec fn Difference.is_real(self, copies: Copies) -> Bool {
+  @left < copies.labels.size
+    and @right < copies.labels.size
+    and copies.routine_of(@left) == copies.routine_of(@right)
+    and @fact < copies.fact_count(@left)
+    and copies.value(@left, @fact) != copies.value(@right, @fact)
+}
+
+// The copies' own facts agree, so the difference is nearer to a pair of their callees.
 fn call_toward_difference(bodies: Bodies, a: Size, b: Size) -> Int {
-  distance = bodies.partition.distance_to_difference(a, b) else panic("these share a body")
+  proved require bodies.partition.are_apart(a, b)
+    and bodies.copies.labels[a] == bodies.copies.labels[b]
+  claim bodies.partition.is_reason(bodies.copies.calls, a, b, result)
+  claim never panics
+  claim terminates
+
+  distance = bodies.partition.distance_to_difference(a, b) else never
   others = bodies.copies.calls.successors(b)
   for slot, callee in bodies.copies.calls.successors(a) {
-    if bodies.partition.distance_to_difference(callee, others[slot]) == distance - 1 { return slot }
+    invariant every tried in 0..slot {
+      not bodies.partition.is_reason(bodies.copies.calls, a, b, tried)
+    }
+
+    nearer = bodies.partition.distance_to_difference(callee, others[slot]) else continue
+    if nearer < distance { return slot }
   }
 
-  panic("the refinement split copies for no reason")
+  never
 }
 
 fn first_different_fact(copies: Copies, a: Size, b: Size) -> Size {
+  proved require a < copies.labels.size, b < copies.labels.size
+  proved require copies.routine_of(a) == copies.routine_of(b), copies.labels[a] != copies.labels[b]
+  claim result < copies.fact_count(a) and copies.value(a, result) != copies.value(b, result)
+  claim never panics
+
+  proof labels_are_facts(copies, a, b)
   others = copies.fact_values(b)
   for fact, value in copies.fact_values(a) {
     if value != others[fact] { return fact }
   }
 
-  panic("copies with different labels have the same facts")
+  never
 }
 
 // Spells what the fact is about, as in "T.key".
@@ -61,6 +94,8 @@ pub fn Difference.place(self, copies: Copies) -> Text {
 
 // Returns words such as "the size of T is 8 in swap<A> but 16 in swap<B>".
 pub fn Difference.describe(self, copies: Copies) -> Text {
+  proved require @is_real(copies)
+
   types = copies.program.types
   fact = copies.routine(@left).facts.key_at(@fact)
   place = @place(copies)
@@ -82,6 +117,10 @@ pub fn Difference.describe(self, copies: Copies) -> Text {
 
 // Returns the lowest number that's in only one of two rising lists, and whether that's the left.
 fn first_lone_number(left: [Int], right: [Int]) -> (Int, Bool) {
+  proved require is_rising(left), is_rising(right), left != right
+  claim left.has(result.0) == result.1 and right.has(result.0) != result.1
+  claim never panics
+
   var at = 0
   while at < left.size and at < right.size and left[at] == right[at] { at += 1 }
   is_left = at == right.size or (at < left.size and left[at] < right[at])

@@ -83,6 +83,9 @@ pub fn Partition.first_members(self) -> List<u32> {
 // Returns how many edges two nodes have to follow in step before their labels can differ, or none
 // if they never do. A block is at most half the size of its parent, so this takes O(log nodes).
 pub fn Partition.distance_to_difference(self, a: Size, b: Size) -> Int? {
+  proved require a < @node_count(), b < @node_count()
+  claim never panics
+  claim terminates
   claim if result is some(distance) {
     @are_apart(a, b) and distance == @round_apart(a, b)
   } else {
@@ -94,6 +97,7 @@ pub fn Partition.distance_to_difference(self, a: Size, b: Size) -> Int? {
   loop {
     invariant older != newer and older < @origins.size and newer < @origins.size
     invariant round_between(@origins, older, newer) == @round_apart(a, b)
+    decreases Int(older) + Int(newer)
 
     if newer < older { swap(edit newer, edit older) }
     origin = @origins[newer]

@@ -25,6 +25,13 @@ pub type Types {
   fields: Map<(TypeId, NameId), Field>,
   pointer_sets: Rows,
 }
+  claim every positions in @pointer_sets.all { is_rising(positions) }
+
+pub spec fn is_rising(numbers: [Int]) -> Bool {
+  every j in 0..numbers.size {
+    every i in 0..j { numbers[i] < numbers[j] }
+  }
+}
 
 pub fn Types.new() -> Types {
   Types { names: Set(), terms: Rows.new(), fields: Map(), pointer_sets: Rows.new() }
