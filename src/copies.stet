@@ -150,6 +150,19 @@ pub spec fn Copies.fact_count(self, id: Int) -> Int {
   @program.routines[@routine_of(id)].facts.size
 }
 
+pub spec fn Copies.call_count(self, id: Int) -> Int {
+  require 0 <= id < @labels.size
+
+  @program.routines[@routine_of(id)].calls.size
+}
+
+pub spec fn Copies.callee(self, id: Int, slot: Int) -> Int {
+  require 0 <= id < @labels.size, 0 <= slot < @call_count(id)
+  claim 0 <= result < @labels.size
+
+  @calls.targets[@calls.first_edge(id) + slot]
+}
+
 pub spec fn Copies.is_offset(self, id: Int, fact: Int) -> Bool {
   require 0 <= id < @labels.size, 0 <= fact < @fact_count(id)
 

@@ -3,8 +3,10 @@
 // That works when nothing but offsets differs, in the copies or in anything they call, and every
 // offset that differs does so by the same amount. The united body takes one of them as an argument,
 // hands it on to its callees, and finds the others at a fixed distance from it.
+part proofs/shifts
+
 import ./bodies { Bodies }
-import ./copies { Copies }
+import ./copies { Copies, labels_are_facts }
 import ./groups { Groups }
 import ./refinement { Partition }
 import ./rows { Rows }
@@ -24,10 +26,61 @@ pub fn Shift.caveat(self) -> Str {
   if @only is none { " and find the others from it" } else { "" }
 }
 
+// What a near match means: the shift accounts for every difference, at any depth of calls.
+pub spec fn unites(copies: Copies, a: Int, b: Int, shift: Shift) -> Bool {
+  opaque
+
+  every depth: Depth { unites_down_to(copies, a, b, shift, depth.calls) }
+}
+
+spec data Depth { calls: Int }
+
+spec fn unites_down_to(copies: Copies, a: Int, b: Int, shift: Shift, depth: Int) -> Bool {
+  decreases max(depth, 0)
+
+  if not explains_own_facts(copies, a, b, shift) { return false }
+  depth <= 0 or every slot in 0..copies.call_count(a) {
+    unites_down_to(copies, copies.callee(a, slot), copies.callee(b, slot), shift, depth - 1)
+  }
+}
+
+pub spec fn explains_own_facts(copies: Copies, a: Int, b: Int, shift: Shift) -> Bool {
+  differ_only_in_offsets(copies, a, b) and every fact in 0..copies.fact_count(a) {
+    explains_values(shift, copies.value(a, fact), copies.value(b, fact))
+  }
+}
+
+spec fn explains_values(shift: Shift, left: Int, right: Int) -> Bool {
+  left == right or (right == left + shift.amount and (shift.only is none or shift.only == left))
+}
+
+spec fn differ_only_in_offsets(copies: Copies, a: Int, b: Int) -> Bool {
+  0 <= a < copies.labels.size
+    and 0 <= b < copies.labels.size
+    and copies.routine_of(a) == copies.routine_of(b)
+    and every fact in 0..copies.fact_count(a) {
+      copies.is_offset(a, fact) or copies.value(a, fact) == copies.value(b, fact)
+    }
+}
+
 type Verdict = equal | near(Shift) | far
+
+// Whether the shift accounts for the differences that this verdict sums up.
+spec fn admits(verdict: Verdict, shift: Shift) -> Bool {
+  match verdict {
+    :equal => true
+    :near(least) =>
+      least.amount == shift.amount and (shift.only is none or shift.only == least.only)
+    :far => false
+  }
+}
 
 // Returns the verdict on two sets of facts together. It can change a verdict at most three times.
 fn join(a: Verdict, b: Verdict) -> Verdict {
+  claim every shift: Shift {
+    admits(result, shift) == (admits(a, shift) and admits(b, shift))
+  }
+
   match (a, b) {
     (:equal, _) => b
     (_, :equal) => a
@@ -44,6 +97,7 @@ type Pair = (u32, u32)
 pub type Finder {
   bodies: read Bodies,
   pub readonly families: List<u32>,  // It's the same for copies that differ in nothing but offsets.
+  shapes: List<u32>,                 // The same, but for their own facts alone.
   // Between searches, each verdict covers all that its pair calls. Without them, each routine of a
   // large recursion would search the whole of it again.
   verdicts: Map<Pair, Verdict>,
@@ -54,19 +108,34 @@ pub type Finder {
   short_search: Int = short_search,
   max_remembered: Int = max_remembered,
 }
+  claim are_shapes(@bodies.copies, @shapes), @families.size == @shapes.size
+  // No near match is missed because its copies are in different families.
+  claim every a in 0..@families.size {
+    every b in 0..@families.size {
+      every shift: Shift {
+        if unites(@bodies.copies, a, b, shift) { @families[a] == @families[b] }
+      }
+    }
+  }
 
 pub fn Finder.new(bodies: Bodies) -> Finder {
-  partition = Partition.new(labels_without_offsets(bodies.copies), bodies.copies.calls)
-  Finder { bodies, families: partition.first_members(), verdicts: Map() }
+  shapes = labels_without_offsets(bodies.copies)
+  partition = Partition.new(shapes, bodies.copies.calls)
+  prove every a in 0..shapes.size {
+    every b in 0..shapes.size {
+      every shift: Shift {
+        if unites(bodies.copies, a, b, shift) { not partition.are_apart(a, b) }
+      }
+    }
+  } by {
+    united_stay_together(bodies.copies, partition, shapes, a, b, shift)
+  }
+
+  Finder { bodies, families: partition.first_members(), shapes, verdicts: Map() }
 }
 
 fn labels_without_offsets(copies: Copies) -> List<u32> {
-  claim result.size == copies.labels.size
-  claim every a in 0..result.size {
-    every b in 0..result.size {
-      (result[a] == result[b]) == differ_only_in_offsets(copies, a, b)
-    }
-  }
+  claim are_shapes(copies, result)
 
   var rows = Rows.new(), row = List<Int>(), labels = List<u32>()
   for id in 0..copies.count() {
@@ -99,39 +168,13 @@ fn labels_without_offsets(copies: Copies) -> List<u32> {
   labels
 }
 
-spec fn differ_only_in_offsets(copies: Copies, a: Int, b: Int) -> Bool {
-  0 <= a < copies.labels.size
-    and 0 <= b < copies.labels.size
-    and copies.routine_of(a) == copies.routine_of(b)
-    and every fact in 0..copies.fact_count(a) {
-      copies.is_offset(a, fact) or copies.value(a, fact) == copies.value(b, fact)
-    }
-}
-
-spec fn is_row_without_offsets(copies: Copies, id: Int, row: [Int]) -> Bool {
-  0 <= id < copies.labels.size
-    and row.size == copies.fact_count(id) + 1
-    and row[0] == copies.routine_of(id)
-    and every fact in 0..copies.fact_count(id) {
-      row[fact + 1] == if copies.is_offset(id, fact) { 0 } else { copies.value(id, fact) }
-    }
-}
-
-proof fn rows_show_differences(copies: Copies, a: Int, b: Int, left: [Int], right: [Int]) {
-  require is_row_without_offsets(copies, a, left), is_row_without_offsets(copies, b, right)
-  claim (left == right) == differ_only_in_offsets(copies, a, b)
-
-  if differ_only_in_offsets(copies, a, b) {
-    prove every at in 1..left.size {
-      left[at] == if copies.is_offset(a, at - 1) { 0 } else { copies.value(b, at - 1) }
-    }
-  }
-}
-
 // Returns how two copies differ, if they don't share a body and one offset would unite them.
 pub fn Finder.shift(edit self, a: Int, b: Int) -> Shift? {
   pair = (@bodies.leaders[a], @bodies.leaders[b])
-  if @families[a] != @families[b] or own_verdict(@bodies.copies, pair) is :far { return none }
+  if @families[a] != @families[b] or own_verdict(@bodies.copies, @shapes, pair) is :far {
+    return none
+  }
+
   if @verdicts.size > @max_remembered { @verdicts.clear() }
 
   first = @verdicts.size
@@ -143,7 +186,7 @@ pub fn Finder.shift(edit self, a: Int, b: Int) -> Shift? {
 // Returns the pair's position in `verdicts`. If it's new, its verdict covers only its own facts.
 fn Finder.position(edit self, pair: Pair) -> Int {
   if @verdicts.position(pair) is some(known) { return known }
-  @verdicts[pair] = own_verdict(@bodies.copies, pair)
+  @verdicts[pair] = own_verdict(@bodies.copies, @shapes, pair)
   @verdicts.size - 1
 }
 
@@ -206,11 +249,23 @@ fn Finder.absorb(edit self, caller: Int, callee: Int) -> Bool {
   replace(edit @verdicts.value_at(caller), joined) != joined
 }
 
-// The pair is in one family, so any fact that differs is an offset.
-fn own_verdict(copies: Copies, pair: Pair) -> Verdict {
+fn own_verdict(copies: Copies, shapes: [u32], pair: Pair) -> Verdict {
+  proved require are_shapes(copies, shapes)
+  claim every shift: Shift {
+    admits(result, shift) == explains_own_facts(copies, pair.0, pair.1, shift)
+  }
+
+  if shapes[pair.0] != shapes[pair.1] { return :far }
+
   var verdict = Verdict.equal
   others = copies.fact_values(pair.1)
   for at, value in copies.fact_values(pair.0) {
+    invariant every shift: Shift {
+      admits(verdict, shift) == every fact in 0..at {
+        explains_values(shift, copies.value(pair.0, fact), copies.value(pair.1, fact))
+      }
+    }
+
     amount = others[at] - value
     if amount != 0 {
       verdict = join(verdict, :near(Shift { amount, only: value }))
