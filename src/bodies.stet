@@ -78,6 +78,25 @@ spec fn same_bodies(callees: [u32], others: [u32], leaders: [u32]) -> Bool {
   }
 }
 
+pub proof fn one_body_agrees(bodies: Bodies, a: Int, b: Int) {
+  spec copies = bodies.copies
+
+  require 0 <= a < bodies.leaders.size,
+    0 <= b < bodies.leaders.size,
+    bodies.leaders[a] == bodies.leaders[b]
+
+  claim copies.own_facts_agree(a, b)
+  claim every slot in 0..copies.call_count(a) {
+    bodies.leaders[copies.callee(a, slot)] == bodies.leaders[copies.callee(b, slot)]
+  }
+
+  labels_are_facts(copies, a, b)
+  prove every slot in 0..copies.call_count(a) {
+    copies.callee(a, slot) == copies.calls.successors(a)[slot]
+      and copies.callee(b, slot) == copies.calls.successors(b)[slot]
+  }
+}
+
 // The copy that's running after `start` makes its call number path[0], and that callee makes its
 // call number path[1], and so on. It's none if there are no such calls.
 pub spec fn reached(calls: Graph, start: Int, path: [Int]) -> Int? {

@@ -32,6 +32,15 @@ pub spec fn Groups.are_of(self, keys: [u32]) -> Bool {
   }
 }
 
+pub proof fn members_are(groups: Groups, keys: [u32], key: Int) {
+  require groups.are_of(keys), 0 <= key < groups.starts.size - 1
+  claim groups.members(key) == positions_of(keys, key, keys.size)
+  claim every position in groups.members(key) { position < keys.size and keys[position] == key }
+  claim every position, each in keys {
+    if each == key { groups.members(key).has(u32(position)) }
+  }
+}
+
 // The groups lie end to end, and together have every position once.
 pub proof fn is_arrangement(groups: Groups, keys: [u32]) {
   require groups.are_of(keys)

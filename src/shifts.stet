@@ -5,9 +5,9 @@
 // hands it on to its callees, and finds the others at a fixed distance from it.
 part proofs/shifts
 
-import ./bodies { Bodies }
+import ./bodies { Bodies, one_body_agrees }
 import ./copies { Copies, labels_are_facts }
-import ./groups { Groups }
+import ./groups { Groups, members_are }
 import ./refinement { Partition }
 import ./rows { Rows }
 
@@ -94,31 +94,41 @@ fn join(a: Verdict, b: Verdict) -> Verdict {
 // Two bodies that are reached by the same calls, each given by its leader.
 type Pair = (u32, u32)
 
-pub type Finder {
+type Search {
   bodies: read Bodies,
-  pub readonly families: List<u32>,  // It's the same for copies that differ in nothing but offsets.
-  shapes: List<u32>,                 // The same, but for their own facts alone.
-  // Between searches, each verdict covers all that its pair calls. Without them, each routine of a
-  // large recursion would search the whole of it again.
+  shapes: List<u32>,  // It's the same for copies whose own facts differ in nothing but offsets.
   verdicts: Map<Pair, Verdict>,
   // The calls between the pairs that a search adds, as positions counted from the first of them.
   callers: List<u32> = [],
   callees: List<u32> = [],
+}
+  claim are_shapes(@bodies.copies, @shapes)
+
+pub type Finder {
+  pub readonly families: List<u32>,  // It's the same for copies that differ in nothing but offsets.
+  search: Search,
   // Tests lower these limits.
   short_search: Int = short_search,
   max_remembered: Int = max_remembered,
 }
-  claim are_shapes(@bodies.copies, @shapes), @families.size == @shapes.size
+  // Between searches, each verdict covers all that its pair calls. Without them, each routine of a
+  // large recursion would search the whole of it again.
+  claim @search.is_settled_before(@search.verdicts.size)
+  claim @families.size == @search.shapes.size
   // No near match is missed because its copies are in different families.
   claim every a in 0..@families.size {
     every b in 0..@families.size {
       every shift: Shift {
-        if unites(@bodies.copies, a, b, shift) { @families[a] == @families[b] }
+        if unites(@search.bodies.copies, a, b, shift) { @families[a] == @families[b] }
       }
     }
   }
 
+pub spec fn Finder.bodies(self) -> Bodies { @search.bodies }
+
 pub fn Finder.new(bodies: Bodies) -> Finder {
+  claim identical(result.bodies(), bodies)
+
   shapes = labels_without_offsets(bodies.copies)
   partition = Partition.new(shapes, bodies.copies.calls)
   prove every a in 0..shapes.size {
@@ -131,7 +141,7 @@ pub fn Finder.new(bodies: Bodies) -> Finder {
     united_stay_together(bodies.copies, partition, shapes, a, b, shift)
   }
 
-  Finder { bodies, families: partition.first_members(), shapes, verdicts: Map() }
+  Finder { families: partition.first_members(), search: Search { bodies, shapes, verdicts: Map() } }
 }
 
 fn labels_without_offsets(copies: Copies) -> List<u32> {
@@ -170,90 +180,183 @@ fn labels_without_offsets(copies: Copies) -> List<u32> {
 
 // Returns how two copies differ, if they don't share a body and one offset would unite them.
 pub fn Finder.shift(edit self, a: Int, b: Int) -> Shift? {
-  pair = (@bodies.leaders[a], @bodies.leaders[b])
-  if @families[a] != @families[b] or own_verdict(@bodies.copies, @shapes, pair) is :far {
+  spec bodies = old @bodies()
+  claim identical(@bodies(), bodies) and @families == old @families
+  claim 0 <= a < bodies.leaders.size and 0 <= b < bodies.leaders.size
+
+  // Rule 4, for two copies.
+  claim if result is some(shift) {
+    shift.amount != 0
+      and bodies.leaders[a] != bodies.leaders[b]
+      and unites(bodies.copies, a, b, shift)
+  }
+
+  claim every shift: Shift {
+    if bodies.leaders[a] != bodies.leaders[b] and unites(bodies.copies, a, b, shift) {
+      result is some(least) and admits(:near(least), shift)
+    }
+  }
+
+  edit search = @search
+  pair = (search.bodies.leaders[a], search.bodies.leaders[b])
+  proof leaders_stand_for_copies(bodies, a, b)
+  proof own_facts_come_first(bodies.copies, pair)
+  if @families[a] != @families[b]
+      or own_verdict(search.bodies.copies, search.shapes, pair) is :far {
     return none
   }
 
-  if @verdicts.size > @max_remembered { @verdicts.clear() }
+  if search.verdicts.size > @max_remembered { search.verdicts.clear() }
 
-  first = @verdicts.size
-  root = @position(pair)
-  verdict = if root < first { @verdicts.value_at(root) } else { @search(first) }
+  first = search.verdicts.size
+  root = search.position(pair)
+  verdict = if root < first {
+    search.verdicts.value_at(root)
+  } else {
+    search.run(first, @short_search)
+  }
+
+  prove is_exact(bodies.copies, pair, verdict)
+  proof only_one_body_needs_no_shift(bodies, a, b)
+  prove admits(verdict, Shift { amount: 0, only: none }) == (pair.0 == pair.1)
+  prove if pair.0 == pair.1 { admits(verdict, Shift { amount: 1, only: none }) }
   if verdict is :near(shift) { shift } else { none }
 }
 
 // Returns the pair's position in `verdicts`. If it's new, its verdict covers only its own facts.
-fn Finder.position(edit self, pair: Pair) -> Int {
+fn Search.position(edit self, pair: Pair) -> Int {
+  claim 0 <= result < @verdicts.size and @pair(result) == pair
+  claim if result < old @verdicts.size {
+    @entries() == old @entries()
+  } else {
+    @verdicts.size == result + 1
+      and @entries()[..result] == old @entries()
+      and is_own(@bodies.copies, pair, @verdict(result))
+  }
+
   if @verdicts.position(pair) is some(known) { return known }
   @verdicts[pair] = own_verdict(@bodies.copies, @shapes, pair)
   @verdicts.size - 1
 }
 
 // Visits all that the newest pair calls, which is at `first`, and returns its full verdict.
-fn Finder.search(edit self, first: Int) -> Verdict {
+fn Search.run(edit self, first: Size, short_size: Int) -> Verdict {
+  proved require @verdicts.size == first + 1 and @is_settled_before(first)
+  proved require is_own(@bodies.copies, @pair(first), @verdict(first))
+  claim is_exact(@bodies.copies, (old self).pair(first), result)
+  claim @is_settled_before(@verdicts.size)
+
   var overall = Verdict.equal, at = first
   @callers.clear()
   @callees.clear()
+  proof own_facts_come_first(@bodies.copies, @pair(first))
   while at < @verdicts.size {
+    invariant first <= at <= @verdicts.size and @pair(first) == (old self).pair(first)
+    invariant @is_under_way(first, at) and @sums_up(overall, first, at)
+
     // Nothing that a far pair calls can change its verdict.
     if @verdicts.value_at(at) is not :far { @add_callees(at, first) }
     overall = join(overall, @verdicts.value_at(at))
     at += 1
-    if at - first <= @short_search and (overall is :far or at == @verdicts.size) {
-      while @verdicts.size > first {
-        @verdicts.swap_remove(copy @verdicts.key_at(@verdicts.size - 1))
-      }
-
+    if at - first <= short_size and (overall is :far or at == @verdicts.size) {
+      proof if at == @verdicts.size { overall_is_exact(self, overall, first) }
+      @forget_from(first)
       return overall
     }
   }
 
+  proof overall_is_exact(self, overall, first)
   @pass_verdicts_to_callers(first)
+  proof all_are_settled(self, first)
   overall
 }
 
-fn Finder.add_callees(edit self, caller: Int, first: Int) {
+fn Search.forget_from(edit self, first: Size) {
+  proved require first <= @verdicts.size
+  claim @entries() == (old @entries())[..first]
+
+  while @verdicts.size > first {
+    invariant first <= @verdicts.size and @entries().is_prefix_of(old @entries())
+
+    @verdicts.swap_remove(copy @verdicts.key_at(@verdicts.size - 1))
+  }
+}
+
+fn Search.add_callees(edit self, caller: Size, first: Size) {
+  proved require first <= caller < @verdicts.size and @is_under_way(first, caller)
+  claim @is_under_way(first, caller + 1) and @keeps_all_but(old self, caller)
+
   bodies = @bodies
   (left, right) = @verdicts.key_at(caller)
   right_callees = bodies.copies.calls.successors(right)
   for slot, left_callee in bodies.copies.calls.successors(left) {
+    invariant @is_under_way(first, caller)
+      and @keeps_all_but(old self, caller)
+      and @has_followed(first, caller, slot)
+
     pair = (bodies.leaders[left_callee], bodies.leaders[right_callees[slot]])
+    proof pair_stands_for_call(bodies, (left, right), slot, pair)
     if pair.0 == pair.1 { continue }
 
+    spec before = self
     callee = @position(pair)
+    proof adding_keeps_search(before, self, first, caller, slot, callee)
+    spec added = self
     if callee < first {
       _ = @absorb(caller, callee)
+      proof absorbing_follows_call(added, self, first, caller, slot, callee)
     } else {
       @callers.push(u32(caller - first))
       @callees.push(u32(callee - first))
+      proof listing_follows_call(added, self, first, caller, slot, callee)
     }
   }
 }
 
-fn Finder.pass_verdicts_to_callers(edit self, first: Int) {
+fn Search.pass_verdicts_to_callers(edit self, first: Size) {
+  proved require @is_under_way(first, @verdicts.size)
+  claim @is_under_way(first, @verdicts.size)
+  claim every call in 0..@callers.size { @is_passed_on(first, call) }
+
   count = @verdicts.size - first
   calls_to = Groups.new(@callees, count)
   var changed = List.filled_by(count, callee => callee)
+  prove every each in 0..count { changed[each] == each and changed.has(each) }
   while changed.pop() is some(callee) {
-    for call in calls_to.members(callee) {
+    invariant every each in changed { 0 <= each < count }
+    invariant @verdicts.size == first + count and @is_under_way(first, first + count)
+    invariant every call, each in @callees { @is_passed_on(first, call) or changed.has(Int(each)) }
+
+    proof members_are(calls_to, @callees, callee)
+    for done, call in calls_to.members(callee) {
+      invariant every each in changed { 0 <= each < count }
+      invariant @verdicts.size == first + count and @is_under_way(first, first + count)
+      invariant every other, each in @callees {
+        @is_passed_on(first, other)
+          or changed.has(Int(each))
+          or calls_to.members(callee)[done..].has(u32(other))
+      }
+
       caller = Int(@callers[call])
+      spec before = self
       if @absorb(first + caller, first + callee) { changed.push(caller) }
+      proof passing_on_keeps_search(before, self, first, call)
     }
   }
 }
 
 // Returns whether the callee's verdict changed the caller's.
-fn Finder.absorb(edit self, caller: Int, callee: Int) -> Bool {
+fn Search.absorb(edit self, caller: Int, callee: Int) -> Bool {
+  claim @has_absorbed(old self, caller, callee)
+  claim result == (@verdict(caller) != (old self).verdict(caller))
+
   joined = join(@verdicts.value_at(caller), @verdicts.value_at(callee))
   replace(edit @verdicts.value_at(caller), joined) != joined
 }
 
 fn own_verdict(copies: Copies, shapes: [u32], pair: Pair) -> Verdict {
   proved require are_shapes(copies, shapes)
-  claim every shift: Shift {
-    admits(result, shift) == explains_own_facts(copies, pair.0, pair.1, shift)
-  }
+  claim is_own(copies, pair, result)
 
   if shapes[pair.0] != shapes[pair.1] { return :far }
 

@@ -38,9 +38,9 @@ test "verdicts are the plain version's, whether they're fresh, remembered or for
         expect shift == fresh.shift(a, b)
         expect (shift is not none) == model.one_argument_unites(world, [left, right])
 
-        remembered = forgetting.verdicts.size
+        remembered = forgetting.search.verdicts.size
         expect shift == forgetting.shift(a, b)
-        if forgetting.verdicts.size < remembered { times_forgotten += 1 }
+        if forgetting.search.verdicts.size < remembered { times_forgotten += 1 }
       }
     }
   }
