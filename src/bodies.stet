@@ -28,6 +28,13 @@ pub fn Bodies.new(take copies: Copies) -> Bodies {
   Bodies { copies, partition, leaders }
 }
 
+// Each of these copies has a body of its own.
+pub spec fn Bodies.are_distinct(self, ids: [u32]) -> Bool {
+  (every id in ids { id < @leaders.size and @leaders[id] == id }) and every j in 0..ids.size {
+    every i in 0..j { ids[i] < ids[j] }
+  }
+}
+
 fn can_share(labels: [u32], calls: Graph, leaders: [u32]) -> Bool {
   claim if result { all_match_leaders(labels, calls, leaders) }
 

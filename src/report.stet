@@ -4,24 +4,18 @@ import ./bodies { Bodies }
 import ./differences
 import ./groups { Groups }
 import ./near { NearMatch }
+import ./savings { Savings, Section }
 import ./shifts { Finder }
-
-// One routine's bodies, each given by its leader.
-type Section { name: Str, body_bytes: Int, copy_count: Int = 0, leaders: List<u32> = [] }
-
-// A routine's size can be any Int, so a total needs more bits.
-fn Section.bytes_before(self) -> i128 { i128(@body_bytes) * @copy_count }
-fn Section.bytes_after(self) -> i128 { i128(@body_bytes) * @leaders.size }
-fn Section.bytes_saved(self) -> i128 { @bytes_before() - @bytes_after() }
 
 // Each body is compared with the one before it, or with `all_pairs`, with every one before it.
 pub fn write<E>(bodies: Bodies, all_pairs: Bool, add: fn([u8]) fails E) {
   members = Groups.new(bodies.leaders, bodies.leaders.size)
-  sections = sections_of(bodies)
+  savings = Savings.new(bodies)
   var finder = Finder.new(bodies)
-  for section in sections {
+  for section in savings.sections {
+    name = bodies.copies.program.routines[section.routine].name
     counts = describe_counts(section.copy_count, section.leaders.size)
-    add("{section.name}: {counts}, {describe_bytes(section.bytes_saved())} saved\n")
+    add("{name}: {counts}, {describe_bytes(section.bytes_saved())} saved\n")
     write_bodies(bodies, section.leaders, members, add)
     write_differences(bodies, section.leaders, all_pairs, add)
     for found in near.find_matches(edit finder, section.leaders) {
@@ -31,10 +25,12 @@ pub fn write<E>(bodies: Bodies, all_pairs: Bool, add: fn([u8]) fails E) {
     add("\n")
   }
 
-  add(describe_totals(sections))
+  add(describe_totals(savings))
 }
 
 fn write_bodies<E>(bodies: Bodies, leaders: [u32], members: Groups, add: fn([u8]) fails E) {
+  proved require members.are_of(bodies.leaders)
+
   for index, leader in leaders {
     add("  body {index + 1}: ")
     for id in members.members(leader) {
@@ -81,34 +77,10 @@ fn describe_depth(depth: Int) -> Text {
   }
 }
 
-// The routines that save the most come first, and those with no copies are left out.
-fn sections_of(bodies: Bodies) -> List<Section> {
-  var sections = List<Section>()
-  for routine in bodies.copies.program.routines {
-    sections.push(Section { name: routine.name, body_bytes: routine.bytes })
-  }
-
-  for id, leader in bodies.leaders {
-    edit section = sections[bodies.copies.routine_id(id)]
-    section.copy_count += 1
-    if leader == id { section.leaders.push(leader) }
-  }
-
-  sections.retain(section => section.copy_count > 0)
-  sections.sort_by(section => -section.bytes_saved())
-  sections
-}
-
-fn describe_totals(sections: [Section]) -> Text {
-  var before: i128 = 0, after: i128 = 0
-  for section in sections {
-    before += section.bytes_before()
-    after += section.bytes_after()
-  }
-
-  copy_count = sections.sum(section => section.copy_count)
-  counts = describe_counts(copy_count, sections.sum(section => section.leaders.size))
-  "total: {counts}, {describe_bytes(before - after)} saved ({before} before, {after} after)\n"
+fn describe_totals(savings: Savings) -> Text {
+  counts = describe_counts(savings.copy_count, savings.body_count)
+  (before, saved) = (savings.bytes_before, savings.bytes_saved)
+  "total: {counts}, {describe_bytes(saved)} saved ({before} before, {before - saved} after)\n"
 }
 
 fn describe_counts(copy_count: Int, body_count: Int) -> Text {
