@@ -1,47 +1,179 @@
 // Gathers a routine's bodies into the sets that passing one offset would unite.
-import ./shifts { Finder, Shift }
+part proofs/near
+
+import ./bodies { reached }
+import ./copies { Copies }
+import ./shifts { Finder, Shift, callees_are_united, explains_own_facts, unites }
+import ./types { is_rising }
 
 // Bodies that one argument unites, as positions in a list of leaders. `shifts` has the shift from
 // the first of them to each of the others.
 pub data NearMatch { members: List<Int>, shifts: List<Shift> }
 
+type Gathering {
+  matches: List<NearMatch> = [],
+  unions: List<List<Int>>,  // for each body, its places in `matches`
+  united_with: List<Int>,   // for each body, one that it's in a match with, or -1
+}
+  claim every body, places in @unions {
+    every at in places { 0 <= at < @matches.size and @matches[at].members.has(body) }
+  }
+  claim every body, other in @united_with { other == -1 or are_together(@matches, other, body) }
+
 // Returns every largest set of these bodies that one argument unites, in order of their members.
 // Two sets can have one body in common, but no more.
 pub fn find_matches(edit finder: Finder, leaders: [u32]) -> List<NearMatch> {
-  var matches = List<NearMatch>()
-  if leaders.size < 2 { return matches }
+  spec bodies = old finder.bodies()
+  proved require bodies.are_distinct(leaders)
+  claim identical(finder.bodies(), bodies)
 
-  var unions = List.filled(leaders.size, List<Int>())  // for each body, its places in `matches`
-  var united_with = List.filled(leaders.size, -1)
+  // Rule 4. Each match is real, and any two bodies that one offset unites are in a match together.
+  claim every found in result { found.is_real(bodies.copies, leaders) }
+  claim every later in 0..leaders.size {
+    every earlier in 0..later { is_covered(bodies.copies, leaders, result, earlier, later) }
+  }
+
+  if leaders.size < 2 { return [] }
+
+  var gathering = Gathering {
+    unions: List.filled(leaders.size, List<Int>()),
+    united_with: List.filled(leaders.size, -1),
+  }
+
   positions = List.filled_by(leaders.size, at => at)
-  for _, family in positions.group_by(at => finder.families[leaders[at]]) {
-    for rank, first in family {
-      for earlier in unions[first] {
-        for member in matches[earlier].members { united_with[member] = first }
-      }
+  families = positions.group_by(at => finder.families[leaders[at]])
+  for done in 0..families.size {
+    invariant identical(finder.bodies(), bodies) and finder.families == old finder.families
+    invariant every found in gathering.matches { found.is_real(bodies.copies, leaders) }
+    invariant every each in 0..done {
+      covers(bodies.copies, leaders, gathering.matches, families.value_at(each))
+    }
 
-      first_new = matches.size
-      for other in family[rank + 1..] {
-        if united_with[other] == first { continue }
-        shift = finder.shift(leaders[first], leaders[other]) else continue
-        home = matches[first_new..].find_where(
-          each => can_join(edit finder, each, leaders, other, shift)
-        )
-        if home is none { matches.push(NearMatch { members: [first], shifts: [] }) }
+    gathering.add_family(edit finder, leaders, families.value_at(done))
+  }
 
-        at = if home is some(known) { first_new + known } else { matches.size - 1 }
-        matches[at].members.push(other)
-        matches[at].shifts.push(shift)
-        unions[other].push(at)
-      }
-
-      // If one argument unites the whole family, there's no other pair to try.
-      if matches.size > first_new and matches[first_new].members.size == family.size { break }
+  var matches = take gathering.matches
+  prove every later in 0..leaders.size {
+    every earlier in 0..later { is_covered(bodies.copies, leaders, matches, earlier, later) }
+  } by {
+    if finder.families[leaders[earlier]] == finder.families[leaders[later]] {
+      family = families[finder.families[leaders[earlier]]]
+      prove positions[earlier] == earlier and positions[later] == later
+      prove family.has(earlier) and family.has(later)
+      prove covers(bodies.copies, leaders, matches, family)
     }
   }
 
   matches.sort_by(each => (each.members[0], each.members[1]))
   matches
+}
+
+fn Gathering.add_family(edit self, edit finder: Finder, leaders: [u32], family: [Int]) {
+  spec bodies = old finder.bodies()
+  proved require bodies.are_distinct(leaders)
+    and is_rising(family)
+    and every body in family { 0 <= body < leaders.size }
+  proved require every found in @matches { found.is_real(bodies.copies, leaders) }
+  claim identical(finder.bodies(), bodies) and finder.families == old finder.families
+  claim every found in @matches { found.is_real(bodies.copies, leaders) }
+  claim keeps_unions(old @matches, @matches)
+  claim covers(bodies.copies, leaders, @matches, family)
+
+  for rank in 0..family.size {
+    invariant identical(finder.bodies(), bodies) and finder.families == old finder.families
+    invariant every found in @matches { found.is_real(bodies.copies, leaders) }
+    invariant keeps_unions(old @matches, @matches)
+    invariant every done in family[..rank] {
+      every later in family {
+        later <= done or is_covered(bodies.copies, leaders, @matches, done, later)
+      }
+    }
+
+    first_new = @matches.size
+    @add_matches_of(edit finder, leaders, family[rank], family[rank + 1..])
+
+    // If one argument unites the whole family, there's no other pair to try.
+    if @matches.size > first_new and @matches[first_new].members.size == family.size {
+      prove every body in family { @matches[first_new].members.has(body) }
+      return
+    }
+  }
+}
+
+// Adds the matches that begin with `first`.
+fn Gathering.add_matches_of(
+  edit self,
+  edit finder: Finder,
+  leaders: [u32],
+  first: Int,
+  others: [Int],
+) {
+  spec bodies = old finder.bodies()
+  spec count = old @matches.size
+  proved require bodies.are_distinct(leaders) and 0 <= first < leaders.size and is_rising(others)
+  proved require every other in others { first < other < leaders.size }
+  proved require every found in @matches { found.is_real(bodies.copies, leaders) }
+  claim identical(finder.bodies(), bodies) and finder.families == old finder.families
+  claim every found in @matches { found.is_real(bodies.copies, leaders) }
+  claim keeps_unions(old @matches, @matches)
+  claim every other in others { is_covered(bodies.copies, leaders, @matches, first, other) }
+  claim every found in @matches[count..] { found.is_among(first, others) }
+
+  for earlier in @unions[first] {
+    invariant every body, other in @united_with {
+      other == -1 or are_together(@matches, other, body)
+    }
+
+    for member in @matches[earlier].members {
+      invariant every body, other in @united_with {
+        other == -1 or are_together(@matches, other, body)
+      }
+
+      @united_with[member] = first
+    }
+  }
+
+  first_new = @matches.size
+  for done, other in others {
+    invariant identical(finder.bodies(), bodies) and finder.families == old finder.families
+    invariant every found in @matches { found.is_real(bodies.copies, leaders) }
+    invariant keeps_unions(old @matches, @matches)
+    invariant every each in others[..done] {
+      is_covered(bodies.copies, leaders, @matches, first, each)
+    }
+
+    invariant every found in @matches[first_new..] { found.is_among(first, others[..done]) }
+
+    if @united_with[other] == first { continue }
+    shift = finder.shift(leaders[first], leaders[other]) else continue
+    var at = first_new
+    while at < @matches.size {
+      invariant first_new <= at
+        and identical(finder.bodies(), bodies)
+        and finder.families == old finder.families
+
+      if can_join(edit finder, @matches[at], leaders, other, shift) { break }
+      at += 1
+    }
+
+    @join(at, first, other, shift)
+  }
+}
+
+// Adds a body to a match, which is a new one with just `first` if `at` is past the end.
+fn Gathering.join(edit self, at: Size, first: Int, other: Int, shift: Shift) {
+  spec before = old @matches
+  claim at <= before.size and @matches.size == max(before.size, at + 1)
+  claim every each, found in before { each == at or @matches[each] == found }
+  claim @matches[at].members
+    == (if at < before.size { before[at].members } else { [first] }) + [other]
+  claim @matches[at].shifts == if at < before.size { before[at].shifts + [shift] } else { [shift] }
+  claim keeps_unions(before, @matches)
+
+  if at == @matches.size { @matches.push(NearMatch { members: [first], shifts: [] }) }
+  @matches[at].members.push(other)
+  @matches[at].shifts.push(shift)
+  @unions[other].push(at)
 }
 
 // The newcomer is `shift` away from the match's first member. It has moved the same offsets as the
@@ -53,6 +185,100 @@ fn can_join(
   newcomer: Int,
   shift: Shift,
 ) -> Bool {
+  claim identical(finder.bodies(), old finder.bodies()) and finder.families == old finder.families
+  claim if result {
+    are_apart_by(
+      finder.bodies().copies,
+      leaders[near.members[1]],
+      leaders[newcomer],
+      shift.amount - near.shifts[0].amount,
+    )
+  }
+
   between = finder.shift(leaders[near.members[1]], leaders[newcomer]) else return false
   i128(near.shifts[0].amount) + between.amount == shift.amount
+}
+
+// `one_offset_unites` says what this comes to.
+pub spec fn NearMatch.is_real(self, copies: Copies, leaders: [u32]) -> Bool {
+  @shifts.size > 0
+    and @members.size == @shifts.size + 1
+    and is_rising(@members)
+    and (every member in @members { 0 <= member < leaders.size })
+    and every at, shift in @shifts {
+      shift.amount != 0
+        and unites(copies, leaders[@members[0]], leaders[@members[at + 1]], shift)
+        and (at == 0
+          or are_apart_by(
+            copies,
+            leaders[@members[1]],
+            leaders[@members[at + 1]],
+            shift.amount - @shifts[0].amount,
+          ))
+    }
+}
+
+spec fn are_apart_by(copies: Copies, a: Int, b: Int, amount: Int) -> Bool {
+  any shift: Shift { shift.amount == amount and unites(copies, a, b, shift) }
+}
+
+spec fn are_together(matches: [NearMatch], a: Int, b: Int) -> Bool {
+  any found in matches { found.members.has(a) and found.members.has(b) }
+}
+
+// If one offset unites these two bodies, some match has them both.
+pub spec fn is_covered(
+  copies: Copies,
+  leaders: [u32],
+  matches: [NearMatch],
+  a: Int,
+  b: Int,
+) -> Bool {
+  0 <= a < leaders.size
+    and 0 <= b < leaders.size
+    and (are_together(matches, a, b)
+      or every shift: Shift { not unites(copies, leaders[a], leaders[b], shift) })
+}
+
+// Rule 4, for a whole match. Wherever the same calls lead its members, a fact is either the same in
+// them all, or it's an offset that each member has moved by its own shift. So a body that's passed
+// that shift can stand in for them all.
+pub proof fn one_offset_unites(
+  copies: Copies,
+  leaders: [u32],
+  found: NearMatch,
+  at: Size,
+  path: [Int],
+) {
+  require found.is_real(copies, leaders), at < found.shifts.size
+  claim if reached(copies.calls, leaders[found.members[0]], path) is some(first) {
+    reached(copies.calls, leaders[found.members[1]], path) is some(second)
+      and reached(copies.calls, leaders[found.members[at + 1]], path) is some(other)
+      and 0 <= first < copies.labels.size
+      and 0 <= second < copies.labels.size
+      and 0 <= other < copies.labels.size
+      and copies.routine_of(second) == copies.routine_of(first)
+      and copies.routine_of(other) == copies.routine_of(first)
+      and every fact in 0..copies.fact_count(first) {
+        if copies.value(second, fact) == copies.value(first, fact) {
+          copies.value(other, fact) == copies.value(first, fact)
+        } else {
+          copies.is_offset(first, fact)
+            and copies.value(other, fact) == copies.value(first, fact) + found.shifts[at].amount
+        }
+      }
+  }
+
+  (a, b, c) = (leaders[found.members[0]], leaders[found.members[1]], leaders[found.members[at + 1]])
+  united_along(copies, a, b, found.shifts[0], path)
+  united_along(copies, a, c, found.shifts[at], path)
+  prove every shift: Shift {
+    if unites(copies, b, c, shift)
+        and reached(copies.calls, b, path) is some(x)
+        and reached(copies.calls, c, path) is some(y) {
+      explains_own_facts(copies, x, y, shift)
+    }
+  } by {
+    united_along(copies, b, c, shift, path)
+  }
 }
