@@ -10,8 +10,10 @@ pub data Difference { left: Size, right: Size, fact: Size, depth: Size }
 // Finds the difference that's the fewest calls away. Of several, it takes the first in the
 // summaries' order. `path` gets the calls that lead to it, each as a position in its caller's list.
 pub fn find(bodies: Bodies, a: Size, b: Size, edit path: List<Int>) -> Difference {
-  require a < bodies.leaders.size, b < bodies.leaders.size, bodies.leaders[a] != bodies.leaders[b]
-  require bodies.copies.routine_id(a) == bodies.copies.routine_id(b)
+  proved require a < bodies.leaders.size,
+    b < bodies.leaders.size,
+    bodies.leaders[a] != bodies.leaders[b]
+  proved require bodies.copies.routine_of(a) == bodies.copies.routine_of(b)
 
   // Rule 3. There's always a difference. The same calls really lead to both of its copies, which
   // are of one routine, and their types really give that routine's fact two values.

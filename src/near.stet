@@ -1,8 +1,9 @@
 // Gathers a routine's bodies into the sets that passing one offset would unite.
 part proofs/near
 
-import ./bodies { reached }
+import ./bodies { Bodies, reached }
 import ./copies { Copies }
+import ./differences { Difference }
 import ./shifts { Finder, Shift, callees_are_united, explains_own_facts, unites }
 import ./types { is_rising }
 
@@ -197,6 +198,42 @@ fn can_join(
 
   between = finder.shift(leaders[near.members[1]], leaders[newcomer]) else return false
   i128(near.shifts[0].amount) + between.amount == shift.amount
+}
+
+// Returns the offset to pass, which is where the first two members differ first, and its value in
+// each member. `path` gets the calls that lead to it.
+pub fn NearMatch.argument(
+  self,
+  bodies: Bodies,
+  leaders: [u32],
+  edit path: List<Int>,
+) -> (Difference, List<Int>) {
+  spec copies = bodies.copies
+  proved require bodies.are_distinct(leaders) and @is_real(copies, leaders)
+  claim result.0.is_real(copies) and copies.is_offset(result.0.left, result.0.fact)
+  claim result.1.size == @members.size
+  claim every at, member in @members {
+    reached(copies.calls, leaders[member], path) is some(id)
+      and 0 <= id < copies.labels.size
+      and copies.routine_of(id) == copies.routine_of(result.0.left)
+      and copies.value(id, result.0.fact) == result.1[at]
+  }
+
+  (first, second) = (leaders[@members[0]], leaders[@members[1]])
+  proof callees_are_united(copies, first, second, @shifts[0])
+  difference = differences.find(bodies, first, second, edit path)
+  offset = bodies.copies.fact_values(difference.left)[difference.fact]
+  proof one_offset_unites(copies, leaders, self, 0, path)
+  prove every at, shift in @shifts {
+    reached(copies.calls, leaders[@members[at + 1]], path) is some(id)
+      and 0 <= id < copies.labels.size
+      and copies.routine_of(id) == copies.routine_of(difference.left)
+      and copies.value(id, difference.fact) == offset + shift.amount
+  } by {
+    one_offset_unites(copies, leaders, self, at, path)
+  }
+
+  (difference, [offset] + @shifts.map(shift => offset + shift.amount))
 }
 
 // `one_offset_unites` says what this comes to.

@@ -43,6 +43,11 @@ fn write_bodies<E>(bodies: Bodies, leaders: [u32], members: Groups, add: fn([u8]
 }
 
 fn write_differences<E>(bodies: Bodies, leaders: [u32], all_pairs: Bool, add: fn([u8]) fails E) {
+  proved require bodies.are_distinct(leaders)
+  proved require every leader in leaders {
+    bodies.copies.routine_of(leader) == bodies.copies.routine_of(leaders[0])
+  }
+
   var path = List<Int>()
   for later in 1..leaders.size {
     for earlier in (if all_pairs { 0 } else { later - 1 })..later {
@@ -55,13 +60,13 @@ fn write_differences<E>(bodies: Bodies, leaders: [u32], all_pairs: Bool, add: fn
   }
 }
 
-// The argument is the offset in which the first two members differ first.
 fn describe_near_match(bodies: Bodies, section: Section, found: NearMatch) -> Text {
+  proved require bodies.are_distinct(section.leaders)
+    and found.is_real(bodies.copies, section.leaders)
+
   var path = List<Int>()
-  (first, second) = (section.leaders[found.members[0]], section.leaders[found.members[1]])
-  difference = differences.find(bodies, first, second, edit path)
-  offset = bodies.copies.fact_values(difference.left)[difference.fact]
-  offsets = ["{offset}"] + found.shifts.map(shift => "{offset + shift.amount}")
+  (difference, values) = found.argument(bodies, section.leaders, edit path)
+  offsets = values.map(value => "{value}")
   numbers = found.members.map(member => "{member + 1}").join(", ")
   saving = describe_bytes(i128(section.body_bytes) * (found.members.size - 1))
   place = "{difference.place(bodies.copies)} in {bodies.copies.routine(difference.left).name}"
