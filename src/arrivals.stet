@@ -65,26 +65,16 @@ pub fn Arrivals.new(graph: Graph) -> Arrivals {
   starts = group_starts(graph.targets, graph.node_count)
   var next = copy starts, edges = List.filled(graph.targets.size, Arrival { source: 0, slot: 0 })
   for source in 0..graph.node_count {
-    invariant next.size == starts.size and edges.size == graph.targets.size
-    invariant every k in 0..graph.node_count {
-      next[k] == starts[k] + count_before(graph.targets, k, graph.first_edge(source))
-    }
-
-    invariant lists_edges(edges, starts, next, graph, graph.first_edge(source))
-
     for slot, target in graph.successors(source) {
       spec edge = graph.first_edge(source) + slot
 
-      invariant next.size == starts.size and edges.size == graph.targets.size
       invariant every k in 0..graph.node_count {
         next[k] == starts[k] + count_before(graph.targets, k, edge)
       }
 
       invariant lists_edges(edges, starts, next, graph, edge)
 
-      prove every k in 0..graph.node_count { next[k] <= starts[k + 1] } by {
-        counts_grow(graph.targets, k, edge, graph.targets.size)
-      }
+      prove every k in 0..graph.node_count { next[k] <= starts[k + 1] }
 
       proof counts_grow(graph.targets, target, edge + 1, graph.targets.size)
       edges[next[target]] = Arrival { source: u32(source), slot: u32(slot) }

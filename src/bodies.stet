@@ -98,10 +98,6 @@ pub proof fn one_body_agrees(bodies: Bodies, a: Int, b: Int) {
   }
 
   labels_are_facts(copies, a, b)
-  prove every slot in 0..copies.call_count(a) {
-    copies.callee(a, slot) == copies.calls.successors(a)[slot]
-      and copies.callee(b, slot) == copies.calls.successors(b)[slot]
-  }
 }
 
 // The copy that's running after `start` makes its call number path[0], and that callee makes its
@@ -159,10 +155,7 @@ proof fn follow_reasons(bodies: Bodies, a: Int, b: Int, path: [Int], x: Int, y: 
 
   calls = bodies.copies.calls
   labels_are_facts(bodies.copies, x, y)
-  if not bodies.copies.own_facts_agree(x, y) {
-    prove differ_after(bodies.copies, a, b, path)
-    return
-  }
+  if not bodies.copies.own_facts_agree(x, y) { return }
 
   prove every slot: u32 {
     if bodies.partition.is_reason(calls, x, y, slot) {

@@ -51,6 +51,8 @@ pub fn Copies.find_all(take program: Program) -> Copies {
     invariant calls.first_edge(0) == 0 and calls.first_edge(calls.node_count) == calls.targets.size
     invariant every id in 0..labels.size { calls.first_edge(id) <= calls.first_edge(id + 1) }
     invariant every callee in calls.targets { callee < terms.all.size }
+
+    // The copies that have a label are finished, and the rest of `terms` are waiting their turn.
     invariant every id, label in labels {
       label < fact_rows.all.size and has_facts(program, terms.all[id], fact_rows.all[label])
     }
@@ -101,10 +103,7 @@ fn terms_of_uses(program: Program) -> Rows {
   }
 
   var terms = Rows.new(), row = List<Int>()
-  for done, use in program.uses {
-    invariant has_uses(program.uses[..done], terms.all)
-    invariant every term in terms.all { is_used(program.uses, term) }
-
+  for use in program.uses {
     row = [use.routine]
     for at, argument in use.arguments {
       invariant row == [use.routine] + use.arguments[..at].map(id => Int(id))
@@ -190,13 +189,7 @@ pub proof fn labels_are_facts(copies: Copies, a: Int, b: Int) {
   claim (copies.labels[a] == copies.labels[b]) == copies.own_facts_agree(a, b)
 
   (left, right) = (copies.fact_rows.all[copies.labels[a]], copies.fact_rows.all[copies.labels[b]])
-  if copies.own_facts_agree(a, b) {
-    prove every at in 1..left.size {
-      left[at] == copies.value(a, at - 1) and right[at] == copies.value(b, at - 1)
-    }
-
-    prove left == right
-  }
+  if copies.own_facts_agree(a, b) { prove left == right }
 }
 
 pub fn Copies.spelling(self, id: Int) -> Text { spell(@program, @terms.row(id)) }
@@ -227,11 +220,6 @@ fn find_facts(program: Program, term: [Int], found: [Found], edit row: List<Int>
   row.clear()
   row.push(term[0])
   for at in 0..routine.facts.size {
-    invariant row.size == at + 1 and row[0] == term[0]
-    invariant every done in 0..at {
-      value_of(program.types, routine, term[1..], routine.facts.key_at(done)) == row[done + 1]
-    }
-
     (fact, line) = (routine.facts.key_at(at), routine.facts.value_at(at))
     Found { type_id, offset } = found[fact.place]
     row.push(match fact.kind {
@@ -276,13 +264,7 @@ fn add_callees(
   spec arguments = terms.all[id][1..]
   spec first = calls.targets.size
   for slot in 0..routine.calls.size {
-    invariant (old terms.all).is_prefix_of(terms.all)
     invariant calls.node_count == id and calls.targets.size == first + slot
-    invariant every done in 0..id + 1 { calls.first_edge(done) == (old calls).first_edge(done) }
-    invariant (old calls).targets.is_prefix_of(calls.targets)
-    invariant every new in (old terms.all).size..terms.all.size {
-      calls.targets[first..].has(u32(new))
-    }
 
     invariant every done in 0..slot {
       calls.targets[first + done] < terms.all.size

@@ -9,8 +9,6 @@ pub fn Groups.new(keys: [u32], key_count: Size) -> Groups {
   starts = group_starts(keys, key_count)
   var next = copy starts, positions = List.filled(keys.size, u32(0))
   for position, key in keys {
-    invariant next.size == starts.size and positions.size == keys.size
-    invariant every k in 0..key_count { next[k] == starts[k] + count_before(keys, k, position) }
     invariant every k in 0..key_count {
       positions[starts[k]..next[k]] == positions_of(keys, k, position)
     }
@@ -62,10 +60,7 @@ pub proof fn is_arrangement(groups: Groups, keys: [u32]) {
 
   prove every position in 0..keys.size { groups.positions.has(u32(position)) } by {
     key = keys[position]
-    rank = count_before(keys, key, position)
     counts_grow(keys, key, position + 1, keys.size)
-    prove positions_of(keys, key, keys.size)[rank] == position
-    prove groups.positions[groups.starts[key] + rank] == position
   }
 }
 
@@ -82,12 +77,7 @@ proof fn placed_before(groups: Groups, keys: [u32], at: Int, end: Int) {
   require groups.are_of(keys), 0 <= end < groups.starts.size, 0 <= at < groups.starts[end]
   claim is_placed(groups, keys, at)
 
-  if at < groups.starts[end - 1] {
-    placed_before(groups, keys, at, end - 1)
-  } else {
-    prove groups.positions[at]
-      == positions_of(keys, end - 1, keys.size)[at - groups.starts[end - 1]]
-  }
+  if at < groups.starts[end - 1] { placed_before(groups, keys, at, end - 1) }
 }
 
 // Returns just the `starts`, for a caller that places something other than positions.
@@ -97,14 +87,12 @@ pub fn group_starts(keys: [u32], key_count: Size) -> List<u32> {
   var starts = List.filled(key_count + 1, u32(0))
   for done, key in keys {
     invariant starts.size == key_count + 1 and starts[0] == 0
-    invariant every k in 0..key_count { starts[k + 1] == count_before(keys, k, done) }
     invariant every k in keys[..done] { k < key_count }
 
     starts[Int(key) + 1] += 1
   }
 
   for key in 0..key_count {
-    invariant starts.size == key_count + 1
     invariant every k in 0..key + 1 { starts[k] == count_below(keys, k, keys.size) }
     invariant every k in key..key_count { starts[k + 1] == count_before(keys, k, keys.size) }
 

@@ -82,8 +82,6 @@ fn Gathering.add_family(edit self, edit finder: Finder, leaders: [u32], family: 
 
   for rank in 0..family.size {
     invariant identical(finder.bodies(), bodies) and finder.families == old finder.families
-    invariant every found in @matches { found.is_real(bodies.copies, leaders) }
-    invariant keeps_unions(old @matches, @matches)
     invariant every done in family[..rank] {
       every later in family {
         later <= done or is_covered(bodies.copies, leaders, @matches, done, later)
@@ -125,20 +123,13 @@ fn Gathering.add_matches_of(
       other == -1 or are_together(@matches, other, body)
     }
 
-    for member in @matches[earlier].members {
-      invariant every body, other in @united_with {
-        other == -1 or are_together(@matches, other, body)
-      }
-
-      @united_with[member] = first
-    }
+    for member in @matches[earlier].members { @united_with[member] = first }
   }
 
   first_new = @matches.size
   for done, other in others {
     invariant identical(finder.bodies(), bodies) and finder.families == old finder.families
     invariant every found in @matches { found.is_real(bodies.copies, leaders) }
-    invariant keeps_unions(old @matches, @matches)
     invariant every each in others[..done] {
       is_covered(bodies.copies, leaders, @matches, first, each)
     }
@@ -315,7 +306,5 @@ pub proof fn one_offset_unites(
         and reached(copies.calls, c, path) is some(y) {
       explains_own_facts(copies, x, y, shift)
     }
-  } by {
-    united_along(copies, b, c, shift, path)
   }
 }

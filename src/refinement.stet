@@ -68,7 +68,6 @@ pub fn Partition.first_members(self) -> List<u32> {
 
   var firsts = List.filled(@blocks.size, u32(0))
   for node, seat in reverse @seats {
-    invariant firsts.size == @blocks.size
     invariant every done in node..@seats.size {
       firsts[@seats[done].block] <= done
         and @seats[firsts[@seats[done].block]].block == @seats[done].block
@@ -96,6 +95,8 @@ pub fn Partition.distance_to_difference(self, a: Size, b: Size) -> Int? {
   if older == newer { return none }
   loop {
     invariant older != newer and older < @origins.size and newer < @origins.size
+
+    // A block is as far from any other as its parent is, but for the parent itself.
     invariant round_between(@origins, older, newer) == @round_apart(a, b)
     decreases Int(older) + Int(newer)
 
@@ -117,7 +118,6 @@ fn Partition.by_label(labels: [u32]) -> Partition {
   Groups { starts, positions: members } = take groups
   var seats = labels.map(label => Seat { block: label, position: 0 })
   for position, node in members {
-    invariant seats.size == labels.size and every each, seat in seats { seat.block == labels[each] }
     invariant every done in 0..position { seats[members[done]].position == done }
 
     seats[node].position = u32(position)
@@ -149,19 +149,14 @@ fn Partition.refine(edit self, labels: [u32], edges: Graph) {
     spec first_splitter = first_new
     first_new = @blocks.size
     for rank, (start, end) in splitters {
-      invariant @is_unmarked()
-        and @has_reasons(labels, edges)
-        and @has_rounds_up_to(round)
-        and sources.is_empty()
-      invariant @refines(before)
-
       spec targets = @members[start..end]
       proof range_keeps_members(before, self, first_splitter + rank)
+
+      // So if just one of two nodes has an edge to the splitter, that's a reason to part them.
       prove @parted_before(targets, round)
       sources.gather(@members[start..end], arrivals, proof_only(edges))
       for done, slot in sources.slots {
         invariant @is_unmarked() and @has_reasons(labels, edges) and @has_rounds_up_to(round)
-        invariant @refines(before) and @parted_before(targets, round)
         invariant every each, nodes in sources.by_slot {
           nodes.size == 0
             or (sources.slots[done..].has(u32(each)) and are_sources(nodes, edges, each, targets))
@@ -199,8 +194,6 @@ fn Sources.gather(edit self, targets: [u32], arrivals: Arrivals, edges: ProofOnl
   }
 
   for done, target in targets {
-    invariant @are_real(edges, targets) and @has_all(edges, targets[..done])
-
     for count, arrival in arrivals.at(target) {
       invariant @are_real(edges, targets) and @has_all(edges, targets[..done])
       invariant every each in arrivals.at(target)[..count] { @has(each.source, each.slot) }
@@ -221,13 +214,11 @@ fn Partition.split_off(edit self, nodes: [u32], round: u32, edit touched: List<u
   touched.clear()
   for done, node in nodes {
     invariant @has_blocks_of(old self) and @has_marked(nodes[..done])
-    invariant every id, block in @blocks { block.marked == 0 or touched.has(u32(id)) }
 
     @mark(node, edit touched)
   }
 
   for done, parent in touched {
-    invariant @refines(old self) and @only_parted(old self, nodes, round)
     invariant every id, block in @blocks { block.marked == 0 or touched[done..].has(u32(id)) }
     invariant every node, seat in @seats {
       @blocks[seat.block].marked == 0 or @is_marked(node) == nodes.has(u32(node))

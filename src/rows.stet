@@ -83,7 +83,6 @@ fn Rows.position(self, row: [Int], tag: u32) -> Int {
 
   var at = home(tag, @slots.size)
   loop {
-    invariant 0 <= at < @slots.size and is_clear_to(@slots, tag, at)
     invariant every earlier, other in @slots {
       if is_between(home(tag, @slots.size), earlier, at) and other.tag == tag {
         @all[other.id] != row
@@ -103,18 +102,10 @@ fn doubled(slots: [Slot]) -> List<Slot> {
   claim every slot in result { slot.id == no_row or slots.has(slot) }
 
   var larger = List.filled(2 * slots.size, free)
-  for done, slot in slots {
-    invariant is_searchable(larger)
-    invariant every moved in slots[..done] { moved.id == no_row or larger.has(moved) }
-    invariant every moved in larger { moved.id == no_row or slots.has(moved) }
-
+  for slot in slots {
     if slot.id == no_row { continue }
     var at = home(slot.tag, larger.size)
-    while larger[at].id != no_row {
-      invariant 0 <= at < larger.size and is_clear_to(larger, slot.tag, at)
-
-      at = next(at, larger.size)
-    }
+    while larger[at].id != no_row { at = next(at, larger.size) }
 
     larger[at] = slot
   }

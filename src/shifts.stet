@@ -276,8 +276,6 @@ fn Search.forget_from(edit self, first: Size) {
   claim @entries() == (old @entries())[..first]
 
   while @verdicts.size > first {
-    invariant first <= @verdicts.size and @entries().is_prefix_of(old @entries())
-
     @verdicts.swap_remove(copy @verdicts.key_at(@verdicts.size - 1))
   }
 }
@@ -324,13 +322,10 @@ fn Search.pass_verdicts_to_callers(edit self, first: Size) {
   prove every each in 0..count { changed[each] == each and changed.has(each) }
   while changed.pop() is some(callee) {
     invariant every each in changed { 0 <= each < count }
-    invariant @verdicts.size == first + count and @is_under_way(first, first + count)
     invariant every call, each in @callees { @is_passed_on(first, call) or changed.has(Int(each)) }
 
     proof members_are(calls_to, @callees, callee)
     for done, call in calls_to.members(callee) {
-      invariant every each in changed { 0 <= each < count }
-      invariant @verdicts.size == first + count and @is_under_way(first, first + count)
       invariant every other, each in @callees {
         @is_passed_on(first, other)
           or changed.has(Int(each))

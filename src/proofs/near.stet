@@ -28,7 +28,6 @@ proof fn united_along(copies: Copies, a: Int, b: Int, shift: Shift, path: [Int])
       and explains_own_facts(copies, x, y, shift)
   }
 
-  callees_are_united(copies, a, b, shift)
   if path.last() is some(slot) {
     earlier = path[..path.size - 1]
     united_along(copies, a, b, shift, earlier)

@@ -126,18 +126,6 @@ proof fn range_keeps_members(earlier: Partition, later: Partition, id: Int) {
   claim every node, seat in earlier.seats {
     later.members[block.start..block.end].has(u32(node)) == (seat.block == id)
   }
-
-  prove every node, seat in later.seats {
-    if block.start <= seat.position < block.end {
-      earlier.seats[earlier.members[seat.position]].block == id and earlier.seats[node].block == id
-    }
-  }
-
-  prove every node, seat in later.seats {
-    if earlier.seats[node].block == id {
-      later.members[block.start..block.end][seat.position - block.start] == node
-    }
-  }
 }
 
 proof fn split_has_reasons(

@@ -21,12 +21,6 @@ spec fn is_row_without_offsets(copies: Copies, id: Int, row: [Int]) -> Bool {
 proof fn rows_show_differences(copies: Copies, a: Int, b: Int, left: [Int], right: [Int]) {
   require is_row_without_offsets(copies, a, left), is_row_without_offsets(copies, b, right)
   claim (left == right) == differ_only_in_offsets(copies, a, b)
-
-  if differ_only_in_offsets(copies, a, b) {
-    prove every at in 1..left.size {
-      left[at] == if copies.is_offset(a, at - 1) { 0 } else { copies.value(b, at - 1) }
-    }
-  }
 }
 
 // A shift that unites two copies unites each pair of their callees.
@@ -102,8 +96,6 @@ spec fn is_exact(copies: Copies, pair: Pair, verdict: Verdict) -> Bool {
 proof fn own_facts_come_first(copies: Copies, pair: Pair) {
   claim every shift: Shift {
     if unites(copies, pair.0, pair.1, shift) { explains_own_facts(copies, pair.0, pair.1, shift) }
-  } by {
-    callees_are_united(copies, pair.0, pair.1, shift)
   }
 }
 
@@ -373,12 +365,6 @@ spec fn Search.grew_from(self, earlier: Search) -> Bool {
 proof fn calls_stay_followed(earlier: Search, later: Search, first: Int, at: Int, count: Int) {
   require later.grew_from(earlier), earlier.has_followed(first, at, count)
   claim later.has_followed(first, at, count)
-
-  prove every call in 0..earlier.callers.size {
-    every called: Pair {
-      if earlier.is_listed(first, call, at, called) { later.is_listed(first, call, at, called) }
-    }
-  }
 }
 
 proof fn search_stays_under_way(earlier: Search, later: Search, first: Int, end: Int) {
@@ -394,12 +380,7 @@ proof fn search_stays_under_way(earlier: Search, later: Search, first: Int, end:
   require every call in earlier.callers.size..later.callers.size { later.is_real_call(first, call) }
   claim later.is_under_way(first, end)
 
-  prove later.is_settled_before(first)
-  prove every at in first..later.verdicts.size { later.is_fair(first, at) }
-  prove every call in 0..later.callers.size { later.is_real_call(first, call) }
-  prove every at in first..end { later.has_followed(first, at, Int.max_value()) } by {
-    calls_stay_followed(earlier, later, first, at, Int.max_value())
-  }
+  prove every at in first..end { later.has_followed(first, at, Int.max_value()) }
 }
 
 // The search has come to the caller's call number `slot`.
@@ -435,7 +416,6 @@ proof fn adding_keeps_search(
   claim later.is_at_call(first, caller, slot)
 
   own_facts_come_first(later.bodies.copies, later.pair(callee))
-  prove earlier.is_fair(first, caller)
   search_stays_under_way(earlier, later, first, caller)
   calls_stay_followed(earlier, later, first, caller, slot)
 }
@@ -458,7 +438,6 @@ proof fn absorbing_follows_call(
     and is_exact(earlier.bodies.copies, earlier.pair(callee), earlier.verdict(callee))
 
   search_stays_under_way(earlier, later, first, caller)
-  calls_stay_followed(earlier, later, first, caller, slot)
 }
 
 proof fn listing_follows_call(
@@ -479,7 +458,6 @@ proof fn listing_follows_call(
 
   search_stays_under_way(earlier, later, first, caller)
   calls_stay_followed(earlier, later, first, caller, slot)
-  prove later.is_listed(first, earlier.callers.size, caller, earlier.pair(callee))
 }
 
 spec fn Search.has_absorbed(self, earlier: Search, caller: Int, callee: Int) -> Bool {
@@ -511,9 +489,6 @@ proof fn passing_on_keeps_search(earlier: Search, later: Search, first: Int, cal
     }
   }
 
-  prove earlier.is_real_call(first, call)
-    and earlier.is_fair(first, caller)
-    and earlier.is_fair(first, first + earlier.callees[call])
   search_stays_under_way(earlier, later, first, earlier.verdicts.size)
 }
 
@@ -548,7 +523,6 @@ proof fn holds_down_to(search: Search, first: Int, at: Int, shift: Shift, depth:
     )
   } by {
     called = called_pair(search.bodies, pair, slot)
-    unfold called_pair(search.bodies, pair, slot)
     leaders_down_to(
       search.bodies,
       copies.callee(pair.0, slot),
