@@ -57,9 +57,27 @@ In a summary, `T.key` is a field, `T.next.*` is what a pointer points to, and `V
 Bodies are a near match if only offsets differ, in them or in anything they call, and all of those differ by the same amount. If several offsets move together, as the fields of an inner record do, the report says to pass one "and find the others from it". A body can be in several near matches, so their savings don't add up, and they leave out the cost of the argument.
 
 ## What's proved and what's tested
-- **Checked on every run, by a proved check:** if two copies share a body, their facts agree, and so do those of the copies that they reach by any chain of calls, however long. The command would stop before it reported a wrong merge.
-- **Proved:** in any difference that's found, the same calls lead from the two copies to the two that it names, and those have different values for its fact. Putting it into words is only tested.
-- **Only tested:** reading the input, finding the copies and the values of their facts (which both of the above rely on), that every possible merge is made, the near matches and the byte counts. The tests compare the whole report with a slow, plain version's on thousands of random programs.
+The proofs begin once the input has been read into layouts, and into each routine's list of facts and calls. They end just before the answers are put into words. src/meaning.stet says what a fact's value is in a copy.
+
+**Checked on every run, by a proved check**
+- If two copies share a body, they're of one routine, and their types give its facts the same values. So do the copies that they reach by any chain of calls, however long. The command would stop before it reported a wrong merge.
+
+**Proved**
+- **The copies** are those that the `use` lines name and all that they call, each once. Each has the callees and the values that its own types give it.
+- **Every possible merge is made.** Two copies share a body unless the same calls lead from them to copies of different routines, or to a fact with two values.
+- **A difference is always found** for two copies of a routine that don't share a body. The same calls lead to the two copies that it names, those are of one routine, and their types give its fact different values. The search for it ends, and can't crash.
+- **A near match really unites its bodies.** At any depth of calls, each fact is the same in all of them, or is an offset that each body moves by its own fixed amount. The offsets that are listed are the bodies' own.
+- **No near pair is missed.** Any two bodies of a routine that one offset would unite are in a near match together, and `why` gets the same verdict. Remembering or forgetting earlier verdicts can't change that.
+- **The bytes saved,** for each routine and in total, are those of all the copies but the first of each body. Each copy is counted once, and belongs to one body.
+
+Apart from the search for a difference, these are about runs that finish. None of them says that valid input is accepted.
+
+**Only tested**
+- Reading the input, which includes working out the facts that each line of a summary uses.
+- That valid input gets a report, and a mistake is refused with its line, without a crash or an endless run. A separate, plain reader judges thousands of damaged and drawn inputs.
+- That the check on merges never has to stop the command.
+- That the difference shown is the nearest, that each near match is as large as it can be and is listed once, and what a near match would save.
+- The wording and order of all that's printed. The whole report is compared with a slow, plain version's on thousands of random programs.
 
 ## Speed
 Grouping is Hopcroft's algorithm, and takes O(calls × log copies). Two million copies take 1.3 s and 260 MB, and 40 million take 31 s and 5 GB.
