@@ -67,7 +67,7 @@ The proofs begin once the input has been read into layouts, and into each routin
 - **Every possible merge is made.** Two copies share a body unless the same calls lead from them to copies of different routines, or to a fact with two values.
 - **A difference is always found** for two copies of a routine that don't share a body. The same calls lead to the two copies that it names, those are of one routine, and their types give its fact different values. The search for it ends, and can't crash.
 - **A near match really unites its bodies.** At any depth of calls, each fact is the same in all of them, or is an offset that each body moves by its own fixed amount. The offsets that are listed are the bodies' own.
-- **No near pair is missed.** Any two bodies of a routine that one offset would unite are in a near match together, and `why` gets the same verdict. Remembering or forgetting earlier verdicts can't change that.
+- **No near pair is missed.** Any two bodies of a routine that one offset would unite are in a near match together. Remembering or forgetting earlier verdicts can't change that.
 - **The bytes saved,** for each routine and in total, are those of all the copies but the first of each body. Each copy is counted once, and belongs to one body.
 
 Apart from the search for a difference, these are about runs that finish. None of them says that valid input is accepted.
@@ -77,7 +77,7 @@ Apart from the search for a difference, these are about runs that finish. None o
 - That valid input gets a report, and a mistake is refused with its line, without a crash or an endless run. A separate, plain reader judges thousands of damaged and drawn inputs.
 - That the check on merges never has to stop the command.
 - That the difference shown is the nearest, that each near match is as large as it can be and is listed once, and what a near match would save.
-- The wording and order of all that's printed. The whole report is compared with a slow, plain version's on thousands of random programs.
+- That `report` and `why` print those answers, all of them and in order. The whole report is compared with a slow, plain version's on thousands of random programs.
 
 ## Speed
 Grouping is Hopcroft's algorithm, and takes O(calls × log copies). Two million copies take 1.3 s and 260 MB, and 40 million take 31 s and 5 GB.
