@@ -59,6 +59,14 @@ test "a byte-order mark is skipped" {
   expect problem(concat([[0xef, 0xbb, 0xbf], "type A size 1"])) == "accepted"
 }
 
+test "a carriage return alone doesn't end a line, and can't hide one in a comment" {
+  message = "a line has to end with LF or CR LF, and not with CR alone"
+  expect problem("\nroutine f<T> bytes 1  # swap\rcopies T") == "2: {message}"
+  expect problem("# layouts\rtype A size 1\r") == "1: {message}"
+  expect problem("type A size 1\rtype B size 1") == "1: {message}"
+  expect problem("type A size 1  # a byte\r\r\n\rtype B size 1\r") == "accepted"
+}
+
 test "a line that can't be read is refused" {
   expect problem("\ntypo A size 1") == "2: `typo` isn't a keyword"
   expect problem("field x A at 0") == "1: `field` belongs below a `type`"
