@@ -18,10 +18,14 @@ fn check(input: [u8]) -> Text? {
   }
 
   expect reading.faults.is_empty()
+  expect report_of(copies) == model.expected_report(reading.world, false)
+  none
+}
+
+fn report_of(take copies: Copies) -> Text {
   var output = List<u8>()
   report.write(Bodies.new(copies), false, bytes => output.extend(bytes))
-  expect output.utf8_lossy() == model.expected_report(reading.world, false)
-  none
+  output.utf8_lossy()
 }
 
 fn pick(choices: [Str], edit rng: random.Rng) -> Text { copy choices[rng.below(choices.size)] }
@@ -149,4 +153,23 @@ test "thousands of those are, and among them they have every kind of mistake" {
     " takes ",
   ]
   expect kinds.filter(kind => not outcomes.any(outcome => outcome.contains(kind))).is_empty()
+}
+
+// This doesn't ask the plain reader, which could share a mistake about where a line ends.
+test "comments and line endings never change a report" (seed: u32) {
+  var rng = random.new(seed), input = "", has_odd_ending = false
+  world = World.from_seed(seed)
+  for line in world.input().lines() {
+    is_odd = rng.chance(0.02)
+    has_odd_ending = has_odd_ending or is_odd
+    input.add(line + pick(["", "#", "  # reads T ", " # é\t# use f"], edit rng))
+    input.add(pick(if is_odd { ["\r", "\r\r", "\r\t"] } else { ["\n", "\r\n", "\n\n"] }, edit rng))
+  }
+
+  copies = Copies.find_all(Program.parse(input)) catch BadInput(_) {
+    expect has_odd_ending
+    return
+  }
+
+  expect report_of(copies) == model.expected_report(world, false)
 }
