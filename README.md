@@ -25,7 +25,7 @@ Each body is compared with the one before it. Add `--all-pairs` to compare every
 The file `-` is standard input. The exit code is 1 for a mistake in the input, 2 for a wrong command line or a file that can't be read, and 3 if output was lost.
 
 ## The input
-Each line has one statement, and `#` starts a comment. Types, routines and uses can come in any order. Numbers are decimal, and count bytes.
+Each line has one statement and ends with LF or CR LF, and `#` starts a comment. Types, routines and uses can come in any order. Numbers are decimal, and count bytes.
 
     type u64 size 8
     type *Node size 8 pointers 0     # A pointer type has a layout, like any other.

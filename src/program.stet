@@ -39,6 +39,12 @@ fn each_line(input: [u8], visit: fn(Str, edit Line) fails BadInput) {
     number += 1
     text = bytes.utf8() else fail BadInput { line: number, message: "this isn't UTF-8" }
     var line = Line.new(number, text)
+
+    // An editor would show two lines here, and a comment on the first would swallow the second.
+    if text.trim().has('\r') {
+      fail line.error("a line has to end with LF or CR LF, and not with CR alone")
+    }
+
     if not line.is_at_end() { visit(line.name("a keyword"), edit line) }
   }
 }

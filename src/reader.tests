@@ -140,6 +140,10 @@ pub fn read_input(input: [u8]) -> Reading {
 fn Reading.read_lines(edit self, input: [u8]) -> List<Placed> {
   var statements = List<Placed>(), type_name = "", routine_name = ""
   for index, bytes in input.split('\n').list() {
+    if bytes.split('\r').filter(piece => not piece.trim().is_empty()).size > 1 {
+      @faults.add(index + 1)
+    }
+
     var tokens = Tokens.new(bytes.utf8() else ",")
     if tokens.rest.is_empty() { continue }
     statement = tokens.statement() else {
