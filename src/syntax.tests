@@ -19,6 +19,12 @@ test "a term has arguments, pointers and a path" {
   expect respell("std::vec::Vec<[u8;4]>") == "std::vec::Vec<[u8;4]>"
 }
 
+test "a space can come before any step of a path" {
+  term = each("T", "T.a", "T.*", "Vec<T>", "*T.a")
+  step = each(".b", ".*")
+  expect respell("{term} {step}") == term + step
+}
+
 test "a broken term is refused with its line" {
   expect respell(
     each("", "A<", "A<>", "A<B", "A<B,>", "A.", "A. b", "*", "A B", "A>")
