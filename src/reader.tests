@@ -36,10 +36,7 @@ fn Tokens.new(line: Str) -> Tokens {
       while at < code.size and is_name_byte(code[at]) { at += 1 }
     }
 
-    // Only after a name can there be a space before a step.
-    is_apart = start > 0 and code[start - 1].is_space()
-    is_stray = code[start] == '.' and is_apart and not is_name_byte(rest.last()?.get(0) else 0)
-    rest.push_back(if is_stray { "." } else { code[start..at] })
+    rest.push_back(code[start..at])
   }
 
   Tokens { rest }

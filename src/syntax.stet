@@ -72,7 +72,7 @@ fn Line.nested_term(edit self) -> Term {
     if not @input.eat_token(">") { fail @error("expected `,` or `>`") }
   }
 
-  while @input.eat(".") {
+  while @input.eat_token(".") {
     step = if @input.eat(star) { star } else { @input.eat_until_one_of(ends_name) }
     if step.is_empty() { fail @error("expected a field's name or `*` after `.`") }
     term.path.push(step)
