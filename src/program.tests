@@ -77,6 +77,12 @@ test "a line that can't be read is refused" {
   expect problem(['\n', 0xff]) == "2: this isn't UTF-8"
 }
 
+test "the deepest type that can have a layout can be passed to a routine" {
+  deepest = "*".repeat(999) + "A"
+  start = "type {deepest} size 8\nroutine f<T> bytes 1\n"
+  expect problem("{start}{each("use", "calls")} f<{deepest}>") == "accepted"
+}
+
 // Lists the facts of a routine f<T> that has this summary.
 fn facts_of(summary: Str) -> Text {
   program = Program.parse("routine f<T> bytes 1\n{summary}")
