@@ -83,6 +83,34 @@ test "the deepest type that can have a layout can be passed to a routine" {
   expect problem("{start}{each("use", "calls")} f<{deepest}>") == "accepted"
 }
 
+test "a type can nest just as deep on every line that can name one" (wrappers: [u8; 4]) {
+  depth = each(1000, 1001)
+  var name = "A"
+  for level in 1..depth {
+    name = match wrappers[level % 4] % 4 {
+      0 => "*{name}"
+      1 => "Vec<{name}>"
+      2 => "Map<{name}, A>"
+      else => "Map<A, {name}>"
+    }
+  }
+
+  line = each(
+    "type {name} size 8",
+    "type B size 8\nfield x {name} at 0\ntype {name} size 8",
+    "use f<A, {name}>",
+    "calls f<{name}, T>",
+    "reads {name}.x",
+  )
+
+  answer = problem("routine f<T, U> bytes 1\n{line}")
+  if depth <= 1000 {
+    expect answer == "accepted"
+  } else {
+    expect answer.ends_with(": types can nest only 1000 deep")
+  }
+}
+
 // Lists the facts of a routine f<T> that has this summary.
 fn facts_of(summary: Str) -> Text {
   program = Program.parse("routine f<T> bytes 1\n{summary}")
