@@ -71,7 +71,7 @@ fn Program.read_line(edit self, section: Section, keyword: Str, edit line: Line)
     // The rest of this line was read when the routine was declared.
     "routine" => return :summary(@routine_named(line.term(), line))
     "use" => {
-      term = line.term()
+      term = line.call()
       routine = @routine_named(term, line)
       arguments = term.arguments.map(argument => @types.mention(argument, line))
       @uses.push(Use { routine, arguments, line: line.number })
@@ -89,10 +89,11 @@ fn Program.read_summary_line(edit self, section: Section, keyword: Str, edit lin
   if action is none and keyword != "calls" { fail line.error("`{keyword}` isn't a keyword") }
   :summary(owner) = section else fail line.error("`{keyword}` belongs below a `routine`")
 
-  term = line.term()
   if action is some(known) {
-    @routines[owner].add_action(known, term, line, edit @types)
+    operand = line.term()
+    @routines[owner].add_action(known, operand, line, edit @types)
   } else {
+    term = line.call()
     callee = @routine_named(term, line)
     @routines[owner].add_call(callee, term.arguments, line, edit @types)
   }

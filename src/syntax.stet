@@ -56,14 +56,31 @@ pub fn Line.byte_count(edit self) -> Int {
 pub fn Line.term(edit self) -> Term {
   from self
 
-  @nested_term() catch TooDeep(_) { fail @error("types can nest only {max_nesting} deep") }
+  @nested_term() catch TooDeep(_) { fail @too_deep() }
 }
+
+// Reads a routine's name and the types that it's passed. Only those count toward the nesting.
+pub fn Line.call(edit self) -> Term {
+  from self
+
+  @named_term() catch TooDeep(_) { fail @too_deep() }
+}
+
+fn Line.too_deep(self) -> BadInput { @error("types can nest only {max_nesting} deep") }
 
 fn Line.nested_term(edit self) -> Term {
   from self
   max_depth max_nesting
 
-  if @input.eat_token(star) { return Term { name: star, arguments: [@nested_term()] } }
+  if @input.eat_token(star) {
+    Term { name: star, arguments: [@nested_term()] }
+  } else {
+    @named_term()
+  }
+}
+
+fn Line.named_term(edit self) -> Term {
+  from self
 
   var term = Term { name: @name("a name") }
   if @input.eat_token("<") {
