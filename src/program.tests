@@ -1,3 +1,4 @@
+import tasks
 import ./syntax { BadInput }
 
 fn problem(input: [u8]) -> Text {
@@ -109,6 +110,15 @@ test "a type can nest just as deep on every line that can name one" (wrappers: [
   } else {
     expect answer.ends_with(": types can nest only 1000 deep")
   }
+}
+
+fn problem_within(max_bytes: Int, input: Str) -> Text {
+  tasks.isolated(limits: tasks.Limits { memory: max_bytes }, () => problem(input))
+}
+
+test "a long name inside a deep type doesn't fill memory" {
+  input = "type {"*".repeat(999)}{"N".repeat(100_000)} size 8"
+  expect problem_within(10_000_000, input) == "accepted"
 }
 
 // Lists the facts of a routine f<T> that has this summary.
