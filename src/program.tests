@@ -84,31 +84,39 @@ test "the deepest type that can have a layout can be passed to a routine" {
   expect problem("{start}{each("use", "calls")} f<{deepest}>") == "accepted"
 }
 
-test "a type can nest just as deep on every line that can name one" (wrappers: [u8; 4]) {
-  depth = each(1000, 1001)
-  var name = "A"
+// Wraps a name until it's `depth` deep, in the ways that `wrappers` picks in turn.
+fn nested_type(innermost: Str, depth: Int, wrappers: [u8; 4]) -> Text {
+  var before = List<Text>(), after = ""
   for level in 1..depth {
-    name = match wrappers[level % 4] % 4 {
-      0 => "*{name}"
-      1 => "Vec<{name}>"
-      2 => "Map<{name}, A>"
-      else => "Map<A, {name}>"
-    }
+    (opening, closing) =
+      [("*", ""), ("Vec<", ">"), ("Map<", ", A>"), ("Map<A, ", ">")][wrappers[level % 4] % 4]
+    before.push(opening)
+    after.add(closing)
   }
 
-  line = each(
+  before.reversed().join("") + innermost + after
+}
+
+// Makes an input for each kind of line that can name a type.
+fn inputs_naming(name: Str) -> List<Text> {
+  lines: List<Text> = [
     "type {name} size 8",
     "type B size 8\nfield x {name} at 0\ntype {name} size 8",
     "use f<A, {name}>",
     "calls f<{name}, T>",
     "reads {name}.x",
-  )
+  ]
 
-  answer = problem("routine f<T, U> bytes 1\n{line}")
-  if depth <= 1000 {
-    expect answer == "accepted"
-  } else {
-    expect answer.ends_with(": types can nest only 1000 deep")
+  lines.map(line => "routine f<T, U> bytes 1\n{line}")
+}
+
+test "a type can nest just as deep on every line that can name one" (wrappers: [u8; 4]) {
+  for input in inputs_naming(nested_type("A", 1000, wrappers)) {
+    expect problem(input) == "accepted"
+  }
+
+  for input in inputs_naming(nested_type("A", 1001, wrappers)) {
+    expect problem(input).ends_with(": types can nest only 1000 deep")
   }
 }
 
@@ -119,6 +127,17 @@ fn problem_within(max_bytes: Int, input: Str) -> Text {
 test "a long name inside a deep type doesn't fill memory" {
   input = "type {"*".repeat(999)}{"N".repeat(100_000)} size 8"
   expect problem_within(10_000_000, input) == "accepted"
+}
+
+test "reading takes memory in proportion to the input" (
+  depth: u16,
+  length: u16,
+  wrappers: [u8; 4],
+) {
+  name = nested_type("N".repeat(1 + Int(length)), 1 + Int(depth % 1000), wrappers)
+  for input in inputs_naming(name) {
+    expect problem_within(2_000_000 + 10 * input.size, input) == "accepted"
+  }
 }
 
 // Lists the facts of a routine f<T> that has this summary.
