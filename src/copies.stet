@@ -195,7 +195,7 @@ pub proof fn labels_are_facts(copies: Copies, a: Int, b: Int) {
 pub fn Copies.spelling(self, id: Int) -> Text { spell(@program, @terms.row(id)) }
 
 fn spell(program: Program, term: [Int]) -> Text {
-  arguments = term[1..].map(argument => copy program.types.spelling(TypeId(argument)))
+  arguments = term[1..].map(argument => program.types.spelling(TypeId(argument)))
   syntax.spell(program.routines[term[0]].name, arguments)
 }
 

@@ -16,7 +16,9 @@ pub data Layout { size: Int, pointers: u32 }
 
 pub data Field { type_id: TypeId, offset: Int, line: Int }
 
-type Entry { spelling: Text, layout: Layout? = none }
+// Reports only name types that have a layout, so only those keep a spelling. If every part of a
+// deep type kept one, the innermost name would be stored once for each level.
+type Entry { spelling: Text? = none, layout: Layout? = none }
 
 pub type Types {
   names: Set<Text>,
@@ -39,7 +41,9 @@ pub fn Types.new() -> Types {
 
 pub fn Types.name(self, id: NameId) -> Str { @names.key_at(id) }
 
-pub fn Types.spelling(self, id: TypeId) -> Str { @entries[id].spelling }
+pub fn Types.spelling(self, id: TypeId) -> Text {
+  @entries[id].spelling else @spell(@terms.row(Int(id)))
+}
 
 pub fn Types.layout(self, id: TypeId) -> Layout? {
   claim result == @given_layout(id)
@@ -80,13 +84,13 @@ pub fn Types.mention(edit self, term: Term, line: Line) -> TypeId {
   var row: List<Int> = [@add_name(term.name)]
   for argument in term.arguments { row.push(Int(@mention(argument, line))) }
   id = @terms.add(row)
-  if id == @entries.size { @entries.push(Entry { spelling: @spell(row) }) }
+  if id == @entries.size { @entries.push(Entry {}) }
   TypeId(id)
 }
 
 // Spells a name and its arguments, which needn't be a type that was mentioned.
 pub fn Types.spell(self, row: [Int]) -> Text {
-  syntax.spell(@names.key_at(row[0]), row[1..].map(id => copy @spelling(TypeId(id))))
+  syntax.spell(@names.key_at(row[0]), row[1..].map(id => @spelling(TypeId(id))))
 }
 
 // Reads what follows the keyword in `type NAME size N [pointers N...]`.
@@ -109,7 +113,8 @@ pub fn Types.read_layout(edit self, edit line: Line) -> TypeId {
     fail line.error("the pointer at {last} is outside {@spelling(id)}")
   }
 
-  @entries[id].layout = Layout { size, pointers: @pointer_sets.add(positions) }
+  layout = Layout { size, pointers: @pointer_sets.add(positions) }
+  @entries[id] = Entry { spelling: @spelling(id), layout }
   id
 }
 
