@@ -8,6 +8,15 @@ function record(name, size, key, tag, following) {
   print "  field tag u64 at " tag
 }
 
+function tangle(count, r) {
+  for (r = 0; r < count; r++) {
+    print "routine f" r "<T> bytes 100"
+    print "  calls f" (r + 1) % count "<T>"
+    print "  calls f" (2 * r) % count "<T>\n  calls f" (3 * r) % count "<T>"
+    if (r == count - 1) print "  reads T.key\n  reads T.tag"
+  }
+}
+
 BEGIN {
   print "type u64 size 8"
 
@@ -53,11 +62,16 @@ BEGIN {
       record("S" i, 4096, 8 + 8 * (i % 10), 1000 + 1000 * int(i / 10), "S" i)
       print "use f0<S" i ">"
     }
-    for (r = 0; r < n; r++) {
-      print "routine f" r "<T> bytes 100"
-      print "  calls f" (r + 1) % n "<T>\n  calls f" (2 * r) % n "<T>\n  calls f" (3 * r) % n "<T>"
-      if (r == n - 1) print "  reads T.key\n  reads T.tag"
+    tangle(n)
+  }
+
+  # A tangle of 1,000 routines, used with n types of which only the first two are a near match.
+  if (kind == "crowded-tangle") {
+    for (i = 0; i < n; i++) {
+      record("S" i, 4096, i ? 8 + i : 1000, i ? 8 + 2 * i : 10, "S" i)
+      print "use f0<S" i ">"
     }
+    tangle(1000)
   }
 
   # n bodies that differ only in offsets. One argument unites them all, or no two of them.
