@@ -47,3 +47,42 @@ test "verdicts are the plain version's, whether they're fresh, remembered or for
 
   expect times_forgotten >= 100
 }
+
+// Lists the pairs of copies that are of one routine, and that neither share a body nor nearly do.
+fn far_pairs(world: World) -> List<(Int, Int)> {
+  instances = model.all_instances(world)
+  var pairs = List<(Int, Int)>()
+  for a, left in instances.first_items(30) {
+    for b, right in instances.first_items(30) {
+      if left.routine == right.routine and not model.one_argument_unites(world, [left, right]) {
+        pairs.push((a, b))
+      }
+    }
+  }
+
+  pairs
+}
+
+// Most pairs are far, so if they were searched again, each routine would repeat its callees' work.
+test "however little is remembered, a far pair's calls are only followed once" {
+  set_time_limit(120s)
+  var search_count = 0
+  for seed in 0..500 {
+    world = World.from_seed(seed)
+    bodies = Bodies.new(Copies.find_all(Program.parse(world.input())))
+    var finder = Finder.new(bodies)
+    finder.short_search = 0
+    finder.max_remembered = seed % 7
+    pairs = far_pairs(world)
+    for is_repeat in [false, true] {
+      for (a, b) in pairs {
+        finder.search.callees.clear()
+        expect finder.shift(a, b) is none
+        if is_repeat { expect finder.search.callees.is_empty() }
+        if not finder.search.callees.is_empty() { search_count += 1 }
+      }
+    }
+  }
+
+  expect search_count >= 100
+}
