@@ -8,13 +8,15 @@ part proofs/shifts
 import ./bodies { Bodies, one_body_agrees }
 import ./copies { Copies, labels_are_facts }
 import ./groups { Groups, members_are }
+import ./pair_set { Pair, PairSet }
 import ./refinement { Partition }
 import ./rows { Rows }
 
 // A search that visits no more pairs than this is cheaper to repeat than to remember.
 const short_search = 32
 
-// Past this many verdicts, which take about half a gigabyte, they're all forgotten.
+// Past this many verdicts, which take about half a gigabyte, they're forgotten, except that a bit
+// is kept for each pair that was far.
 const max_remembered = 1 << 23
 
 // Each offset that differs is `amount` larger in the second copy. `only` is their value in the
@@ -91,18 +93,21 @@ fn join(a: Verdict, b: Verdict) -> Verdict {
   }
 }
 
-// Two bodies that are reached by the same calls, each given by its leader.
-type Pair = (u32, u32)
-
+// Each Pair here is two bodies that are reached by the same calls, given by their leaders.
 type Search {
   bodies: read Bodies,
   shapes: List<u32>,  // It's the same for copies whose own facts differ in nothing but offsets.
   verdicts: Map<Pair, Verdict>,
+  // Most pairs are far, so this is enough to spare most searches from being repeated.
+  far: PairSet,
   // The calls between the pairs that a search adds, as positions counted from the first of them.
   callers: List<u32> = [],
   callees: List<u32> = [],
 }
   claim are_shapes(@bodies.copies, @shapes)
+  claim every pair: Pair {
+    if @far.holds(pair) { is_far(@bodies.copies, pair) }
+  }
 
 pub type Finder {
   pub readonly families: List<u32>,  // It's the same for copies that differ in nothing but offsets.
@@ -141,7 +146,15 @@ pub fn Finder.new(bodies: Bodies) -> Finder {
     united_stay_together(bodies.copies, partition, shapes, a, b, shift)
   }
 
-  Finder { families: partition.first_members(), search: Search { bodies, shapes, verdicts: Map() } }
+  // Only leaders are paired, so the other copies are kept out of their way.
+  families = partition.first_members()
+  far = PairSet.new(List.filled_by(families.size, id => if bodies.leaders[id] == id {
+    families[id]
+  } else {
+    u32(id)
+  }))
+
+  Finder { families, search: Search { bodies, shapes, verdicts: Map(), far } }
 }
 
 fn labels_without_offsets(copies: Copies) -> List<u32> {
@@ -206,7 +219,7 @@ pub fn Finder.shift(edit self, a: Int, b: Int) -> Shift? {
     return none
   }
 
-  if search.verdicts.size > @max_remembered { search.verdicts.clear() }
+  if search.verdicts.size > @max_remembered { search.forget_all() }
 
   first = search.verdicts.size
   root = search.position(pair)
@@ -223,7 +236,7 @@ pub fn Finder.shift(edit self, a: Int, b: Int) -> Shift? {
   if verdict is :near(shift) { shift } else { none }
 }
 
-// Returns the pair's position in `verdicts`. If it's new, its verdict covers only its own facts.
+// Returns the pair's position in `verdicts`. If it's new, its verdict needn't cover its callees.
 fn Search.position(edit self, pair: Pair) -> Int {
   claim 0 <= result < @verdicts.size and @pair(result) == pair
   claim if result < old @verdicts.size {
@@ -231,18 +244,19 @@ fn Search.position(edit self, pair: Pair) -> Int {
   } else {
     @verdicts.size == result + 1
       and @entries()[..result] == old @entries()
-      and is_own(@bodies.copies, pair, @verdict(result))
+      and is_start(@bodies.copies, pair, @verdict(result))
   }
 
   if @verdicts.position(pair) is some(known) { return known }
-  @verdicts[pair] = own_verdict(@bodies.copies, @shapes, pair)
+  proof own_facts_come_first(@bodies.copies, pair)
+  @verdicts[pair] = if @far.has(pair) { :far } else { own_verdict(@bodies.copies, @shapes, pair) }
   @verdicts.size - 1
 }
 
 // Visits all that the newest pair calls, which is at `first`, and returns its full verdict.
 fn Search.run(edit self, first: Size, short_size: Int) -> Verdict {
   proved require @verdicts.size == first + 1 and @is_settled_before(first)
-  proved require is_own(@bodies.copies, @pair(first), @verdict(first))
+  proved require is_start(@bodies.copies, @pair(first), @verdict(first))
   claim is_exact(@bodies.copies, (old self).pair(first), result)
   claim @is_settled_before(@verdicts.size)
 
@@ -269,6 +283,20 @@ fn Search.run(edit self, first: Size, short_size: Int) -> Verdict {
   @pass_verdicts_to_callers(first)
   proof all_are_settled(self, first)
   overall
+}
+
+fn Search.forget_all(edit self) {
+  proved require every at in 0..@verdicts.size {
+    if @verdict(at) is :far { is_far(@bodies.copies, @pair(at)) }
+  }
+
+  claim @verdicts.size == 0
+
+  for at in 0..@verdicts.size {
+    if @verdicts.value_at(at) is :far { @far.add(@verdicts.key_at(at)) }
+  }
+
+  @verdicts.clear()
 }
 
 fn Search.forget_from(edit self, first: Size) {

@@ -87,6 +87,18 @@ spec fn is_own(copies: Copies, pair: Pair, verdict: Verdict) -> Bool {
   }
 }
 
+// The verdict covers the pair's own facts, and rules out no shift that unites the pair.
+spec fn is_start(copies: Copies, pair: Pair, verdict: Verdict) -> Bool {
+  every shift: Shift {
+    (not admits(verdict, shift) or explains_own_facts(copies, pair.0, pair.1, shift))
+      and (not unites(copies, pair.0, pair.1, shift) or admits(verdict, shift))
+  }
+}
+
+spec fn is_far(copies: Copies, pair: Pair) -> Bool {
+  every shift: Shift { not unites(copies, pair.0, pair.1, shift) }
+}
+
 spec fn is_exact(copies: Copies, pair: Pair, verdict: Verdict) -> Bool {
   every shift: Shift {
     admits(verdict, shift) == unites(copies, pair.0, pair.1, shift)
@@ -412,10 +424,9 @@ proof fn adding_keeps_search(
   require later.verdicts.size == earlier.verdicts.size
     or (later.verdicts.size == earlier.verdicts.size + 1
       and callee == earlier.verdicts.size
-      and is_own(later.bodies.copies, later.pair(callee), later.verdict(callee)))
+      and is_start(later.bodies.copies, later.pair(callee), later.verdict(callee)))
   claim later.is_at_call(first, caller, slot)
 
-  own_facts_come_first(later.bodies.copies, later.pair(callee))
   search_stays_under_way(earlier, later, first, caller)
   calls_stay_followed(earlier, later, first, caller, slot)
 }
