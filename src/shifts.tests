@@ -86,3 +86,27 @@ test "however little is remembered, a far pair's calls are only followed once" {
 
   expect search_count >= 100
 }
+
+// Makes two rings of types, each with one key out of place. Their lengths differ by one, so the
+// same calls lead from walk<A0> and walk<B0> to every pair of an A and a B.
+fn rings(length: Int) -> Bodies {
+  var input = "routine walk<T> bytes 1\naddresses T.key\ncalls walk<T.next.*>\n"
+  for (ring, count) in [("A", length), ("B", length + 1)] {
+    input.add("use walk<{ring}0>\n")
+    for i in 0..count {
+      next = "*{ring}{(i + 1) % count}"
+      input.add("type {next} size 8\ntype {ring}{i} size 32\nfield next {next} at 0\n")
+      input.add("field key {next} at {if i == count - 1 { 16 } else { 8 }}\n")
+    }
+  }
+
+  Bodies.new(Copies.find_all(Program.parse(input)))
+}
+
+test "one search doesn't fill memory after its answer is known" {
+  bodies = rings(100)
+  var finder = Finder.new(bodies)
+  finder.max_remembered = 500
+  expect finder.shift(0, 1) is none
+  expect finder.search.verdicts.size <= 500 and finder.search.callees.size <= 500
+}
