@@ -210,6 +210,11 @@ pub fn Finder.shift(edit self, a: Int, b: Int) -> Shift? {
     }
   }
 
+  // Only a near match may need more than the limit, since that can't be known until all is seen.
+  claim if result is none and bodies.leaders[a] != bodies.leaders[b] {
+    @search.verdicts.size <= max(@max_remembered, old @search.verdicts.size)
+  }
+
   edit search = @search
   pair = (search.bodies.leaders[a], search.bodies.leaders[b])
   proof leaders_stand_for_copies(bodies, a, b)
