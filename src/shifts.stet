@@ -231,7 +231,7 @@ pub fn Finder.shift(edit self, a: Int, b: Int) -> Shift? {
   verdict = if root < first {
     search.verdicts.value_at(root)
   } else {
-    search.run(first, @short_search)
+    search.run(first, @short_search, @max_remembered)
   }
 
   prove is_exact(bodies.copies, pair, verdict)
@@ -258,12 +258,13 @@ fn Search.position(edit self, pair: Pair) -> Int {
   @verdicts.size - 1
 }
 
-// Visits all that the newest pair calls, which is at `first`, and returns its full verdict.
-fn Search.run(edit self, first: Size, short_size: Int) -> Verdict {
+// Visits what the newest pair calls, which is at `first`, and returns its full verdict.
+fn Search.run(edit self, first: Size, short_size: Int, max_size: Int) -> Verdict {
   proved require @verdicts.size == first + 1 and @is_settled_before(first)
   proved require is_start(@bodies.copies, @pair(first), @verdict(first))
   claim is_exact(@bodies.copies, (old self).pair(first), result)
   claim @is_settled_before(@verdicts.size)
+  claim if result is :far { @verdicts.size <= max(max_size, first) }
 
   var overall = Verdict.equal, at = first
   @callers.clear()
@@ -272,6 +273,7 @@ fn Search.run(edit self, first: Size, short_size: Int) -> Verdict {
   while at < @verdicts.size {
     invariant first <= at <= @verdicts.size and @pair(first) == (old self).pair(first)
     invariant @is_under_way(first, at) and @sums_up(overall, first, at)
+    invariant overall is not :far or @verdicts.size <= max_size
 
     // Nothing that a far pair calls can change its verdict.
     if @verdicts.value_at(at) is not :far { @add_callees(at, first) }
@@ -282,10 +284,17 @@ fn Search.run(edit self, first: Size, short_size: Int) -> Verdict {
       @forget_from(first)
       return overall
     }
+
+    // Going on would only find more to remember, and there's no room for that.
+    if overall is :far and @verdicts.size > max_size {
+      @pass_verdicts_to_callers(first, proof_only(at))
+      @forget_all()
+      return overall
+    }
   }
 
   proof overall_is_exact(self, overall, first)
-  @pass_verdicts_to_callers(first)
+  @pass_verdicts_to_callers(first, proof_only(at))
   proof all_are_settled(self, first)
   overall
 }
@@ -344,9 +353,9 @@ fn Search.add_callees(edit self, caller: Size, first: Size) {
   }
 }
 
-fn Search.pass_verdicts_to_callers(edit self, first: Size) {
-  proved require @is_under_way(first, @verdicts.size)
-  claim @is_under_way(first, @verdicts.size)
+fn Search.pass_verdicts_to_callers(edit self, first: Size, end: ProofOnly<Int>) {
+  proved require @is_under_way(first, end)
+  claim @is_under_way(first, end) and @verdicts.size == old @verdicts.size
   claim every call in 0..@callers.size { @is_passed_on(first, call) }
 
   count = @verdicts.size - first
@@ -368,7 +377,7 @@ fn Search.pass_verdicts_to_callers(edit self, first: Size) {
       caller = Int(@callers[call])
       spec before = self
       if @absorb(first + caller, first + callee) { changed.push(caller) }
-      proof passing_on_keeps_search(before, self, first, call)
+      proof passing_on_keeps_search(before, self, first, end, call)
     }
   }
 }

@@ -50,6 +50,14 @@ BEGIN {
     print "routine f<T> bytes 100\n  copies T\n  calls f<T.next.*>\nuse f<S0>"
   }
 
+  # Two rings of n and n + 1 types, each with one key out of place. Followed in step, they pair each
+  # type of one with each type of the other.
+  if (kind == "two-rings") {
+    for (i = 0; i < n; i++) record("A" i, 64, i < n - 1 ? 8 : 16, 24, "A" (i + 1) % n)
+    for (i = 0; i <= n; i++) record("B" i, 64, i < n ? 8 : 16, 24, "B" (i + 1) % (n + 1))
+    print "routine f<T> bytes 100\n  reads T.key\n  calls f<T.next.*>\nuse f<A0>\nuse f<B0>"
+  }
+
   # Each of n types holds the next, and the last holds the first.
   if (kind == "nested-ring") {
     for (i = 0; i < n; i++) print "type S" i " size 8\n  field inner S" (i + 1) % n " at 0"

@@ -29,6 +29,11 @@ generate deep-types 200000
 "$PROGRAM" why in 'f<S0>' 'f<S1>' > out
 expect_line '  the size of T is 64 in f<S199998> but 72 in f<S199999>'
 
+generate two-rings 20000
+timeout 30 "$PROGRAM" why in 'f<A0>' 'f<B0>' > out || { echo "two rings ended with $?"; exit 1; }
+expect_line '  the offset of T.key is 16 in f<A19999> but 8 in f<B19999>'
+expect_near_matches 0
+
 generate nested-ring 200000
 code=0
 "$PROGRAM" report in 2> out || code=$?

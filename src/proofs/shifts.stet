@@ -485,14 +485,14 @@ spec fn Search.has_absorbed(self, earlier: Search, caller: Int, callee: Int) -> 
     }
 }
 
-proof fn passing_on_keeps_search(earlier: Search, later: Search, first: Int, call: Int) {
-  require earlier.is_under_way(first, earlier.verdicts.size), 0 <= call < earlier.callers.size
+proof fn passing_on_keeps_search(earlier: Search, later: Search, first: Int, end: Int, call: Int) {
+  require earlier.is_under_way(first, end), 0 <= call < earlier.callers.size
 
   spec caller = first + earlier.callers[call]
 
   require later.has_absorbed(earlier, caller, first + earlier.callees[call])
 
-  claim later.is_under_way(first, later.verdicts.size) and later.is_passed_on(first, call)
+  claim later.is_under_way(first, end) and later.is_passed_on(first, call)
   claim every other, callee in later.callees {
     if earlier.is_passed_on(first, other)
         and (first + callee != caller or later.verdict(caller) == earlier.verdict(caller)) {
@@ -500,7 +500,7 @@ proof fn passing_on_keeps_search(earlier: Search, later: Search, first: Int, cal
     }
   }
 
-  search_stays_under_way(earlier, later, first, earlier.verdicts.size)
+  search_stays_under_way(earlier, later, first, end)
 }
 
 // Once every call is followed and passed on, a verdict holds at any depth.
