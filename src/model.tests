@@ -5,8 +5,8 @@ import ./worlds { Instance, Operand, World }
 // The numbers are one size or offset, or the positions of all the pointers.
 data Observation { kind: Text, place: Text, numbers: List<Int> }
 
-// Two copies that were reached by the same `depth` calls.
-data Pair { left: Instance, right: Instance, depth: Int }
+// Two copies that were reached by the same calls, each given by its position in a summary.
+data Pair { left: Instance, right: Instance, route: List<Int> }
 
 // Returns the type and the offset that an operand has after some of its steps.
 fn locate(world: World, instance: Instance, operand: Operand, step_count: Int) -> (Text, Int) {
@@ -81,7 +81,7 @@ pub fn all_instances(world: World) -> List<Instance> {
 
 // Lists the pairs that two copies reach by making the same calls, the nearest first.
 fn pairs_below(world: World, a: Instance, b: Instance) -> List<Pair> {
-  var pairs: List<Pair> = [Pair { left: a, right: b, depth: 0 }], at = 0
+  var pairs: List<Pair> = [Pair { left: a, right: b, route: [] }], at = 0
   var seen = Set<(Instance, Instance)>()
   while at < pairs.size {
     pair = copy pairs[at]
@@ -89,7 +89,7 @@ fn pairs_below(world: World, a: Instance, b: Instance) -> List<Pair> {
     for slot, left in callees(world, pair.left) {
       right = rights[slot]
       if seen.add((copy left, copy right)) {
-        pairs.push(Pair { left, right, depth: pair.depth + 1 })
+        pairs.push(Pair { left, right, route: pair.route + [slot] })
       }
     }
 
@@ -99,7 +99,7 @@ fn pairs_below(world: World, a: Instance, b: Instance) -> List<Pair> {
   pairs
 }
 
-pub fn can_merge(world: World, a: Instance, b: Instance) -> Bool {
+fn can_merge(world: World, a: Instance, b: Instance) -> Bool {
   pairs_below(world, a, b).all(pair => observe(world, pair.left) == observe(world, pair.right))
 }
 
@@ -127,7 +127,7 @@ fn first_difference(world: World, a: Instance, b: Instance) -> (Pair, Observatio
   panic("these copies can merge")
 }
 
-pub fn describe_difference(world: World, a: Instance, b: Instance) -> Text {
+fn describe_difference(world: World, a: Instance, b: Instance) -> Text {
   (pair, left, right) = first_difference(world, a, b)
   (first, second) = (pair.left.spelling(), pair.right.spelling())
   if left.kind != "pointers" {
@@ -146,7 +146,7 @@ fn refusals(world: World, leaders: [Instance], all_pairs: Bool) -> Text {
   for j, b in leaders {
     for i, a in leaders[..j] {
       if not all_pairs and i + 1 != j { continue }
-      depth = first_difference(world, a, b).0.depth
+      depth = first_difference(world, a, b).0.route.size
       down = if depth == 0 { "" } else { " {depth.with_noun("call")} down" }
       text.add("  {i + 1} and {j + 1} differ{down}: {describe_difference(world, a, b)}\n")
     }
@@ -184,6 +184,11 @@ pub fn one_argument_unites(world: World, instances: [Instance]) -> Bool {
   })
 }
 
+fn caveat(varying: [List<Observation>]) -> Text {
+  has_others = varying.any(values => values[0].numbers != varying[0][0].numbers)
+  if has_others { " and find the others from it" } else { "" }
+}
+
 fn near_matches(world: World, leaders: [Instance], bytes: Int) -> Text {
   var sets = Set<List<Int>>(), text = ""
   positions = List.filled_by(leaders.size, at => at)
@@ -200,10 +205,7 @@ fn near_matches(world: World, leaders: [Instance], bytes: Int) -> Text {
     offsets = varying[0].map(value => "{value.numbers[0]}").join(", ")
     text.add("  near match of {members.map(at => "{at + 1}").join(", ")}: pass the offset of ")
     text.add("{varying[0][0].place} in {pair.left.routine} ({offsets})")
-    if varying.any(values => values[0].numbers != varying[0][0].numbers) {
-      text.add(" and find the others from it")
-    }
-
+    text.add(caveat(varying))
     text.add(" to save up to {byte_count(i128(bytes) * (members.size - 1))}\n")
   }
 
@@ -243,4 +245,36 @@ pub fn expected_report(world: World, all_pairs: Bool) -> Text {
   sections.sorted_by(section => -section.0).map(section => copy section.1).join("")
     + "total: {counts(everything.size, body_count)}, {byte_count(total)} saved"
     + " ({before} before, {after} after)\n"
+}
+
+// Finds the line of the World's input that has a routine's call number `slot`.
+fn line_of_call(world: World, routine: Str, slot: Int) -> Int {
+  var owner = "", numbers = List<Int>()
+  for index, line in world.input().lines() {
+    if line.strip_prefix("routine ") is some(heading) { owner = heading.cut(' ').0.cut('<').0 }
+    if owner == routine and line.starts_with("calls ") { numbers.push(index + 1) }
+  }
+
+  numbers[slot]
+}
+
+// What `why` says of two copies of one routine.
+pub fn expected_explanation(world: World, a: Instance, b: Instance) -> Text {
+  names = "{a.spelling()} and {b.spelling()}"
+  if can_merge(world, a, b) { return "{names} share a body\n" }
+
+  var text = "{names} can't share a body:\n", left = copy a, right = copy b
+  for slot in first_difference(world, a, b).0.route {
+    line = line_of_call(world, left.routine, slot)
+    left = copy callees(world, left)[slot]
+    right = copy callees(world, right)[slot]
+    text.add("  line {line} calls {left.spelling()} and {right.spelling()}\n")
+  }
+
+  text.add("  {describe_difference(world, a, b)}\n")
+  if one_argument_unites(world, [a, b]) {
+    text.add("  near match: pass that offset{caveat(varying_facts(world, [a, b]))} to unite them\n")
+  }
+
+  text
 }

@@ -167,6 +167,7 @@ test "a fact or a call that's repeated counts once" {
   expect facts_of("measures T\ncopies T") == "size T, pointers T"
   program = Program.parse("routine f<T> bytes 1\ncalls g<T>\ncalls g<T>\nroutine g<U> bytes 1")
   expect program.routines[0].calls.keys() == [routine.Call { callee: 1, arguments: [0] }]
+  expect program.routines[0].calls.values() == [2]
 }
 
 test "a summary or a use that makes no sense is refused" {
