@@ -46,6 +46,8 @@ pub fn find_matches(edit finder: Finder, leaders: [u32]) -> List<NearMatch> {
   for done in 0..families.size {
     invariant identical(finder.bodies(), bodies) and finder.families == old finder.families
     invariant every found in gathering.matches { found.is_real(bodies.copies, leaders) }
+
+    // No pair is missed in the families that are done.
     invariant every each in 0..done {
       covers(bodies.copies, leaders, gathering.matches, families.value_at(each))
     }

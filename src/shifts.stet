@@ -253,7 +253,6 @@ fn Search.position(edit self, pair: Pair) -> Int {
   }
 
   if @verdicts.position(pair) is some(known) { return known }
-  proof own_facts_come_first(@bodies.copies, pair)
   @verdicts[pair] = if @far.has(pair) { :far } else { own_verdict(@bodies.copies, @shapes, pair) }
   @verdicts.size - 1
 }
@@ -269,10 +268,11 @@ fn Search.run(edit self, first: Size, short_size: Int, max_size: Int) -> Verdict
   var overall = Verdict.equal, at = first
   @callers.clear()
   @callees.clear()
-  proof own_facts_come_first(@bodies.copies, @pair(first))
   while at < @verdicts.size {
     invariant first <= at <= @verdicts.size and @pair(first) == (old self).pair(first)
     invariant @is_under_way(first, at) and @sums_up(overall, first, at)
+
+    // The limit holds throughout a search that's known to be far, and not just at its end.
     invariant overall is not :far or @verdicts.size <= max_size
 
     // Nothing that a far pair calls can change its verdict.
