@@ -22,7 +22,7 @@ Each body is compared with the one before it. Add `--all-pairs` to compare every
       the offset of T.key is 8 in matches<File> but 16 in matches<Job>
       near match: pass that offset to unite them
 
-The file `-` is standard input. The exit code is 1 for a mistake in the input, 2 for a wrong command line or a file that can't be read, and 3 if output was lost.
+The file `-` is standard input. The exit code is 1 for a mistake in the input, 2 for a wrong command line or a file that can't be read, and 3 if output was lost. If the reader of a pipe goes away, as `head` does, it's 141.
 
 ## The input
 Each line has one statement and ends with LF or CR LF, and `#` starts a comment. Types, routines and uses can come in any order. Numbers are decimal, and count bytes.
@@ -57,7 +57,7 @@ In a summary, `T.key` is a field, `T.next.*` is what a pointer points to, and `V
 Bodies are a near match if only offsets differ, in them or in anything they call, and all of those differ by the same amount. If several offsets move together, as the fields of an inner record do, the report says to pass one "and find the others from it". A body can be in several near matches, so their savings don't add up, and they leave out the cost of the argument.
 
 ## What's proved and what's tested
-The proofs begin once the input has been read into layouts, and into each routine's list of facts and calls. They end just before the answers are put into words. src/meaning.stet says what a fact's value is in a copy.
+The proofs begin once the input has been read into layouts, and into each routine's list of facts and calls. They end just before the answers are put into words. src/meaning.stet says what a fact's value is in a copy. They trust the lookup of a field by its name, and that the library's `key_at` returns.
 
 **Checked on every run, by a proved check**
 - If two copies share a body, they're of one routine, and their types give its facts the same values. So do the copies that they reach by any chain of calls, however long. The command would stop before it reported a wrong merge.
@@ -75,11 +75,17 @@ Apart from the search for a difference, these are about runs that finish. None o
 **Only tested**
 - Reading the input, which includes working out the facts that each line of a summary uses.
 - That valid input gets a report, and a mistake is refused with its line, without a crash or an endless run. A separate, plain reader judges thousands of damaged and drawn inputs.
+- Speed and memory, on a few large inputs.
 - That the check on merges never has to stop the command.
 - That the difference shown is the nearest, that each near match is as large as it can be and is listed once, and what a near match would save.
-- That `report` and `why` print those answers, all of them and in order. The whole report is compared with a slow, plain version's on thousands of random programs.
+- That `report` and `why` print those answers, all of them and in order. All that they print is compared with a slow, plain version's on a thousand or more random programs.
 
 ## Speed
 Grouping is Hopcroft's algorithm, and takes O(calls × log copies). Two million copies take 1.3 s and 260 MB, and 40 million take 31 s and 5 GB.
 
-Two things grow faster. Each difference takes time for its depth, so a chain of 50,000 calls that differs only at the end takes 26 s. And the bodies of a routine that differ only in offsets are compared in pairs, so 10,000 of those take about a second, and 100,000 take 42 s.
+These grow faster than the input:
+- **The copies** can be every arrangement of a routine's types. A recursion that shuffles 10 of them makes 3.6 million.
+- **Each difference** takes time for its depth, so a chain of 50,000 calls that differs only at the end takes from half a minute to a minute.
+- **Bodies that differ only in offsets** are compared in pairs. If the routine reads those offsets itself, 10,000 bodies take about a second, and 100,000 take 42 s. If they're 10 calls down, 3,000 take about 10 s. A recursion of 1,000 routines with 300 such bodies each takes 25 s.
+- **The search for a near match** keeps about half a gigabyte of verdicts, and beyond that a bit for each pair that isn't near. But it can't stop while its two copies still look near, so two rings of 5,000 and 5,001 types can take 1.8 GB. Near pairs that it had no room for are searched again.
+- **Each field** is checked against all of its type's pointers, so a union of 20,000 fields with 20,000 pointers each takes about 5 s.

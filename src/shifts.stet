@@ -210,7 +210,7 @@ pub fn Finder.shift(edit self, a: Int, b: Int) -> Shift? {
     }
   }
 
-  // Only a near match may need more than the limit, since that can't be known until all is seen.
+  // A search has to go on while its pair still looks near, but a far one leaves no more than this.
   claim if result is none and bodies.leaders[a] != bodies.leaders[b] {
     @search.verdicts.size <= max(@max_remembered, old @search.verdicts.size)
   }
