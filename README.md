@@ -53,6 +53,10 @@ In a summary, `T.key` is a field, `T.next.*` is what a pointer points to, and `V
 
 `copies`, `reads` and `addresses` also read each pointer that their path follows.
 
+**Summaries and layouts are trusted.** If one leaves something out, copies that differ in it are merged.
+- Alignment isn't a fact, and nor is what a type means. Code that uses aligned loads, adds floats or calls a type's own method depends on more than a summary can say.
+- `scans T.a` uses only the field's type, as `measures T.a` and `calls f<T.a>` do. If the field's place matters, add `addresses T.a`.
+
 ## Near matches
 Bodies are a near match if only offsets differ, in them or in anything they call, and all of those differ by the same amount. If several offsets move together, as the fields of an inner record do, the report says to pass one "and find the others from it". A body can be in several near matches, so their savings don't add up, and they leave out the cost of the argument.
 
