@@ -193,6 +193,11 @@ fn can_join(
   i128(near.shifts[0].amount) + between.amount == shift.amount
 }
 
+// The bytes that one body for all of the members would save, if the argument cost nothing.
+pub fn NearMatch.most_saved(self, body_bytes: Int) -> i128 {
+  i128(body_bytes) * (@members.size - 1)
+}
+
 // Returns the offset to pass, which is where the first two members differ first, and its value in
 // each member. `path` gets the calls that lead to it.
 pub fn NearMatch.argument(

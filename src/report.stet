@@ -68,7 +68,7 @@ fn describe_near_match(bodies: Bodies, section: Section, found: NearMatch) -> Te
   (difference, values) = found.argument(bodies, section.leaders, edit path)
   offsets = values.map(value => "{value}")
   numbers = found.members.map(member => "{member + 1}").join(", ")
-  saving = describe_bytes(i128(section.body_bytes) * (found.members.size - 1))
+  saving = describe_bytes(found.most_saved(section.body_bytes))
   place = "{difference.place(bodies.copies)} in {bodies.copies.routine(difference.left).name}"
   "  near match of {numbers}: pass the offset of {place} ({offsets.join(", ")})"
     + "{found.shifts[0].caveat()} to save up to {saving}\n"

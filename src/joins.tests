@@ -1,0 +1,59 @@
+import ./copies { Copies }
+import ./program { Program }
+import ./savings { Savings }
+
+// Makes a type A, B, C and so on for each pair of offsets, with the fields x and y there. Returns
+// the groups of two or more, as in "f<A> f<B>, g<A> g<B>".
+fn groups_of(offsets: [(Int, Int)], routines: Str, stub_bytes: Int = 10) -> Text {
+  var input = "type u8 size 1\n{routines.replace("; ", "\n")}\n"
+  for i, (x, y) in offsets {
+    input.add("type {"ABCDEF"[i..i + 1]} size 9223372036854775807\n")
+    input.add("field x u8 at {x}\nfield y u8 at {y}\n")
+  }
+
+  bodies = Bodies.new(Copies.find_all(Program.parse(input)))
+  var finder = Finder.new(bodies)
+  labels = choose(edit finder, bodies, Savings.new(bodies).sections, stub_bytes)
+  groups = Set.of(bodies.leaders).keys().group_by(leader => labels[leader]).values()
+  groups
+    .filter(group => group.size > 1)
+    .map(group => group.map(leader => bodies.copies.spelling(leader)).join(" "))
+    .join(", ")
+}
+
+const reads_both = "reads T.x; reads T.y"
+const three_uses = "use f<A>; use f<B>; use f<C>"
+
+test "a near match is used only if it more than pays for its stubs" {
+  routines = "routine f<T> bytes 30; reads T.x; {three_uses}"
+  offsets = [(0, 0), (1, 0), (2, 0)]
+  expect groups_of(offsets, routines, 19) == "f<A> f<B> f<C>"
+  expect groups_of(offsets, routines, each(20, Int.max_value())) == ""
+}
+
+test "a callee is joined with its caller, even at a loss" {
+  routines = "use f<A>; use f<B>; routine g<T> bytes 1; reads T.x; routine f<T> bytes"
+  offsets = [(0, 0), (1, 0)]
+  expect groups_of(offsets, "{routines} 40; calls g<T>") == "f<A> f<B>, g<A> g<B>"
+  expect groups_of(offsets, "{routines} 39; calls g<T>") == ""
+}
+
+test "bodies that are near in pairs aren't one group, and a tie goes to the report's first" {
+  routines = "routine f<T> bytes 100; {reads_both}; {three_uses}"
+  top = each(1, Int.max_value() - 1)
+  expect groups_of([(0, 0), (top, 0), (top, top)], routines) == "f<A> f<B>"
+}
+
+test "the larger saving goes first, and can use up a callee" {
+  offsets = [(0, 0), (1, 0), (0, 1)]
+  routines = "use f<A>; use f<B>; use g<A>; use g<C>; routine h<T> bytes 50; {reads_both}"
+    + "; routine f<T> bytes 100; calls h<T>; routine g<T> bytes"
+  expect groups_of(offsets, "{routines} 100; calls h<T>") == "f<A> f<B>, h<A> h<B>"
+  expect groups_of(offsets, "{routines} 101; calls h<T>") == "g<A> g<C>, h<A> h<C>"
+}
+
+test "two callers can add to one group of callees" {
+  routines = "use f<A>; use f<B>; use g<B>; use g<C>; routine h<T> bytes 0; reads T.x"
+    + "; routine f<T> bytes 100; calls h<T>; routine g<T> bytes 31; calls h<T>"
+  expect groups_of([(0, 0), (5, 0), (2, 0)], routines) == "f<A> f<B>, g<B> g<C>, h<A> h<B> h<C>"
+}
