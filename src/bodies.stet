@@ -49,7 +49,7 @@ fn can_share(labels: [u32], calls: Graph, leaders: [u32]) -> Bool {
   true
 }
 
-fn call_same_bodies(callees: [u32], others: [u32], leaders: [u32]) -> Bool {
+pub fn call_same_bodies(callees: [u32], others: [u32], leaders: [u32]) -> Bool {
   claim result == same_bodies(callees, others, leaders)
 
   if callees.size != others.size { return false }
@@ -77,7 +77,7 @@ spec fn matches_leader(labels: [u32], calls: Graph, leaders: [u32], id: Int) -> 
     and same_bodies(calls.successors(id), calls.successors(leaders[id]), leaders)
 }
 
-spec fn same_bodies(callees: [u32], others: [u32], leaders: [u32]) -> Bool {
+pub spec fn same_bodies(callees: [u32], others: [u32], leaders: [u32]) -> Bool {
   callees.size == others.size and every slot in 0..callees.size {
     callees[slot] < leaders.size
       and others[slot] < leaders.size
