@@ -94,6 +94,11 @@ pub fn Difference.place(self, copies: Copies) -> Text {
   routine.spell(routine.facts.key_at(@fact).place, copies.program.types)
 }
 
+// Returns words such as "T.key in matches".
+pub fn Difference.place_in_routine(self, copies: Copies) -> Text {
+  "{@place(copies)} in {copies.routine(@left).name}"
+}
+
 // Returns words such as "the size of T is 8 in swap<A> but 16 in swap<B>".
 pub fn Difference.describe(self, copies: Copies) -> Text {
   proved require @is_real(copies)

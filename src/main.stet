@@ -1,5 +1,6 @@
 // share-code report FILE [--all-pairs]
 // share-code why FILE FIRST SECOND
+// share-code plan FILE [--stub N]
 //
 // Reads type layouts and summaries of generic routines, and says which copies can share a body.
 import cli
@@ -7,6 +8,7 @@ import io
 import system
 import ./bodies { Bodies }
 import ./copies { Copies }
+import ./plan
 import ./program { Program }
 import ./report
 import ./syntax { BadInput }
@@ -16,13 +18,21 @@ import ./why
 type Command =
   | report(file: cli.FileOrDash, ReportOptions)  // list each routine's bodies, and the bytes saved
   | why(file: cli.FileOrDash, first: Text, second: Text)  // compare two copies, such as 'swap<A>'
+  | plan(file: cli.FileOrDash, PlanOptions)  // choose which near matches to use
 
 data ReportOptions {
   all_pairs: Bool,  // give a difference for every pair of bodies, and not just for neighbors
 }
 
+data PlanOptions {
+  stub: ByteCount = 10,  // the bytes of the stub that passes a body's offset
+}
+
+type ByteCount = Int where it >= 0
+
 Command is cli.Cli
 ReportOptions is cli.Cli
+PlanOptions is cli.Cli { stub as "--stub N" }
 
 // The ways that a run can fail. Each one holds the message for the user.
 type Failure = bad_input(Text) | read_failed(Text) | unknown_copy(Text)
@@ -51,6 +61,10 @@ fn run(command: Command) {
       answer =
         why.explain(bodies, find_copy(bodies.copies, first), find_copy(bodies.copies, second))
       io.with_stdout(add => add(answer))
+    }
+    :plan(file, options) => {
+      bodies = load(file)
+      io.with_stdout(add => plan.write(bodies, options.stub, add))
     }
   }
 }

@@ -3,6 +3,7 @@ import server/scenarios { CommandResult, run_command, start_command }
 
 const lists: Str = embed "../examples/lists.layout"
 const lists_report: Str = embed "../examples/lists.report"
+const lists_plan: Str = embed "../examples/lists.plan"
 
 fn with_tool(scene: fn()) {
   scenarios.run(main, autostart: false, files: [("lists", lists)], scene)
@@ -38,6 +39,28 @@ test "why compares any two copies" with scenarios {
   })
 }
 
+test "the example's plan, from a file or from standard input" with scenarios {
+  with_tool(() => {
+    expect run_command("plan lists") == CommandResult { stdout: lists_plan }
+    expect run_command("plan -", input: lists) == CommandResult { stdout: lists_plan }
+  })
+}
+
+test "--stub takes a whole number from 0 to 2^63 - 1" with scenarios {
+  unchanged = "total: 8 bodies to 8, 0 bytes saved (960 before, 960 after)\n"
+  with_tool(() => {
+    expect run_command("plan lists --stub 0").stdout.ends_with("(960 before, 700 after)\n")
+    for size in ["65", "9223372036854775807"] {
+      expect run_command("plan lists --stub {size}") == CommandResult { stdout: unchanged }
+    }
+
+    for size in ["ten", "-1", "1.5", "1e3", "0x10", "1_0", "9223372036854775808", ""] {
+      refused = run_command("plan lists --stub {size}")
+      expect refused.exit_code == 2 and refused.stdout == ""
+    }
+  })
+}
+
 test "an empty program saves nothing" with scenarios {
   with_tool(() => {
     expect run_command("report -", input: "").stdout
@@ -61,19 +84,21 @@ test "totals don't overflow" with scenarios {
 }
 
 test "each way to fail has its exit code, and prints no report" with scenarios {
+  command = each("report", "plan")
   with_tool(() => {
-    expect run_command("report -", input: "\nuse f")
+    expect run_command("{command} -", input: "\nuse f")
       == CommandResult { exit_code: 1, stderr: "share-code: line 2: f has no summary\n" }
-    expect run_command("report x")
+    expect run_command("{command} x")
       == CommandResult { exit_code: 2, stderr: "share-code: \"x\": no such file or folder\n" }
-    expect run_command("report").exit_code == 2
+    expect run_command(command).exit_code == 2
     expect run_command("--help").stdout.contains("usage")
   })
 }
 
 test "a reader that goes away ends the tool with 141" with scenarios {
+  command = each("report", "plan")
   with_tool(() => {
-    process = start_command("report lists")
+    process = start_command("{command} lists")
     process.close_output()
     expect process.wait_for_exit(1m) == 141
   })

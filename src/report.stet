@@ -33,13 +33,20 @@ fn write_bodies<E>(bodies: Bodies, leaders: [u32], members: Groups, add: fn([u8]
 
   for index, leader in leaders {
     add("  body {index + 1}: ")
-    for id in members.members(leader) {
-      if id != leader { add(" = ") }
-      add(bodies.copies.spelling(id))
-    }
-
-    add("\n")
+    write_copies(bodies, leader, members, add)
   }
+}
+
+// Ends a line with the copies that share this leader's body.
+pub fn write_copies<E>(bodies: Bodies, leader: u32, members: Groups, add: fn([u8]) fails E) {
+  proved require members.are_of(bodies.leaders)
+
+  for id in members.members(leader) {
+    if id != leader { add(" = ") }
+    add(bodies.copies.spelling(id))
+  }
+
+  add("\n")
 }
 
 fn write_differences<E>(bodies: Bodies, leaders: [u32], all_pairs: Bool, add: fn([u8]) fails E) {
@@ -69,7 +76,7 @@ fn describe_near_match(bodies: Bodies, section: Section, found: NearMatch) -> Te
   offsets = values.map(value => "{value}")
   numbers = found.members.map(member => "{member + 1}").join(", ")
   saving = describe_bytes(found.most_saved(section.body_bytes))
-  place = "{difference.place(bodies.copies)} in {bodies.copies.routine(difference.left).name}"
+  place = difference.place_in_routine(bodies.copies)
   "  near match of {numbers}: pass the offset of {place} ({offsets.join(", ")})"
     + "{found.shifts[0].caveat()} to save up to {saving}\n"
 }
@@ -93,6 +100,6 @@ fn describe_counts(copy_count: Int, body_count: Int) -> Text {
   "{copy_count} {copies} in {body_count} {if body_count == 1 { "body" } else { "bodies" }}"
 }
 
-fn describe_bytes(count: i128) -> Text {
+pub fn describe_bytes(count: i128) -> Text {
   if count == 1 { "1 byte" } else { "{count} bytes" }
 }

@@ -21,6 +21,8 @@ expect_text() {
 examples=$(dirname "$0")/../examples
 expect_exit 0 "$PROGRAM" report "$examples/lists.layout"
 diff "$examples/lists.report" out
+expect_exit 0 "$PROGRAM" plan "$examples/lists.layout"
+diff "$examples/lists.plan" out
 
 echo 'use missing' > bad
 expect_exit 1 "$PROGRAM" report bad
@@ -30,8 +32,10 @@ expect_exit 2 "$PROGRAM" report missing
 expect_text err 'no such file or folder'
 
 if [ -w /dev/full ]; then
-  expect_exit 3 sh -c '"$PROGRAM" report "$1" > /dev/full' sh "$examples/lists.layout"
-  expect_text err 'the output is incomplete'
+  for command in report plan; do
+    expect_exit 3 sh -c '"$PROGRAM" "$1" "$2" > /dev/full' sh "$command" "$examples/lists.layout"
+    expect_text err 'the output is incomplete'
+  done
 fi
 
 expect_exit 0 "$PROGRAM" --help

@@ -1,0 +1,54 @@
+// Chooses which near matches to use, and writes the plan.
+import ./bodies { Bodies }
+import ./groups { Groups }
+import ./joins
+import ./report { describe_bytes }
+import ./savings { Savings }
+import ./sharing { Group, Plan }
+import ./shifts { Finder }
+
+// Writes a section for each routine that has a group of two or more, and then the totals.
+pub fn write<E>(bodies: Bodies, stub_bytes: Int, add: fn([u8]) fails E) {
+  savings = Savings.new(bodies)
+  plan = make(bodies, savings, stub_bytes)
+  members = Groups.new(bodies.leaders, bodies.leaders.size)
+  for section in savings.sections {
+    firsts = section.leaders.filter(leader => plan.seats[leader].rank == 0)
+    if firsts.size == section.leaders.size { continue }
+
+    name = bodies.copies.program.routines[section.routine].name
+    saved = i128(section.body_bytes) * section.leaders.size - plan.routine_bytes[section.routine]
+    add("{name}: {describe_change(section.leaders.size, firsts.size, saved)}\n")
+    for first in firsts { write_group(bodies, plan.group_of(first), members, add) }
+    add("\n")
+  }
+
+  (before, after) = (plan.bytes_before, plan.bytes_after)
+  change = describe_change(savings.body_count, plan.groups.size, before - after)
+  add("total: {change} ({before} before, {after} after)\n")
+}
+
+fn make(bodies: Bodies, savings: Savings, stub_bytes: Int) -> Plan {
+  from bodies
+
+  var finder = Finder.new(bodies)
+  labels = joins.choose(edit finder, bodies, savings.sections, stub_bytes)
+  Plan.check(edit finder, bodies, savings, labels, stub_bytes)
+    else panic("the joins made a plan that can't be built, or that's larger")
+}
+
+fn write_group<E>(bodies: Bodies, group: Group, members: Groups, add: fn([u8]) fails E) {
+  argument = group.argument else return
+  place = argument.difference.place_in_routine(bodies.copies)
+  add("  pass the offset of {place}{argument.found.shifts[0].caveat()}\n")
+  for rank, leader in group.leaders {
+    add("    {argument.offsets[rank]}: ")
+    report.write_copies(bodies, leader, members, add)
+  }
+}
+
+fn describe_change(body_count: Int, group_count: Int, saved: i128) -> Text {
+  bodies = if body_count == 1 { "body" } else { "bodies" }
+  bytes = if saved < 0 { "{describe_bytes(-saved)} lost" } else { "{describe_bytes(saved)} saved" }
+  "{body_count} {bodies} to {group_count}, {bytes}"
+}

@@ -1,0 +1,219 @@
+import ./copies { Copies }
+import ./program { Program }
+
+fn plan_of(input: Str, stub_bytes: Int = 10) -> Text {
+  var output = List<u8>()
+  bodies = Bodies.new(Copies.find_all(Program.parse(input)))
+  write(bodies, stub_bytes, bytes => output.extend(bytes))
+  output.utf8_lossy()
+}
+
+test "a callee may lose bytes, and breaking even isn't enough" {
+  input = """
+    type u64 size 8
+    type A size 64
+      field lo u64 at 16
+      field hi u64 at 24
+    type B size 64
+      field lo u64 at 0
+      field hi u64 at 8
+    type C size 64
+      field lo u64 at 32
+      field hi u64 at 40
+    routine sort<T> bytes 200
+      calls span<T>
+    routine span<T> bytes 12
+      reads T.lo
+      reads T.hi
+    routine peek<T> bytes 20
+      reads T.lo
+    routine poke<T> bytes 21
+      addresses T.hi
+    use sort<A>
+    use sort<B>
+    use sort<C>
+    use peek<A>
+    use peek<B>
+    use poke<A>
+    use poke<B>
+    """
+  expect plan_of(input) == """
+    sort: 3 bodies to 1, 370 bytes saved
+      pass the offset of T.lo in span and find the others from it
+        16: sort<A>
+        0: sort<B>
+        32: sort<C>
+
+    span: 3 bodies to 1, 6 bytes lost
+      pass the offset of T.lo in span and find the others from it
+        16: span<A>
+        0: span<B>
+        32: span<C>
+
+    poke: 2 bodies to 1, 1 byte saved
+      pass the offset of T.hi in poke
+        24: poke<A>
+        8: poke<B>
+
+    total: 10 bodies to 5, 365 bytes saved (718 before, 353 after)
+
+    """
+}
+
+test "what's left of a near match can still be a group" {
+  input = """
+    type u64 size 8
+    type A size 64
+      field x u64 at 0
+      field y u64 at 32
+    type B size 64
+      field x u64 at 8
+      field y u64 at 32
+    type C size 64
+      field x u64 at 0
+      field y u64 at 40
+    type D size 64
+      field x u64 at 0
+      field y u64 at 48
+    type E size 64
+      field x u64 at 24
+      field y u64 at 32
+    type F size 64
+      field x u64 at 0
+      field y u64 at 56
+    routine get<T> bytes 100
+      reads T.x
+      reads T.y
+    use get<A>
+    use get<B>
+    use get<C>
+    use get<D>
+    use get<E>
+    use get<F>
+    """
+  expect plan_of(input, 0) == """
+    get: 6 bodies to 2, 400 bytes saved
+      pass the offset of T.y in get
+        32: get<A>
+        40: get<C>
+        48: get<D>
+        56: get<F>
+      pass the offset of T.x in get
+        8: get<B>
+        24: get<E>
+
+    total: 6 bodies to 2, 400 bytes saved (600 before, 200 after)
+
+    """
+}
+
+test "a body that can't join the first of its near match tries the next" {
+  input = """
+    type u64 size 8
+    type A size 64
+      field next u64 at 0
+      field hash u64 at 8
+    type B size 64
+      field next u64 at 16
+      field hash u64 at 8
+    type C size 64
+      field next u64 at 0
+      field hash u64 at 40
+    type D size 64
+      field next u64 at 0
+      field hash u64 at 48
+    routine remove<T> bytes 200
+      calls probe<T>
+    routine insert<T> bytes 500
+      calls probe<T>
+    routine probe<T> bytes 50
+      reads T.next
+      reads T.hash
+    use remove<A>
+    use remove<C>
+    use remove<D>
+    use insert<A>
+    use insert<B>
+    """
+  expect plan_of(input) == """
+    remove: 3 bodies to 2, 180 bytes saved
+      pass the offset of T.hash in probe
+        40: remove<C>
+        48: remove<D>
+
+    insert: 2 bodies to 1, 480 bytes saved
+      pass the offset of T.next in probe
+        0: insert<A>
+        16: insert<B>
+
+    probe: 4 bodies to 2, 60 bytes saved
+      pass the offset of T.next in probe
+        0: probe<A>
+        16: probe<B>
+      pass the offset of T.hash in probe
+        40: probe<C>
+        48: probe<D>
+
+    total: 9 bodies to 5, 720 bytes saved (1800 before, 1080 after)
+
+    """
+}
+
+test "a recursion's groups have to hold at every level" {
+  input = """
+    type u64 size 8
+    type *A size 8 pointers 0
+    type A size 32 pointers 0
+      field next *B at 0
+      field key u64 at 8
+    type *B size 8 pointers 0
+    type B size 32 pointers 0
+      field next *C at 0
+      field key u64 at 16
+    type *C size 8 pointers 0
+    type C size 32 pointers 0
+      field next *C at 0
+      field key u64 at 24
+    routine walk<T> bytes 100
+      reads T.key
+      reads T.next
+      calls walk<T.next.*>
+    use walk<A>
+    """
+  expect plan_of(input) == """
+    walk: 3 bodies to 2, 80 bytes saved
+      pass the offset of T.key in walk
+        16: walk<B>
+        24: walk<C>
+
+    total: 3 bodies to 2, 80 bytes saved (300 before, 220 after)
+
+    """
+}
+
+test "a plan's bytes don't overflow" {
+  input = """
+    type A size 9
+      field x B at 0
+    type B size 1
+    type C size 9
+      field x B at 1
+    type D size 9
+      field x B at 2
+    routine f<T> bytes 9223372036854775807
+      reads T.x
+    use f<A>
+    use f<C>
+    use f<D>
+    """
+  expect plan_of(input, 1).ends_with(
+    "18446744073709551611 bytes saved (27670116110564327421 before, 9223372036854775810 after)\n"
+  )
+  expect plan_of(input, Int.max_value()).starts_with("total: 3 bodies to 3, 0 bytes saved")
+}
+
+test "a program with one body or none has just a total" {
+  expect plan_of("") == "total: 0 bodies to 0, 0 bytes saved (0 before, 0 after)\n"
+  expect plan_of("routine f bytes 1\nuse f")
+    == "total: 1 body to 1, 0 bytes saved (1 before, 1 after)\n"
+}
