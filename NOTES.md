@@ -37,4 +37,4 @@ There are none.
 - A plan lists routines and bodies in the report's order, and not by what the plan saves. Groups go by their first body.
 - A group's offset is the one that the report would name for just its bodies, which is where the first two of them differ first.
 - Each body in a group of two or more has a stub, even if only shared code calls it.
-- `--stub` takes a whole number from 0 to 2^63 - 1. Anything else exits with 2.
+- `--stub` takes a whole number from 0 to 2^63 - 1, in decimal and with or without a sign. Anything else exits with 2.

@@ -1,6 +1,6 @@
 // share-code report FILE [--all-pairs]
 // share-code why FILE FIRST SECOND
-// share-code plan FILE [--stub N]
+// share-code plan FILE [--stub N] [--map]
 //
 // Reads type layouts and summaries of generic routines, and says which copies can share a body.
 import cli
@@ -26,6 +26,7 @@ data ReportOptions {
 
 data PlanOptions {
   stub: ByteCount = 10,  // the bytes of the stub that passes a body's offset
+  map: Bool,             // print only a line for each copy, with its group and its offset
 }
 
 type ByteCount = Int where it >= 0
@@ -64,7 +65,11 @@ fn run(command: Command) {
     }
     :plan(file, options) => {
       bodies = load(file)
-      io.with_stdout(add => plan.write(bodies, options.stub, add))
+      io.with_stdout(add => if options.map {
+        plan.write_map(bodies, options.stub, add)
+      } else {
+        plan.write(bodies, options.stub, add)
+      })
     }
   }
 }

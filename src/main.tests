@@ -4,6 +4,7 @@ import server/scenarios { CommandResult, run_command, start_command }
 const lists: Str = embed "../examples/lists.layout"
 const lists_report: Str = embed "../examples/lists.report"
 const lists_plan: Str = embed "../examples/lists.plan"
+const lists_map: Str = embed "../examples/lists.map"
 
 fn with_tool(scene: fn()) {
   scenarios.run(main, autostart: false, files: [("lists", lists)], scene)
@@ -43,6 +44,14 @@ test "the example's plan, from a file or from standard input" with scenarios {
   with_tool(() => {
     expect run_command("plan lists") == CommandResult { stdout: lists_plan }
     expect run_command("plan -", input: lists) == CommandResult { stdout: lists_plan }
+  })
+}
+
+test "--map prints only a line for each copy" with scenarios {
+  with_tool(() => {
+    expect run_command("plan lists --map") == CommandResult { stdout: lists_map }
+    expect run_command("plan lists --map --stub 65").stdout.contains("\nfind<Job>\tfind<Job>\t-\n")
+    expect run_command("plan - --map", input: "") == CommandResult {}
   })
 }
 

@@ -28,6 +28,17 @@ pub fn write<E>(bodies: Bodies, stub_bytes: Int, add: fn([u8]) fails E) {
   add("total: {change} ({before} before, {after} after)\n")
 }
 
+// Writes a line for each copy: the copy, the first copy of its group, and its offset.
+pub fn write_map<E>(bodies: Bodies, stub_bytes: Int, add: fn([u8]) fails E) {
+  copies = bodies.copies
+  plan = make(bodies, Savings.new(bodies), stub_bytes)
+  names = plan.groups.map(group => copies.spelling(group.leaders[0]))
+  for id, seat in plan.seats {
+    offset = if plan.offset_of(id) is some(value) { "{value}" } else { "-" }
+    add("{copies.spelling(id)}\t{names[seat.group]}\t{offset}\n")
+  }
+}
+
 fn make(bodies: Bodies, savings: Savings, stub_bytes: Int) -> Plan {
   from bodies
 
