@@ -189,8 +189,8 @@ fn caveat(varying: [List<Observation>]) -> Text {
   if has_others { " and find the others from it" } else { "" }
 }
 
-fn near_matches(world: World, leaders: [Instance], bytes: Int) -> Text {
-  var sets = Set<List<Int>>(), text = ""
+fn near_sets(world: World, leaders: [Instance]) -> List<List<Int>> {
+  var sets = Set<List<Int>>()
   positions = List.filled_by(leaders.size, at => at)
   for i, a in leaders {
     for b in leaders[i + 1..] {
@@ -199,7 +199,12 @@ fn near_matches(world: World, leaders: [Instance], bytes: Int) -> Text {
     }
   }
 
-  for members in sets {
+  sets.keys()
+}
+
+fn near_matches(world: World, leaders: [Instance], bytes: Int) -> Text {
+  var text = ""
+  for members in near_sets(world, leaders) {
     varying = varying_facts(world, members.map(at => copy leaders[at]))
     pair = first_difference(world, leaders[members[0]], leaders[members[1]]).0
     offsets = varying[0].map(value => "{value.numbers[0]}").join(", ")
@@ -277,4 +282,119 @@ pub fn expected_explanation(world: World, a: Instance, b: Instance) -> Text {
   }
 
   text
+}
+
+// Returns each routine's bodies, in the report's order.
+fn bodies_by_routine(world: World) -> List<List<List<Instance>>> {
+  everything = all_instances(world)
+  world.summaries.keys()
+    .map(routine => bodies_of(world, everything.filter(instance => instance.routine == routine)))
+    .filter(bodies => not bodies.is_empty())
+    .sorted_by(bodies => -code_bytes(world, bodies[0]) * bodies.sum(body => body.size - 1))
+}
+
+fn code_bytes(world: World, body: [Instance]) -> Int { world.summaries[body[0].routine].bytes }
+
+// `labels` has the same number for the bodies of one group.
+data Plan { bodies: List<List<Instance>>, labels: List<Int> }
+
+fn Plan.label(self, instance: Instance) -> Int {
+  @labels[@bodies.find_where(body => body.has(instance)) else panic("each copy has a body")]
+}
+
+fn Plan.groups(self) -> List<List<List<Instance>>> {
+  @bodies.group_by(body => @label(body[0])).values()
+}
+
+fn group_bytes(world: World, groups: [List<List<Instance>>], stub: Int) -> Int {
+  groups.sum(
+    group => code_bytes(world, group[0]) + if group.size > 1 { stub * group.size } else { 0 }
+  )
+}
+
+fn leaders_of(bodies: [List<Instance>]) -> List<Instance> { bodies.map(body => copy body[0]) }
+
+// Returns the plan after a join, or none if that isn't allowed.
+fn Plan.joined(self, world: World, a: Instance, b: Instance) -> Plan? {
+  var plan = copy self
+  for pair in pairs_below(world, a, b) {
+    (kept, dropped) = (plan.label(pair.left), plan.label(pair.right))
+    plan.labels = plan.labels.map(label => if label == dropped { kept } else { label })
+  }
+
+  shared = plan.groups().filter(group => group.size > 1)
+  if shared.all(group => one_argument_unites(world, leaders_of(group))) { plan } else { none }
+}
+
+// Follows the ticket's steps, and returns the groups of bodies in the report's order.
+fn planned_groups(world: World, stub: Int) -> List<List<List<Instance>>> {
+  var matches = List<List<Instance>>(), plan = Plan { bodies: [], labels: [] }
+  for bodies in bodies_by_routine(world) {
+    leaders = leaders_of(bodies)
+    matches.extend(near_sets(world, leaders).map(set => set.map(at => copy leaders[at])))
+    plan.bodies.extend(bodies)
+  }
+
+  plan.labels = List.filled_by(plan.bodies.size, at => at)
+  for members in matches.sorted_by(each => -code_bytes(world, each) * (each.size - 1)) {
+    var tried = copy plan
+    for at, member in members {
+      for earlier in members[..at] {
+        tried = tried.joined(world, earlier, member) else continue
+        break
+      }
+    }
+
+    if group_bytes(world, tried.groups(), stub) < group_bytes(world, plan.groups(), stub) {
+      plan = tried
+    }
+  }
+
+  plan.groups()
+}
+
+// Returns words such as "3 bodies to 2, 180 bytes saved", and the bytes before and after.
+fn change(world: World, groups: [List<List<Instance>>], stub: Int) -> (Text, Int, Int) {
+  before = groups.sum(group => group.sum(body => code_bytes(world, body)))
+  after = group_bytes(world, groups, stub)
+  bodies = groups.sum(group => group.size).with_noun("body", "bodies")
+  verb = if after > before { "lost" } else { "saved" }
+  ("{bodies} to {groups.size}, {byte_count((before - after).abs())} {verb}", before, after)
+}
+
+fn describe_group(world: World, group: [List<Instance>]) -> Text {
+  varying = varying_facts(world, leaders_of(group))
+  routine = first_difference(world, group[0][0], group[1][0]).0.left.routine
+  var text = "  pass the offset of {varying[0][0].place} in {routine}{caveat(varying)}\n"
+  for at, body in group {
+    text.add("    {varying[0][at].numbers[0]}: {body.map(each => each.spelling()).join(" = ")}\n")
+  }
+
+  text
+}
+
+// What `plan` prints, without `--map` and with it.
+pub fn expected_plan(world: World, stub: Int) -> (Text, Text) {
+  groups = planned_groups(world, stub)
+  var text = "", lines = Map<Instance, Text>()
+  for routine, own in groups.group_by(group => copy group[0][0].routine) {
+    sections = own.filter(group => group.size > 1).map(group => describe_group(world, group))
+    if sections.is_empty() { continue }
+    text.add("{routine}: {change(world, own, stub).0}\n{sections.join("")}\n")
+  }
+
+  (words, before, after) = change(world, groups, stub)
+  text.add("total: {words} ({before} before, {after} after)\n")
+
+  for group in groups {
+    varying = varying_facts(world, leaders_of(group))
+    for at, body in group {
+      offset = if group.size == 1 { "-" } else { "{varying[0][at].numbers[0]}" }
+      for each in body {
+        lines[each] = "{each.spelling()}\t{group[0][0].spelling()}\t{offset}\n"
+      }
+    }
+  }
+
+  (text, all_instances(world).map(instance => copy lines[instance]).join(""))
 }

@@ -1,11 +1,44 @@
 import ./copies { Copies }
+import ./model
 import ./program { Program }
+import ./worlds { World }
 
 fn plan_of(input: Str, stub_bytes: Int = 10) -> Text {
   var output = List<u8>()
   bodies = Bodies.new(Copies.find_all(Program.parse(input)))
   write(bodies, stub_bytes, bytes => output.extend(bytes))
   output.utf8_lossy()
+}
+
+fn map_of(input: Str, stub_bytes: Int) -> Text {
+  var output = List<u8>()
+  bodies = Bodies.new(Copies.find_all(Program.parse(input)))
+  write_map(bodies, stub_bytes, bytes => output.extend(bytes))
+  output.utf8_lossy()
+}
+
+test "the whole plan and its map are the plain version's" (seed: u32, stub: u8, is_crowded: Bool) {
+  world = if is_crowded { World.with_near_matches(seed) } else { World.from_seed(seed) }
+  (input, stub_bytes) = (world.input(), Int(stub % 32))
+  expect (plan_of(input, stub_bytes), map_of(input, stub_bytes))
+    == model.expected_plan(world, stub_bytes)
+}
+
+test "the plan is the plain version's for two thousand Worlds with many near matches" {
+  set_time_limit(120s)
+  var counts = Map<Text, Int>()
+  for seed in 0..2000 {
+    world = World.with_near_matches(seed)
+    (input, stub_bytes) = (world.input(), 5 * (seed % 3))
+    text = plan_of(input, stub_bytes)
+    expect (text, map_of(input, stub_bytes)) == model.expected_plan(world, stub_bytes)
+    for words in [" lost", " = ", "find the others", "4 bodies to 1", ">\n  pass"] {
+      if text.contains(words) { counts.increment(words) }
+    }
+  }
+
+  // If an edit to the Worlds lost one of these kinds of plan, the comparison would still pass.
+  expect counts.size == 5 and counts.all((_, count) => count >= 10)
 }
 
 test "a callee may lose bytes, and breaking even isn't enough" {

@@ -66,6 +66,45 @@ pub fn World.from_seed(seed: Int) -> World {
   world
 }
 
+// A World whose records differ only in a few offsets, so that its near matches are many and
+// overlap.
+pub fn World.with_near_matches(seed: Int) -> World {
+  var rng = random.new(seed), world = World {}
+  record_count = 2 + rng.below(6)
+  spread = 2 + rng.below(3)
+  world.shapes["u64"] = Shape { size: 8, pointers: [] }
+  for i in 0..record_count {
+    next = Member { type_name: "*R{rng.below(record_count)}", offset: 0 }
+    var record = Shape { size: 128, pointers: [0], fields: Map.of_pairs([("next", next)]) }
+    for name in ["x", "y"] {
+      record.fields[name] = Member { type_name: "u64", offset: 8 + 8 * rng.below(spread) }
+    }
+
+    world.shapes["R{i}"] = record
+    world.shapes["*R{i}"] = Shape { size: 8, pointers: [0] }
+  }
+
+  routine_count = 1 + rng.below(4)
+  parameter = Operand { name: "T" }
+  arguments = [parameter, parameter, parameter.then("next.*"), Operand { name: "R0" }]
+  for id in 0..routine_count {
+    fields = ["x", "y"].filter(_ => rng.chance(0.5))
+    actions = fields.map(name => (copy keywords[rng.below(3)], parameter.then(name)))
+    calls: List<(Text, List<Operand>)> = List.filled_by(rng.below(3), _ => {
+      ("f{rng.below(routine_count)}", [copy arguments[rng.below(arguments.size)]])
+    })
+
+    bytes = [0, 5, 10, 15, 20, 30, 60][rng.below(7)]
+    world.summaries["f{id}"] = Summary { parameters: ["T"], bytes, actions, calls }
+  }
+
+  world.roots = List.filled_by(2 + rng.below(16), _ => {
+    Instance { routine: "f{rng.below(routine_count)}", arguments: ["R{rng.below(record_count)}"] }
+  })
+
+  world
+}
+
 fn random_signature(edit rng: random.Rng) -> List<Kind> {
   List.filled_by([0, 1, 1, 2, 2, 2, 2, 3][rng.below(8)], _ => {
     if rng.chance(0.5) { Kind.record } else { Kind.all[rng.below(Kind.all.size)] }
