@@ -57,3 +57,30 @@ test "two callers can add to one group of callees" {
     + "; routine f<T> bytes 100; calls h<T>; routine g<T> bytes 31; calls h<T>"
   expect groups_of([(0, 0), (5, 0), (2, 0)], routines) == "f<A> f<B>, g<B> g<C>, h<A> h<B> h<C>"
 }
+
+test "a join can reach one pair twice, when one of them already has a group" {
+  routines = "use f<A>; use f<B>; use g<B>; use g<C>; routine h<T> bytes 0; reads T.x"
+    + "; routine f<T> bytes 100; calls h<T>; calls k<T>; routine k<T> bytes 0; calls h<T>"
+    + "; routine g<T> bytes 200; calls h<T>"
+  expect groups_of([(0, 0), (5, 0), (2, 0)], routines)
+    == "f<A> f<B>, g<B> g<C>, h<A> h<B> h<C>, k<A> k<B>"
+}
+
+// The two tops lead to Low and High, Even and High, and Low and Odd. Each of those pairs differs in
+// the same places, so only their offsets show that Odd and High can't be in one group.
+test "a join is refused if it would give a body two offsets" {
+  var input = "routine top<X, Y, Z> bytes 900; calls walk<X>; calls walk<Y>; calls walk<Z>"
+    + "; routine walk<T> bytes 100; addresses T.key; calls walk<T.next.*>"
+    + "; use top<Low, Even, Low>; use top<High, High, Odd>"
+  for (name, next, key) in [
+    ("Low", "Low", 0),
+    ("High", "High", 8),
+    ("Even", "Odd", 0),
+    ("Odd", "Even", 8),
+  ] {
+    input.add("; type {name} size 32; field key u8 at {key}; field next *{next} at 24")
+    input.add("; type *{name} size 8")
+  }
+
+  expect groups_of([], input) == "walk<Low> walk<High>"
+}
