@@ -189,6 +189,9 @@ fn can_join(
     )
   }
 
+  // No shift is 0, so this needs no search.
+  if shift.amount == near.shifts[0].amount { return false }
+
   between = finder.shift(leaders[near.members[1]], leaders[newcomer]) else return false
   i128(near.shifts[0].amount) + between.amount == shift.amount
 }

@@ -50,6 +50,13 @@ BEGIN {
     print "routine f<T> bytes 100\n  copies T\n  calls f<T.next.*>\nuse f<S0>"
   }
 
+  # A chain of n types, of which only the last has its key elsewhere. Each pair of them is a near
+  # match of its own, and most can't be joined for a reason that's at the end of the chain.
+  if (kind == "near-chain") {
+    for (i = 0; i < n; i++) record("S" i, 64, i < n - 1 ? 8 : 16, 24, "S" (i < n - 1 ? i + 1 : i))
+    print "routine f<T> bytes 100\n  reads T.key\n  calls f<T.next.*>\nuse f<S0>"
+  }
+
   # Two rings of n and n + 1 types, each with one key out of place. Followed in step, they pair each
   # type of one with each type of the other.
   if (kind == "two-rings") {

@@ -20,14 +20,31 @@ expect_line 'f199: 10000 copies in 4 bodies, 999600 bytes saved'
 "$PROGRAM" why in 'f0<S1>' 'f0<S9997>' > out
 expect_line 'f0<S1> and f0<S9997> share a body'
 
+# Two million copies in 1,242 bodies. The 200 routines keep 348 groups, and 1,192 bodies need a stub.
+timeout 30 "$PROGRAM" plan in > out || { echo "the wide plan ended with $?"; exit 1; }
+expect_line 'f0: 12 bodies to 3, 780 bytes saved'
+expect_line 'f199: 4 bodies to 1, 260 bytes saved'
+expect_line 'total: 1242 bodies to 348, 77480 bytes saved (124200 before, 46720 after)'
+timeout 30 "$PROGRAM" plan in --map > out || { echo "the wide map ended with $?"; exit 1; }
+expect_line "$(printf 'f199<S9999>\tf199<S0>\t32')"
+[ "$(wc -l < out)" -eq 2000000 ] || { echo "the map doesn't have a line for each copy"; exit 1; }
+
 generate deep-calls 5000
 "$PROGRAM" report in > out
 expect_line '  1 and 2 differ 4999 calls down: the offset of T.key is 8 in f4999<A> but 16 in f4999<B>'
 expect_near_matches 5000
+"$PROGRAM" plan in > out
+expect_line 'total: 15000 bodies to 10000, 400000 bytes saved (1500000 before, 1100000 after)'
 
 generate deep-types 200000
 "$PROGRAM" why in 'f<S0>' 'f<S1>' > out
 expect_line '  the size of T is 64 in f<S199998> but 72 in f<S199999>'
+
+# This has 124,750 near matches, and only the last two bodies can be joined.
+generate near-chain 500
+timeout 90 "$PROGRAM" plan in > out || { echo "the near chain ended with $?"; exit 1; }
+expect_line '    8: f<S498>'
+expect_line 'total: 500 bodies to 499, 80 bytes saved (50000 before, 49920 after)'
 
 generate two-rings 20000
 timeout 30 "$PROGRAM" why in 'f<A0>' 'f<B0>' > out || { echo "two rings ended with $?"; exit 1; }
@@ -52,6 +69,8 @@ expect_near_matches 1000
 generate all-near 100000
 "$PROGRAM" report in > out
 expect_near_matches 1
+"$PROGRAM" plan in > out
+expect_line 'f: 100000 bodies to 1, 8999900 bytes saved'
 
 generate none-near 5000
 "$PROGRAM" report in > out
