@@ -213,6 +213,7 @@ pub fn NearMatch.argument(
   proved require bodies.are_distinct(leaders) and @is_real(copies, leaders)
   claim result.0.is_real(copies) and copies.is_offset(result.0.left, result.0.fact)
   claim result.1.size == @members.size
+  claim every at, shift in @shifts { result.1[at + 1] == result.1[0] + shift.amount }
   claim every at, member in @members {
     reached(copies.calls, leaders[member], path) is some(id)
       and 0 <= id < copies.labels.size

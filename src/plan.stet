@@ -41,6 +41,7 @@ pub fn write_map<E>(bodies: Bodies, stub_bytes: Int, add: fn([u8]) fails E) {
 
 fn make(bodies: Bodies, savings: Savings, stub_bytes: Int) -> Plan {
   from bodies
+  proved require every section in savings.sections { bodies.are_distinct(section.leaders) }
 
   var finder = Finder.new(bodies)
   labels = joins.choose(edit finder, bodies, savings.sections, stub_bytes)
@@ -49,6 +50,8 @@ fn make(bodies: Bodies, savings: Savings, stub_bytes: Int) -> Plan {
 }
 
 fn write_group<E>(bodies: Bodies, group: Group, members: Groups, add: fn([u8]) fails E) {
+  proved require members.are_of(bodies.leaders)
+
   argument = group.argument else return
   place = argument.difference.place_in_routine(bodies.copies)
   add("  pass the offset of {place}{argument.found.shifts[0].caveat()}\n")

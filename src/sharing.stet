@@ -1,17 +1,22 @@
 // A plan for sharing code: its groups of bodies, each body's offset, and the bytes that it takes.
 //
 // joins.stet proposes the groups, and this checks them before anything is printed.
-import ./bodies { Bodies, call_same_bodies }
+import ./bodies { Bodies, call_same_bodies, merged_copies_agree, reached, same_bodies }
 import ./differences { Difference }
-import ./near { NearMatch }
+import ./near { NearMatch, one_offset_unites }
 import ./savings { Savings }
 import ./shifts { Finder }
 
 // Bodies that keep one copy of their routine's code. A body that's alone has no argument.
 pub data Group { leaders: List<u32>, argument: Argument? }
 
-// The offset that's passed is the fact of `difference`, and `offsets` has its value for each body.
-pub data Argument { found: NearMatch, difference: Difference, offsets: List<Int> }
+// The offset that's passed is the fact of `difference`, which the calls in `path` lead to.
+pub data Argument {
+  found: NearMatch,
+  difference: Difference,
+  path: ProofOnly<List<Int>>,
+  offsets: List<Int>,  // for each body
+}
 
 // A copy's body is number `rank` in its group.
 pub data Seat { group: u32, rank: u32 }
@@ -25,6 +30,19 @@ pub type Plan {
   pub readonly bytes_before: i128,
   pub readonly bytes_after: i128,
 }
+  // Rule 7. One offset unites each group, and each of its calls has one target.
+  claim every group in @groups { group.is_united(@bodies) }
+  claim have_one_target(
+    @bodies,
+    @groups.map(group => group.leaders),
+    @seats.map(seat => seat.group),
+  )
+  // Rule 8. Each copy is in exactly one group, with its body.
+  claim are_seated(@bodies, @groups.map(group => group.leaders), @seats, @bodies.leaders.size)
+  // Rule 9. The bytes are exact, and the program is no larger.
+  claim @bytes_after == @groups.sum(group => group.exact_bytes(@bodies, @stub_bytes))
+  claim are_routine_bytes(@bodies, @groups, @stub_bytes, @routine_bytes)
+  claim @bytes_after <= @bytes_before
 
 // Two leaders have the same label if their bodies are in one group. Returns none if that plan can't
 // be built, or would make the program larger.
@@ -36,15 +54,31 @@ pub fn Plan.check(
   stub_bytes: Int,
 ) -> Plan? {
   from bodies
+  proved require identical(finder.bodies(), bodies)
+  claim if result is some(plan) {
+    identical(plan.bodies, bodies)
+      and plan.stub_bytes == stub_bytes
+      and plan.bytes_before == savings.bytes_before - savings.bytes_saved
+  }
 
   (members, seats) = arrange(bodies, labels)
   var groups = List<Group>()
-  for leaders in members { groups.push(try unite(edit finder, bodies, leaders)) }
+  for done, leaders in members {
+    invariant identical(finder.bodies(), bodies) and groups.size == done
+    invariant every at, group in groups { group.leaders == members[at] and group.is_united(bodies) }
+
+    groups.push(try unite(edit finder, bodies, leaders))
+  }
+
+  prove groups.map(group => group.leaders) == members
   if not calls_have_one_target(bodies, members, seats) { return none }
 
   var routine_bytes = List.filled(bodies.copies.program.routines.size, i128(0))
   var bytes_after = i128(0)
-  for group in groups {
+  for done, group in groups {
+    invariant bytes_after == groups[..done].sum(each => each.exact_bytes(bodies, stub_bytes))
+    invariant are_routine_bytes(bodies, groups[..done], stub_bytes, routine_bytes)
+
     stub_count = if group.leaders.size > 1 { group.leaders.size } else { 0 }
     bytes = bodies.copies.routine(group.leaders[0]).bytes + i128(stub_bytes) * stub_count
     routine_bytes[bodies.copies.routine_id(group.leaders[0])] += bytes
@@ -58,8 +92,12 @@ pub fn Plan.check(
 
 // Returns the leaders of each group, and each copy's seat.
 fn arrange(bodies: Bodies, labels: [u32]) -> (List<List<u32>>, List<Seat>) {
+  claim are_seated(bodies, result.0, result.1, bodies.leaders.size)
+
   var members = List<List<u32>>(), seats = List<Seat>(), seen = Set<u32>()
   for id, leader in bodies.leaders {
+    invariant are_seated(bodies, members, seats, id)
+
     if leader != id {
       seats.push(seats[leader])
       continue
@@ -77,6 +115,10 @@ fn arrange(bodies: Bodies, labels: [u32]) -> (List<List<u32>>, List<Seat>) {
 
 // Returns none if there are several bodies and no one offset unites them.
 fn unite(edit finder: Finder, bodies: Bodies, leaders: [u32]) -> Group? {
+  proved require identical(finder.bodies(), bodies) and bodies.are_distinct(leaders)
+  claim identical(finder.bodies(), bodies)
+  claim if result is some(group) { group.leaders == leaders and group.is_united(bodies) }
+
   if leaders.size == 1 { return Group { leaders: copy leaders, argument: none } }
 
   matches = near.find_matches(edit finder, leaders)
@@ -85,10 +127,17 @@ fn unite(edit finder: Finder, bodies: Bodies, leaders: [u32]) -> Group? {
 
   var path = List<Int>()
   (difference, offsets) = found.argument(bodies, leaders, edit path)
-  Group { leaders: copy leaders, argument: Argument { found, difference, offsets } }
+  Group {
+    leaders: copy leaders,
+    argument: Argument { found, difference, path: proof_only(path), offsets },
+  }
 }
 
 fn calls_have_one_target(bodies: Bodies, members: [List<u32>], seats: [Seat]) -> Bool {
+  claim if result {
+    have_one_target(bodies, members, seats.map(seat => seat.group))
+  }
+
   calls = bodies.copies.calls
   groups = seats.map(seat => seat.group)
   for id, group in groups {
@@ -104,6 +153,135 @@ pub fn Plan.group_of(self, id: Int) -> read Group { @groups[@seats[id].group] }
 
 // Returns the offset that the copy's stub passes, or none if its body is alone.
 pub fn Plan.offset_of(self, id: Int) -> Int? {
+  claim (result is none) == (@group_of(id).leaders.size == 1)
+
+  // Rule 8. It's the value that this very copy's types give to the offset that's passed.
+  claim if result is some(offset) {
+    @group_of(id).argument is some(passed)
+      and reached(@bodies.copies.calls, id, passed.path) is some(own)
+      and 0 <= own < @bodies.leaders.size
+      and @bodies.copies.routine_of(own) == @bodies.copies.routine_of(passed.difference.left)
+      and @bodies.copies.value(own, passed.difference.fact) == offset
+  }
+
   argument = try @group_of(id).argument
+  proof merged_copies_agree(@bodies, @bodies.leaders[id], id, argument.path)
   argument.offsets[@seats[id].rank]
+}
+
+// Each copy before `end` has a seat that holds its body, and no body is in any other seat.
+spec fn are_seated(bodies: Bodies, members: [List<u32>], seats: [Seat], end: Int) -> Bool {
+  seats.size == end
+    and end <= bodies.leaders.size
+    and (every id, seat in seats {
+      seat.group < members.size
+        and seat.rank < members[seat.group].size
+        and members[seat.group][seat.rank] == bodies.leaders[id]
+    })
+    and every group, leaders in members {
+      leaders.size > 0 and bodies.are_distinct(leaders) and every rank, leader in leaders {
+        leader < end and seats[leader].group == group and seats[leader].rank == rank
+      }
+    }
+}
+
+// Each copy calls the same groups as the first copy of its own group does.
+spec fn have_one_target(bodies: Bodies, members: [List<u32>], groups: [u32]) -> Bool {
+  calls = bodies.copies.calls
+  every id, group in groups {
+    id < calls.node_count
+      and group < members.size
+      and members[group].size > 0
+      and members[group][0] < calls.node_count
+      and same_bodies(calls.successors(id), calls.successors(members[group][0]), groups)
+  }
+}
+
+// The group is one body, or else a near match in which each body has its own value of one offset.
+pub spec fn Group.is_united(self, bodies: Bodies) -> Bool {
+  copies = bodies.copies
+  if not bodies.are_distinct(@leaders) { return false }
+  argument = @argument else return @leaders.size == 1
+  (found, difference, offsets) = (argument.found, argument.difference, argument.offsets)
+  found.is_real(copies, @leaders)
+    and found.members.size == @leaders.size
+    and offsets.size == @leaders.size
+    and difference.is_real(copies)
+    and copies.is_offset(difference.left, difference.fact)
+    and (every at, shift in found.shifts { offsets[at + 1] == offsets[0] + shift.amount })
+    and every rank, leader in @leaders {
+      found.members[rank] == rank
+        and reached(copies.calls, leader, argument.path) is some(id)
+        and 0 <= id < copies.labels.size
+        and copies.routine_of(id) == copies.routine_of(difference.left)
+        and copies.value(id, difference.fact) == offsets[rank]
+    }
+}
+
+spec fn Group.routine(self, bodies: Bodies) -> Int? {
+  first = try @leaders.first()
+  if first < bodies.leaders.size { bodies.copies.routine_of(first) } else { none }
+}
+
+// A group keeps one copy of its routine's code, and if it has several bodies, a stub for each.
+spec fn Group.exact_bytes(self, bodies: Bodies, stub_bytes: Int) -> Int {
+  routine = @routine(bodies) else return 0
+  code = bodies.copies.program.routines[routine].bytes
+  if @leaders.size == 1 { code } else { code + @leaders.size * stub_bytes }
+}
+
+spec fn are_routine_bytes(
+  bodies: Bodies,
+  groups: [Group],
+  stub_bytes: Int,
+  totals: [i128],
+) -> Bool {
+  totals.size == bodies.copies.program.routines.size and every routine, total in totals {
+    total == groups.sum(group => if group.routine(bodies) == routine {
+      group.exact_bytes(bodies, stub_bytes)
+    } else {
+      0
+    })
+  }
+}
+
+// Rules 7 and 8, for one copy. Wherever its calls lead, the shared code finds the right value for
+// each fact. A fact on which the group's first two bodies agree is built in, and any other is an
+// offset at a fixed distance from the one that the copy passes.
+pub proof fn shared_code_finds_each_fact(plan: Plan, id: Size, path: [Int]) {
+  spec copies = plan.bodies.copies
+
+  require id < plan.seats.size
+
+  spec group = plan.groups[plan.seats[id].group]
+  claim if group.argument is some(argument)
+      and reached(copies.calls, group.leaders[0], path) is some(first) {
+    reached(copies.calls, id, path) is some(own)
+      and reached(copies.calls, group.leaders[1], path) is some(second)
+      and 0 <= own < copies.labels.size
+      and 0 <= first < copies.labels.size
+      and 0 <= second < copies.labels.size
+      and copies.routine_of(own) == copies.routine_of(first)
+      and copies.routine_of(second) == copies.routine_of(first)
+      and every fact in 0..copies.fact_count(first) {
+        if copies.value(second, fact) == copies.value(first, fact) {
+          copies.value(own, fact) == copies.value(first, fact)
+        } else {
+          copies.is_offset(first, fact)
+            and copies.value(own, fact) - argument.offsets[plan.seats[id].rank]
+              == copies.value(first, fact) - argument.offsets[0]
+        }
+      }
+  }
+
+  merged_copies_agree(plan.bodies, plan.bodies.leaders[id], id, path)
+  if group.argument is some(argument) {
+    one_offset_unites(
+      copies,
+      group.leaders,
+      argument.found,
+      max(Int(plan.seats[id].rank) - 1, 0),
+      path,
+    )
+  }
 }
