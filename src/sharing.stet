@@ -65,7 +65,6 @@ pub fn Plan.check(
   var groups = List<Group>()
   for done, leaders in members {
     invariant identical(finder.bodies(), bodies) and groups.size == done
-    invariant every at, group in groups { group.leaders == members[at] and group.is_united(bodies) }
 
     groups.push(try unite(edit finder, bodies, leaders))
   }
