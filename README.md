@@ -1,5 +1,5 @@
 # share-code
-A compiler makes a copy of a generic routine for every type that it's used with. This command reads the types' layouts and a summary of each routine, and finds the copies that can share one body because they depend on the same sizes, offsets and pointer positions. It reports the bytes saved, a concrete difference for each merge that it refuses, and the near matches that passing one offset as an argument would unite.
+A compiler makes a copy of a generic routine for every type that it's used with. This command reads the types' layouts and a summary of each routine, and finds the copies that can share one body because they depend on the same sizes, offsets and pointer positions. It reports the bytes saved, a concrete difference for each merge that it refuses, and the near matches that passing one offset as an argument would unite. It can also plan which of those to use.
 
 Build it with `stet build`, which writes tmp/main.
 
@@ -21,6 +21,16 @@ Each body is compared with the one before it. Add `--all-pairs` to compare every
       line 29 calls matches<File> and matches<Job>
       the offset of T.key is 8 in matches<File> but 16 in matches<Job>
       near match: pass that offset to unite them
+
+`plan FILE [--stub N] [--map]` chooses which near matches to use:
+
+    $ tmp/main plan examples/lists.layout
+    find: 3 bodies to 2, 180 bytes saved
+      pass the offset of T.key in matches
+        8: find<User> = find<File>
+        16: find<Job>
+    ...
+    total: 8 bodies to 6, 220 bytes saved (960 before, 740 after)
 
 The file `-` is standard input. The exit code is 1 for a mistake in the input, 2 for a wrong command line or a file that can't be read, and 3 if output was lost. If the reader of a pipe goes away, as `head` does, it's 141.
 
@@ -58,13 +68,31 @@ In a summary, `T.key` is a field, `T.next.*` is what a pointer points to, and `V
 - `scans T.a` uses only the field's type, as `measures T.a` and `calls f<T.a>` do. If the field's place matters, add `addresses T.a`.
 
 ## Near matches
-Bodies are a near match if only offsets differ, in them or in anything they call, and all of those differ by the same amount. If several offsets move together, as the fields of an inner record do, the report says to pass one "and find the others from it". A body can be in several near matches, so their savings don't add up, and they leave out the cost of the argument.
+Bodies are a near match if only offsets differ, in them or in anything they call, and all of those differ by the same amount. With three or more bodies, the same offsets have to differ in each pair. If several offsets move together, as the fields of an inner record do, the report says to pass one "and find the others from it". A body can be in several near matches, so their savings don't add up, and they leave out the cost of the argument.
+
+## Plans
+A plan puts the report's bodies in groups, and each group keeps one copy of its routine's code. In a group of two or more, that code takes one offset as an argument, and each body adds a stub that passes it. A stub is 10 bytes, unless `--stub N` gives another size. The total's "before" is the report's "after".
+
+Joining two bodies joins their whole groups. Each call in shared code has one target, so it also joins the bodies that they reach by the same calls. A join is allowed only if every group of two or more is then a near match.
+
+The plan takes each of the report's near matches once, largest "save up to" first, and joins each of its bodies to the first earlier one that's allowed. It undoes those joins unless they made the whole program smaller, so a callee may lose bytes when the whole gains. **The plan needn't be the smallest possible,** since an early choice can rule out better ones.
+
+`--map` is for a compiler to read. It prints only a line for each copy, in the order in which they're found. The three columns are separated by tabs: the copy, the first copy of its group's first body, and its offset, or `-` if its body is alone.
+
+    $ tmp/main plan examples/lists.layout --map
+    find<User>	find<User>	8
+    find<File>	find<User>	8
+    find<Job>	find<User>	16
+    find<Tag>	find<Tag>	-
+    ...
 
 ## What's proved and what's tested
 The proofs begin once the input has been read into layouts, and into each routine's list of facts and calls. They end just before the answers are put into words. src/meaning.stet says what a fact's value is in a copy. They trust the lookup of a field by its name, and that the library's `key_at` returns.
 
 **Checked on every run, by a proved check**
 - If two copies share a body, they're of one routine, and their types give its facts the same values. So do the copies that they reach by any chain of calls, however long. The command would stop before it reported a wrong merge.
+- **A plan can be built.** The same call from any two copies in a group lands in one group. In a group of two or more, at any depth of calls, each fact is the same in all of its copies, or is an offset at a fixed distance from the one that each copy passes.
+- **A plan never makes the program larger.** The command would stop before it printed a plan that broke this rule or the one above.
 
 **Proved**
 - **The copies** are those that the `use` lines name and all that they call, each once. Each has the callees and the values that its own types give it.
@@ -73,6 +101,8 @@ The proofs begin once the input has been read into layouts, and into each routin
 - **A near match really unites its bodies.** At any depth of calls, each fact is the same in all of them, or is an offset that each body moves by its own fixed amount. The offsets that are listed are the bodies' own.
 - **No near pair is missed.** Any two bodies of a routine that one offset would unite are in a near match together. Remembering or forgetting earlier verdicts can't change that.
 - **The bytes saved,** for each routine and in total, are those of all the copies but the first of each body. Each copy is counted once, and belongs to one body.
+- **A plan has each copy in exactly one group,** with all that share its body. Unless that body is alone, the copy is given the value that its own types give the group's offset.
+- **A plan's size,** for each routine and in total, is one copy of the code for each group, and a stub for each body in a group of two or more.
 
 Apart from the search for a difference, these are about runs that finish. None of them says that valid input is accepted.
 
@@ -80,16 +110,18 @@ Apart from the search for a difference, these are about runs that finish. None o
 - Reading the input, which includes working out the facts that each line of a summary uses.
 - That valid input gets a report, and a mistake is refused with its line, without a crash or an endless run. A separate, plain reader judges thousands of damaged and drawn inputs.
 - Speed and memory, on a few large inputs.
-- That the check on merges never has to stop the command.
+- That the checks on merges and plans never have to stop the command.
+- That a plan makes the joins described above. One that joined nothing would meet every claim.
 - That the difference shown is the nearest, that each near match is as large as it can be and is listed once, and what a near match would save.
-- That `report` and `why` print those answers, all of them and in order. All that they print is compared with a slow, plain version's on a thousand or more random programs.
+- That `report`, `why` and `plan` print those answers, all of them and in order, and that a plan's bytes saved or lost are the change in its size. All that they print is compared with a slow, plain version's on a thousand or more random programs.
 
 ## Speed
-Grouping is Hopcroft's algorithm, and takes O(calls × log copies). Two million copies take 1.3 s and 260 MB, and 40 million take 31 s and 5 GB.
+Grouping is Hopcroft's algorithm, and takes O(calls × log copies). Two million copies take 1.3 s and 260 MB, and 40 million take 31 s and 5 GB. Planning two million copies in 1,242 bodies takes about 1.5 s, grouping included.
 
 These grow faster than the input:
 - **The copies** can be every arrangement of a routine's types. A recursion that shuffles 10 of them makes 3.6 million.
 - **Each difference** takes time for its depth, so a chain of 50,000 calls that differs only at the end takes from half a minute to a minute.
 - **Bodies that differ only in offsets** are compared in pairs. If the routine reads those offsets itself, 10,000 bodies take about a second, and 100,000 take 42 s. If they're 10 calls down, 3,000 take about 10 s. A recursion of 1,000 routines with 300 such bodies each takes 25 s.
 - **The search for a near match** keeps about half a gigabyte of verdicts, and beyond that a bit for each pair that isn't near. But it can't stop while its two copies still look near, so two rings of 5,000 and 5,001 types can take 1.8 GB. Near pairs that it had no room for are searched again.
+- **A join that's refused or undone** takes time for all the calls that it followed. A recursion of 1,000 routines with 30 bodies each takes 3 s to plan. A chain of 1,000 types in which every pair is a near match takes about 10 s.
 - **Each field** is checked against all of its type's pointers, so a union of 20,000 fields with 20,000 pointers each takes about 5 s.
