@@ -2,7 +2,6 @@
 //
 // The groups are a union-find whose merges can be undone, so a join that's refused or doesn't pay
 // costs only the time that it took to try.
-import arrays
 import ./bodies { Bodies }
 import ./near { NearMatch }
 import ./pair_set { Pair }
@@ -77,7 +76,6 @@ fn Joins.try_match(edit self, leaders: [u32], found: NearMatch) {
 // and changes nothing. Each offset that differs is `shift` larger in the second.
 fn Joins.try_join(edit self, pair: Pair, shift: i128) -> Bool {
   start = @checkpoint()
-  bodies = @bodies
   var pairs: List<Pair> = [pair], done = 0
   while pairs.get(done) is some((left, right)) {
     done += 1
@@ -95,9 +93,8 @@ fn Joins.try_join(edit self, pair: Pair, shift: i128) -> Bool {
     }
 
     @merge(left_root, right_root, root_shift)
-    right_callees = bodies.copies.calls.successors(right)
-    for slot, left_callee in bodies.copies.calls.successors(left) {
-      callees = (bodies.leaders[left_callee], bodies.leaders[right_callees[slot]])
+    for slot in 0..@bodies.copies.calls.successors(left).size {
+      callees = callees_at(@bodies, (left, right), slot)
       if callees.0 != callees.1 { pairs.push(callees) }
     }
   }
@@ -113,19 +110,24 @@ fn Joins.can_add(self, root: u32, pair: Pair) -> Bool {
 
 fn differ_in_same_places(bodies: Bodies, a: Pair, b: Pair) -> Bool {
   copies = bodies.copies
-  ids = [a.0, a.1, b.0, b.1]
-  values = arrays.map(ids, id => copies.fact_values(id))
-  for fact in 0..values[0].size {
-    if (values[0][fact] == values[1][fact]) != (values[2][fact] == values[3][fact]) { return false }
+  (a_left, a_right) = (copies.fact_values(a.0), copies.fact_values(a.1))
+  (b_left, b_right) = (copies.fact_values(b.0), copies.fact_values(b.1))
+  for fact, value in a_left {
+    if (value == a_right[fact]) != (b_left[fact] == b_right[fact]) { return false }
   }
 
-  calls = arrays.map(ids, id => copies.calls.successors(id))
-  for slot in 0..calls[0].size {
-    callees = arrays.map(calls, each => bodies.leaders[each[slot]])
-    if (callees[0] == callees[1]) != (callees[2] == callees[3]) { return false }
+  for slot in 0..copies.calls.successors(a.0).size {
+    (a_callees, b_callees) = (callees_at(bodies, a, slot), callees_at(bodies, b, slot))
+    if (a_callees.0 == a_callees.1) != (b_callees.0 == b_callees.1) { return false }
   }
 
   true
+}
+
+// Returns the bodies that these two reach by their call number `slot`.
+fn callees_at(bodies: Bodies, pair: Pair, slot: Int) -> Pair {
+  calls = bodies.copies.calls
+  (bodies.leaders[calls.successors(pair.0)[slot]], bodies.leaders[calls.successors(pair.1)[slot]])
 }
 
 // Returns the root of the body's group, and the body's offset less the root's.
