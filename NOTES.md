@@ -13,6 +13,8 @@ There are none.
 7. A plan can be built: one offset unites each group of two or more, and the same call from any two copies in a group lands in one group.
 8. Every copy is in exactly one group of a plan, along with all that share its body, and is given its own offset.
 9. A plan's bytes are exact, stubs included, and it never makes the program larger.
+10. A hot routine is never given an argument or a stub.
+11. Marking a routine never changes which copies share a body.
 
 ## Other rules
 - Only copies of the same routine are merged, and each has the size that its `routine` line gives.
@@ -34,6 +36,8 @@ There are none.
 - Only one mistake is reported, and it needn't be the first in the file.
 - `why` exits with 0 whether or not the copies can merge, and with 2 if the program has no such copy.
 - A plan takes the near matches with the largest "save up to" first, and ties in the report's order. It keeps one's joins only if the program is then smaller than it was just before them, so breaking even isn't enough.
+- Two bodies aren't joined if the same calls lead them to different bodies of a hot routine, at any depth, since rules 7 and 10 couldn't both hold. They can be joined if those calls lead to one body.
+- The mark is exactly `hot`, in lower case. Any other word there, or anything but a comment after it, is a mistake.
 - A plan lists routines and bodies in the report's order, and not by what the plan saves. Groups go by their first body.
 - A group's offset is the one that the report would name for just its bodies, which is where the first two of them differ first.
 - Each body in a group of two or more has a stub, even if only shared code calls it.
