@@ -6,9 +6,41 @@ const lists_report: Str = embed "../examples/lists.report"
 const lists_plan: Str = embed "../examples/lists.plan"
 const lists_map: Str = embed "../examples/lists.map"
 
+// Here `hot` is the name of a type, a field and a routine, and the mark of another routine.
+const named = """
+  type u64 size 8
+  type A size 32
+    field key u64 at 0
+    field hot u64 at 24
+  type B size 32
+    field key u64 at 8
+    field hot u64 at 24
+  type C size 32
+    field key u64 at 16
+    field hot u64 at 24
+  type hot size 32
+    field key u64 at 0
+    field hot u64 at 24
+  routine scan<T> bytes 500 hot
+    reads T.key
+  routine hot<T> bytes 100
+    reads T.key
+    reads T.hot
+  use scan<A>
+  use scan<B>
+  use scan<C>
+  use scan<hot>
+  use hot<A>
+  use hot<B>
+  use hot<C>
+  use hot<hot>
+  """
+
 fn with_tool(scene: fn()) {
   scenarios.run(main, autostart: false, files: [("lists", lists)], scene)
 }
+
+fn lists_with_hot_find() -> Text { lists.replace("find<T> bytes 200", "find<T> bytes 200 hot") }
 
 test "the example's report, from a file or from standard input" with scenarios {
   with_tool(() => {
@@ -67,6 +99,30 @@ test "--stub takes a whole number from 0 to 2^63 - 1" with scenarios {
       refused = run_command("plan lists --stub {size}")
       expect refused.exit_code == 2 and refused.stdout == ""
     }
+  })
+}
+
+test "report and why still show a hot routine's near matches" with scenarios {
+  with_tool(() => {
+    expect run_command("report -", input: lists_with_hot_find())
+      == CommandResult { stdout: lists_report }
+    expect run_command("why - scan<A> scan<B>", input: named).stdout == """
+      scan<A> and scan<B> can't share a body:
+        the offset of T.key is 0 in scan<A> but 8 in scan<B>
+        near match: pass that offset to unite them
+
+      """
+  })
+}
+
+test "a wrong mark is refused with its line" with scenarios {
+  (start, end) = ("type A size 8\n", "\n  copies T\nuse f<A>\n")
+  message = "expected the end of the line\n"
+  with_tool(() => {
+    expect run_command("plan -", input: "{start}routine f<T> bytes 60 cold{end}")
+      == CommandResult { exit_code: 1, stderr: "share-code: line 2: {message}" }
+    expect run_command("report -", input: "{start}\nroutine f<T> bytes 60 hot hot{end}")
+      == CommandResult { exit_code: 1, stderr: "share-code: line 3: {message}" }
   })
 }
 

@@ -18,6 +18,8 @@ fn check(input: [u8]) -> Text? {
   }
 
   expect reading.faults.is_empty()
+  expect copies.program.routines.map(routine => routine.is_hot)
+    == reading.world.summaries.map((_, summary) => summary.is_hot)
   expect report_of(copies) == model.expected_report(reading.world, false)
   none
 }
@@ -76,8 +78,10 @@ fn damage_byte(input: Str, edit rng: random.Rng) -> List<u8> {
   bytes
 }
 
-fn damaged_input(seed: Int) -> List<u8> {
-  var rng = random.new(seed), input = World.from_seed(seed).input()
+fn damaged_input(seed: Int) -> List<u8> { damage(World.from_seed(seed), seed) }
+
+fn damage(world: World, seed: Int) -> List<u8> {
+  var rng = random.new(seed), input = world.input()
   if rng.chance(0.3) { return damage_byte(input, edit rng) }
   for _ in 0..=rng.below(2) { input = damage_line(input, edit rng) }
   input.into_bytes()
@@ -115,6 +119,10 @@ fn drawn_input(seed: Int) -> Text {
 
 test "a damaged program is refused at a line that's at fault, or is reported on" (seed: u32) {
   _ = check(damaged_input(seed))
+}
+
+test "so is one with hot routines" (seed: u32, marks: u32) {
+  _ = check(damage(World.from_seed(seed).marked(marks), seed))
 }
 
 test "so is a drawn one" (seed: u32) { _ = check(drawn_input(seed)) }

@@ -183,3 +183,26 @@ test "a summary or a use that makes no sense is refused" {
   expect problem("routine f bytes 1\nuse f.x") == "2: a routine has no fields"
   expect problem("routine f bytes 1\nuse f\nreads A") == "3: `reads` belongs below a `routine`"
 }
+
+fn is_hot(input: Str) -> Bool { Program.parse(input).routines[0].is_hot }
+
+test "a routine's line may end with `hot`" {
+  expect is_hot("routine f<T> bytes 1{each(" ", "\t ")}hot{each("", " ", "\r\n", "#", "  # loop")}")
+  expect not is_hot("routine f<T> bytes 1{each("", " # hot", "#hot", "\nroutine g bytes 1 hot")}")
+}
+
+test "`hot` marks nothing as a name" {
+  expect not is_hot("routine hot<hot> bytes 1\nreads hot.hot\ncalls hot<hot>")
+  expect is_hot("routine hot bytes 1 hot")
+  expect problem("type hot size 8\nfield hot u8 at 0\ntype u8 size 1") == "accepted"
+}
+
+test "any other word after a routine's size is refused, and so is `hot` anywhere else" {
+  ending =
+    each("cold", "Hot", "ho", "hotter", "hoté", "hot hot", "hot 1", "hot,", "hot.x", "hot<T>")
+  expect problem("\nroutine f<T> bytes 1 {ending}") == "2: expected the end of the line"
+  expect problem("routine f bytes 1\n{each("type A size 1", "use f", "calls f")} hot") != "accepted"
+  expect problem("routine f hot bytes 1") == "1: expected `bytes`"
+  expect problem("routine f bytes 1hot") == "1: `1hot` isn't a number from 0 to 2^63 - 1"
+  expect problem("routine f bytes 1\nhot") == "2: `hot` isn't a keyword"
+}

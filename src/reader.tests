@@ -107,7 +107,8 @@ fn Tokens.statement(edit self) -> Statement? {
         return none
       }
 
-      :routine(heading.name, Summary { parameters, bytes: try @number_after("bytes") })
+      bytes = try @number_after("bytes")
+      :routine(heading.name, Summary { parameters, bytes, is_hot: @eat("hot") })
     }
     "use" => {
       used = try @pathless()
@@ -303,7 +304,8 @@ fn faults_in_copies(world: World, statements: [Placed]) -> List<Int> {
 }
 
 test "it reads back what a World writes" (seed: u32) {
-  world = World.from_seed(seed)
+  plain = World.from_seed(seed)
+  world = if each(false, true) { plain.marked(seed) } else { plain }
   expect read_input(world.input()) == Reading { world, faults: Set() }
 }
 

@@ -23,6 +23,12 @@ test "the report is the plain version's for the first two thousand seeds" {
   }
 }
 
+// Rule 11. The report lists each body's copies.
+test "marking routines as hot changes nothing" (seed: u32, marks: u32, all_pairs: Bool) {
+  world = if each(false, true) { World.with_near_matches(seed) } else { World.from_seed(seed) }
+  expect report_of(world.marked(marks).input(), all_pairs) == report_of(world.input(), all_pairs)
+}
+
 // No summary in a World names these fields, or depends on the size of a Pair.
 test "fields that no routine depends on change nothing" (seed: u32, offsets: List<u8>) {
   world = World.from_seed(seed)

@@ -32,12 +32,13 @@ pub table Action | is_located: Bool | uses_size: Bool | uses_pointers: Bool {
 pub type Routine {
   pub readonly name: Text,
   pub readonly bytes: Int,
+  pub readonly is_hot: Bool,             // A plan never gives it an argument.
   pub readonly places: Map<Place, Int>,  // The parameters come first.
   pub readonly facts: Map<Fact, Int>,
   pub readonly calls: Map<Call, Int>,
 }
 
-// Reads what follows the keyword in `routine NAME<PARAMETERS> bytes N`.
+// Reads what follows the keyword in `routine NAME<PARAMETERS> bytes N [hot]`.
 pub fn Routine.read_heading(edit line: Line, edit types: Types) -> Routine {
   heading = line.term()
   if heading.name == syntax.star or not heading.path.is_empty() {
@@ -56,7 +57,9 @@ pub fn Routine.read_heading(edit line: Line, edit types: Types) -> Routine {
   }
 
   line.keyword("bytes")
-  Routine { name: heading.name, bytes: line.byte_count(), places, facts: Map(), calls: Map() }
+  bytes = line.byte_count()
+  is_hot = line.eat_keyword("hot")
+  Routine { name: heading.name, bytes, is_hot, places, facts: Map(), calls: Map() }
 }
 
 pub fn Routine.add_action(edit self, action: Action, operand: Term, line: Line, edit types: Types) {

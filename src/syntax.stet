@@ -44,6 +44,13 @@ pub fn Line.keyword(edit self, keyword: Str) {
   if @input.eat_until_one_of(ends_name) != keyword { fail @error("expected `{keyword}`") }
 }
 
+// Reads the next word only if it's this one, and returns whether it was.
+pub fn Line.eat_keyword(edit self, keyword: Str) -> Bool {
+  _ = @input.skip_to_token()
+  var ahead = copy @input
+  ahead.eat_until_one_of(ends_name) == keyword and @input.eat(keyword)
+}
+
 // Reads a size or a position.
 pub fn Line.byte_count(edit self) -> Int {
   claim if succeeds { result >= 0 }

@@ -4,8 +4,9 @@ import ./program { Program }
 import ./worlds { World }
 
 // Compares the answers for several pairs of copies with the plain version's, and returns them.
-fn check_answers(seed: Int) -> List<Text> {
-  world = World.from_seed(seed)
+fn check_answers(seed: Int) -> List<Text> { check_world(World.from_seed(seed)) }
+
+fn check_world(world: World) -> List<Text> {
   bodies = Bodies.new(Copies.find_all(Program.parse(world.input())))
   instances = model.all_instances(world).filter(instance => instance.routine == "f0")
   var answers = List<Text>()
@@ -24,6 +25,10 @@ fn check_answers(seed: Int) -> List<Text> {
 
 test "it answers as the plain version does, for any two copies of a routine" (seed: u32) {
   _ = check_answers(seed)
+}
+
+test "it does with hot routines, which the plain version ignores" (seed: u32, marks: u32) {
+  _ = check_world(World.with_near_matches(seed).marked(marks))
 }
 
 test "it does for a thousand seeds, which have long chains of calls and every kind of near match" {

@@ -10,6 +10,7 @@ pub data Operand { name: Text, arguments: List<Operand> = [], path: List<Text> =
 pub data Summary {
   parameters: List<Text>,
   bytes: Int,
+  is_hot: Bool = false,
   actions: List<(Text, Operand)> = [],
   calls: List<(Text, List<Operand>)> = [],
 }
@@ -102,6 +103,13 @@ pub fn World.with_near_matches(seed: Int) -> World {
     Instance { routine: "f{rng.below(routine_count)}", arguments: ["R{rng.below(record_count)}"] }
   })
 
+  world
+}
+
+// Returns the same World with about a third of its routines marked as hot.
+pub fn World.marked(self, seed: Int) -> World {
+  var rng = random.new(seed), world = copy self
+  for name in @summaries.keys() { world.summaries[name].is_hot = rng.chance(0.35) }
   world
 }
 
@@ -281,7 +289,8 @@ pub fn World.input(self) -> Text {
   var input = ""
   for root in @roots { input.add("use {root.spelling()}\n") }
   for name, summary in @summaries {
-    input.add("routine {applied(name, summary.parameters)} bytes {summary.bytes}\n")
+    mark = if summary.is_hot { " hot" } else { "" }
+    input.add("routine {applied(name, summary.parameters)} bytes {summary.bytes}{mark}\n")
     for (keyword, operand) in summary.actions {
       input.add("{keyword} {operand.spelling(operand.path.size)}\n")
     }
