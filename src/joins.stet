@@ -3,6 +3,7 @@
 // The groups are a union-find whose merges can be undone, so a join that's refused or doesn't pay
 // costs only the time that it took to try.
 import ./bodies { Bodies }
+import ./hot
 import ./near { NearMatch }
 import ./pair_set { Pair }
 import ./savings { Section }
@@ -37,9 +38,16 @@ pub fn choose(
   proved require every section in sections { searched.are_distinct(section.leaders) }
   claim identical(finder.bodies(), searched)
 
+  classes = hot.classes(bodies)
   var matches = List<(Int, NearMatch)>()
   for at, section in sections {
-    for found in take near.find_matches(edit finder, section.leaders) { matches.push((at, found)) }
+    if bodies.copies.program.routines[section.routine].is_hot { continue }
+    for found in take near.find_matches(edit finder, section.leaders) {
+      // Each pair of a near match differs in the same callees, so if a hot routine keeps the first
+      // two apart, it keeps them all apart.
+      (first, second) = (section.leaders[found.members[0]], section.leaders[found.members[1]])
+      if classes[first] == classes[second] { matches.push((at, found)) }
+    }
   }
 
   // The sort is stable, so ties stay in the report's order.

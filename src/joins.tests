@@ -84,3 +84,36 @@ test "a join is refused if it would give a body two offsets" {
 
   expect groups_of([], input) == "walk<Low> walk<High>"
 }
+
+test "a hot routine's bodies stay alone, even if a stub is free" {
+  routines = "routine f<T> bytes 900 hot; reads T.x; {three_uses}"
+  expect groups_of([(0, 0), (1, 0), (2, 0)], routines, each(0, 10)) == ""
+}
+
+test "a routine that a hot one calls is joined, unless it's marked too" {
+  routines = "use f<A>; use f<B>; routine f<T> bytes 900 hot; calls g<T>; routine g<T> bytes 21"
+  offsets = [(0, 0), (1, 0)]
+  expect groups_of(offsets, "{routines}; reads T.x") == "g<A> g<B>"
+  expect groups_of(offsets, "{routines} hot; reads T.x") == ""
+}
+
+test "callers aren't joined if they reach different bodies of a hot routine, however far down" {
+  routines = "{three_uses}; routine f<T> bytes 900; calls g<T>; routine g<T> bytes 900; calls h<T>"
+    + "; routine h<T> bytes 1 hot; calls k<T>; routine k<T> bytes 50; reads T.x"
+  expect groups_of([(0, 0), (1, 0), (2, 0)], routines) == "k<A> k<B> k<C>"
+}
+
+test "callers are joined if they reach one body of a hot routine" {
+  routines = "{three_uses}; routine f<T> bytes 100; reads T.y; calls h<T>"
+    + "; routine h<T> bytes 50 hot; reads T.x"
+  expect groups_of([(0, 0), (1, 0), (0, 1)], routines) == "f<A> f<C>"
+}
+
+test "a near match that's ruled out doesn't use up a callee" {
+  routines = "use f<A>; use f<B>; use g<A>; use g<C>; routine h<T> bytes 50; {reads_both}"
+    + "; routine g<T> bytes 100; calls h<T>; routine f<T> bytes 900; calls h<T>; calls k<T>"
+    + "; routine k<T> bytes 1"
+  offsets = [(0, 0), (1, 0), (0, 1)]
+  expect groups_of(offsets, "{routines}; reads T.x") == "f<A> f<B>, h<A> h<B>, k<A> k<B>"
+  expect groups_of(offsets, "{routines} hot; reads T.x") == "g<A> g<C>, h<A> h<C>"
+}

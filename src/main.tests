@@ -115,6 +115,64 @@ test "report and why still show a hot routine's near matches" with scenarios {
   })
 }
 
+test "a plan leaves a hot routine alone, but not the routine that it calls" with scenarios {
+  with_tool(() => {
+    expect run_command("plan -", input: lists_with_hot_find()).stdout == """
+      matches: 3 bodies to 2, 40 bytes saved
+        pass the offset of T.key in matches
+          8: matches<User> = matches<File>
+          16: matches<Job>
+
+      total: 8 bodies to 7, 40 bytes saved (960 before, 920 after)
+
+      """
+    expect run_command("plan - --map", input: lists_with_hot_find()).stdout == """
+      find<User>\tfind<User>\t-
+      find<File>\tfind<User>\t-
+      find<Job>\tfind<Job>\t-
+      find<Tag>\tfind<Tag>\t-
+      swap<User>\tswap<User>\t-
+      swap<File>\tswap<File>\t-
+      swap<Job>\tswap<File>\t-
+      matches<User>\tmatches<User>\t8
+      matches<File>\tmatches<User>\t8
+      matches<Job>\tmatches<User>\t16
+      matches<Tag>\tmatches<Tag>\t-
+
+      """
+  })
+}
+
+test "a hot routine's callee has to pay for its own stubs" with scenarios {
+  input = named.cut_text("routine").0 + """
+    routine probe<T> bytes 300 hot  # the inner loop
+      calls key<T>
+    routine key<T> bytes 15
+      reads T.key
+    use probe<A>
+    use probe<B>
+    """
+  with_tool(() => {
+    expect run_command("plan -", input: input)
+      == CommandResult { stdout: "total: 4 bodies to 4, 0 bytes saved (630 before, 630 after)\n" }
+  })
+}
+
+test "a routine that's only named hot is given an argument" with scenarios {
+  with_tool(() => {
+    expect run_command("plan - --stub 0", input: named).stdout == """
+      hot: 3 bodies to 1, 200 bytes saved
+        pass the offset of T.key in hot
+          0: hot<A> = hot<hot>
+          8: hot<B>
+          16: hot<C>
+
+      total: 6 bodies to 4, 200 bytes saved (1800 before, 1600 after)
+
+      """
+  })
+}
+
 test "a wrong mark is refused with its line" with scenarios {
   (start, end) = ("type A size 8\n", "\n  copies T\nuse f<A>\n")
   message = "expected the end of the line\n"

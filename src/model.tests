@@ -323,6 +323,7 @@ fn Plan.joined(self, world: World, a: Instance, b: Instance) -> Plan? {
   }
 
   shared = plan.groups().filter(group => group.size > 1)
+  if shared.any(group => world.summaries[group[0][0].routine].is_hot) { return none }
   if shared.all(group => one_argument_unites(world, leaders_of(group))) { plan } else { none }
 }
 

@@ -41,6 +41,32 @@ test "the plan is the plain version's for two thousand Worlds with many near mat
   expect counts.size == 5 and counts.all((_, count) => count >= 10)
 }
 
+test "so are they with hot routines" (seed: u32, marks: u32, stub: u8, is_crowded: Bool) {
+  plain = if is_crowded { World.with_near_matches(seed) } else { World.from_seed(seed) }
+  world = plain.marked(marks)
+  (input, stub_bytes) = (world.input(), Int(stub % 32))
+  expect (plan_of(input, stub_bytes), map_of(input, stub_bytes))
+    == model.expected_plan(world, stub_bytes)
+}
+
+test "the plan is the plain version's for two thousand Worlds with hot routines" {
+  set_time_limit(120s)
+  var changed_count = 0
+  for seed in 0..2000 {
+    plain = World.with_near_matches(seed)
+    world = plain.marked(seed + 2000)
+    (input, stub_bytes) = (world.input(), 5 * (seed % 3))
+    text = plan_of(input, stub_bytes)
+    expect (text, map_of(input, stub_bytes)) == model.expected_plan(world, stub_bytes)
+    if text.contains("pass the") and text != plan_of(plain.input(), stub_bytes) {
+      changed_count += 1
+    }
+  }
+
+  // The marks often have to change a plan without emptying it, or the comparison says little.
+  expect changed_count >= 100
+}
+
 test "a callee may lose bytes, and breaking even isn't enough" {
   input = """
     type u64 size 8
