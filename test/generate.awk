@@ -1,4 +1,7 @@
 # Writes a large input: awk -v kind=KIND -v n=N -f generate.awk
+# In a kind whose routines have numbers, -v hot=NAME marks that routine.
+
+function routine(name) { print "routine " name "<T> bytes 100" (name == hot ? " hot" : "") }
 
 function record(name, size, key, tag, following) {
   print "type *" name " size 8 pointers 0"
@@ -10,7 +13,7 @@ function record(name, size, key, tag, following) {
 
 function tangle(count, r) {
   for (r = 0; r < count; r++) {
-    print "routine f" r "<T> bytes 100"
+    routine("f" r)
     print "  calls f" (r + 1) % count "<T>"
     print "  calls f" (2 * r) % count "<T>\n  calls f" (3 * r) % count "<T>"
     if (r == count - 1) print "  reads T.key\n  reads T.tag"
@@ -27,7 +30,7 @@ BEGIN {
       print "use f0<S" i ">"
     }
     for (r = 0; r < 200; r++) {
-      print "routine f" r "<T> bytes 100"
+      routine("f" r)
       print (r % 2 ? "  reads T.key" : r < 100 ? "  copies T" : "  reads T.tag")
       for (c = 2 * r + 1; c <= 2 * r + 2 && c < 200; c++) print "  calls f" c "<T>"
       print "  calls f" r "<T.next.*>"
@@ -39,7 +42,7 @@ BEGIN {
     record("A", 64, 8, 40, "A"); record("B", 64, 16, 40, "B"); record("C", 64, 24, 32, "C")
     print "use f0<A>\nuse f0<B>\nuse f0<C>"
     for (r = 0; r < n; r++) {
-      print "routine f" r "<T> bytes 100"
+      routine("f" r)
       print (r < n - 1 ? "  calls f" (r + 1) "<T>" : "  reads T.key\n  reads T.tag")
     }
   }
@@ -87,6 +90,16 @@ BEGIN {
       print "use f0<S" i ">"
     }
     tangle(1000)
+  }
+
+  # One near match of n bodies, in a routine that calls a hot one.
+  if (kind == "hot-callee") {
+    for (i = 0; i < n; i++) {
+      record("S" i, n + 16, 8 + i, 8, "S" i)
+      print "use f<S" i ">"
+    }
+    print "routine f<T> bytes 100\n  calls g<T>\nroutine g<T> bytes 100 hot\n  calls h<T>"
+    print "routine h<T> bytes 100\n  reads T.key"
   }
 
   # n bodies that differ only in offsets. One argument unites them all, or no two of them.

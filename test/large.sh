@@ -2,7 +2,7 @@
 # Runs large inputs through the built program, $PROGRAM, and checks answers worked out by hand.
 set -eu
 
-generate() { awk -v kind="$1" -v n="$2" -f "$(dirname "$0")/generate.awk" > in; }
+generate() { awk -v kind="$1" -v n="$2" -v hot="${3-}" -f "$(dirname "$0")/generate.awk" > in; }
 
 expect_line() {
   grep -qxF -- "$1" out || { echo "missing: $1"; tail -n 1 out; exit 1; }
@@ -28,6 +28,21 @@ expect_line 'total: 1242 bodies to 348, 77480 bytes saved (124200 before, 46720 
 timeout 30 "$PROGRAM" plan in --map > out || { echo "the wide map ended with $?"; exit 1; }
 expect_line "$(printf 'f199<S9999>\tf199<S0>\t32')"
 [ "$(wc -l < out)" -eq 2000000 ] || { echo "the map doesn't have a line for each copy"; exit 1; }
+
+# f199 and its callers f99, f49, f24, f11, f5, f2 and f0 lose their joins, which saved 4,680 bytes.
+generate wide 10000 f199
+timeout 30 "$PROGRAM" plan in > out || { echo "the hot wide plan ended with $?"; exit 1; }
+expect_line 'total: 1242 bodies to 402, 72800 bytes saved (124200 before, 51400 after)'
+
+# Trying each of these joins, down to the hot routine, would take quadratic time.
+generate deep-calls 100000 f99998
+timeout 30 "$PROGRAM" plan in > out || { echo "the hot chain ended with $?"; exit 1; }
+expect_line 'f99999: 3 bodies to 2, 80 bytes saved'
+expect_line 'total: 300000 bodies to 299999, 80 bytes saved (30000000 before, 29999920 after)'
+generate hot-callee 100000
+timeout 30 "$PROGRAM" plan in > out || { echo "the hot callee ended with $?"; exit 1; }
+expect_line 'h: 100000 bodies to 1, 8999900 bytes saved'
+expect_line 'total: 300000 bodies to 200001, 8999900 bytes saved (30000000 before, 21000100 after)'
 
 generate deep-calls 5000
 "$PROGRAM" report in > out
