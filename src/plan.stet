@@ -46,7 +46,7 @@ fn make(bodies: Bodies, savings: Savings, stub_bytes: Int) -> Plan {
   var finder = Finder.new(bodies)
   labels = joins.choose(edit finder, bodies, savings.sections, stub_bytes)
   Plan.check(edit finder, bodies, savings, labels, stub_bytes)
-    else panic("the joins made a plan that can't be built, or that's larger")
+    else panic("the joins made a plan that can't be built, slows a hot routine, or is larger")
 }
 
 fn write_group<E>(bodies: Bodies, group: Group, members: Groups, add: fn([u8]) fails E) {

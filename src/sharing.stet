@@ -43,9 +43,15 @@ pub type Plan {
   claim @bytes_after == @groups.sum(group => group.exact_bytes(@bodies, @stub_bytes))
   claim are_routine_bytes(@bodies, @groups, @stub_bytes, @routine_bytes)
   claim @bytes_after <= @bytes_before
+  // Rule 10. A hot routine's body is alone, so it has no argument and no stub.
+  claim every id, seat in @seats {
+    if @bodies.copies.program.routines[@bodies.copies.routine_of(id)].is_hot {
+      @groups[seat.group].leaders.size == 1 and @groups[seat.group].argument is none
+    }
+  }
 
 // Two leaders have the same label if their bodies are in one group. Returns none if that plan can't
-// be built, or would make the program larger.
+// be built, would give a hot routine an argument, or would make the program larger.
 pub fn Plan.check(
   edit finder: Finder,
   bodies: Bodies,
@@ -71,6 +77,9 @@ pub fn Plan.check(
 
   prove groups.map(group => group.leaders) == members
   if not calls_have_one_target(bodies, members, seats) { return none }
+  for id, seat in seats {
+    if bodies.copies.routine(id).is_hot and members[seat.group].size > 1 { return none }
+  }
 
   var routine_bytes = List.filled(bodies.copies.program.routines.size, i128(0))
   var bytes_after = i128(0)
@@ -153,6 +162,9 @@ pub fn Plan.group_of(self, id: Int) -> read Group { @groups[@seats[id].group] }
 // Returns the offset that the copy's stub passes, or none if its body is alone.
 pub fn Plan.offset_of(self, id: Int) -> Int? {
   claim (result is none) == (@group_of(id).leaders.size == 1)
+
+  // Rule 10. A copy of a hot routine passes nothing.
+  claim if @bodies.copies.program.routines[@bodies.copies.routine_of(id)].is_hot { result is none }
 
   // Rule 8. It's the value that this very copy's types give to the offset that's passed.
   claim if result is some(offset) {

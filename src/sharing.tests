@@ -62,3 +62,10 @@ test "the check rejects a larger program" {
   expect check(bodies, [0, 0, 2, 0, 4, 4, 6, 4], 30) is not none
   expect check(bodies, [0, 0, 2, 0, 4, 4, 6, 4], each(31, Int.max_value())) is none
 }
+
+test "the check rejects a group of a hot routine's bodies" {
+  marked = input.replace("bytes 100", "bytes 100 hot")
+  bodies = Bodies.new(Copies.find_all(Program.parse(marked)))
+  expect check(bodies, [0, 0, 2, 0, 4, 4, 6, 4], 0) is none
+  expect check(bodies, [0, 1, 2, 0, 4, 4, 6, 4], 0) is not none
+}
