@@ -22,6 +22,10 @@ fn label_hot_bodies(bodies: Bodies) -> List<u32> {
 
   var seen = Set<(Int, u32)>(), labels = List<u32>()
   for id, leader in bodies.leaders {
+    invariant labels.size == id and every done, label in labels {
+      label < seen.size and seen.key_at(label).0 == bodies.copies.routine_of(done)
+    }
+
     body = if bodies.copies.routine(id).is_hot { leader } else { 0 }
     key = (bodies.copies.routine_id(id), body)
     seen.add(key)
