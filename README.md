@@ -49,6 +49,9 @@ Each line has one statement and ends with LF or CR LF, and `#` starts a comment.
       copies Vec<T>
       calls collect<T.next.*>
 
+    routine find<T> bytes 200 hot    # A plan never gives this one an argument.
+      reads T.key
+
     use collect<Node>                # The copies are these, and all that they call.
 
 In a summary, `T.key` is a field, `T.next.*` is what a pointer points to, and `Vec<T>` and `*T` are types built from others.
@@ -73,7 +76,7 @@ Bodies are a near match if only offsets differ, in them or in anything they call
 ## Plans
 A plan puts the report's bodies in groups, and each group keeps one copy of its routine's code. In a group of two or more, that code takes one offset as an argument, and each body adds a stub that passes it. A stub is 10 bytes, unless `--stub N` gives another size. The total's "before" is the report's "after".
 
-Joining two bodies joins their whole groups. Each call in shared code has one target, so it also joins the bodies that they reach by the same calls. A join is allowed only if every group of two or more is then a near match.
+Joining two bodies joins their whole groups. Each call in shared code has one target, so it also joins the bodies that they reach by the same calls. A join is allowed only if every group of two or more is then a near match, and isn't of a hot routine.
 
 The plan takes each of the report's near matches once, largest "save up to" first, and joins each of its bodies to the first earlier one that's allowed. It undoes those joins unless they made the whole program smaller, so a callee may lose bytes when the whole gains. **The plan needn't be the smallest possible,** since an early choice can rule out better ones.
 
@@ -86,17 +89,27 @@ The plan takes each of the report's near matches once, largest "save up to" firs
     find<Tag>	find<Tag>	-
     ...
 
+### Hot routines
+A stub costs a jump on every call, and an offset takes up a register. To spare a routine both, end its `routine` line with `hot`.
+- Each of its bodies stays alone, whatever `--stub` is. It has no section in the plan and its copies have `-` in the map, but its bodies and bytes count in the total.
+- Its copies that share a body still share it. `report` and `why` ignore the mark, so they still show its near matches.
+- The mark isn't inherited, so a routine that it calls may be given an argument.
+- **Its callers can lose savings too.** A call in shared code has one target, so two bodies stay apart if the same calls lead them to different bodies of a hot routine.
+
+As the name of a routine, a type or a field, `hot` marks nothing.
+
 ## What's proved and what's tested
 The proofs begin once the input has been read into layouts, and into each routine's list of facts and calls. They end just before the answers are put into words. src/meaning.stet says what a fact's value is in a copy. They trust the lookup of a field by its name, and that the library's `key_at` returns.
 
 **Checked on every run, by a proved check**
 - If two copies share a body, they're of one routine, and their types give its facts the same values. So do the copies that they reach by any chain of calls, however long. The command would stop before it reported a wrong merge.
 - **A plan can be built.** The same call from any two copies in a group lands in one group. In a group of two or more, at any depth of calls, each fact is the same in all of its copies, or is an offset at a fixed distance from the one that each copy passes.
-- **A plan never makes the program larger.** The command would stop before it printed a plan that broke this rule or the one above.
+- **A hot routine is never given an argument or a stub.** Each of its copies is in a group of just one body.
+- **A plan never makes the program larger.** The command would stop before it printed a plan that broke this rule or the two above.
 
 **Proved**
 - **The copies** are those that the `use` lines name and all that they call, each once. Each has the callees and the values that its own types give it.
-- **Every possible merge is made.** Two copies share a body unless the same calls lead from them to copies of different routines, or to a fact with two values.
+- **Every possible merge is made.** Two copies share a body unless the same calls lead from them to copies of different routines, or to a fact with two values. With the check on merges above, that settles which copies share a body, and neither depends on whether a routine is hot.
 - **A difference is always found** for two copies of a routine that don't share a body. The same calls lead to the two copies that it names, those are of one routine, and their types give its fact different values. The search for it ends, and can't crash.
 - **A near match really unites its bodies.** At any depth of calls, each fact is the same in all of them, or is an offset that each body moves by its own fixed amount. The offsets that are listed are the bodies' own.
 - **No near pair is missed.** Any two bodies of a routine that one offset would unite are in a near match together. Remembering or forgetting earlier verdicts can't change that.
@@ -107,16 +120,17 @@ The proofs begin once the input has been read into layouts, and into each routin
 Apart from the search for a difference, these are about runs that finish. None of them says that valid input is accepted.
 
 **Only tested**
-- Reading the input, which includes working out the facts that each line of a summary uses.
+- Reading the input, which includes the `hot` mark, and working out the facts that each line of a summary uses.
 - That valid input gets a report, and a mistake is refused with its line, without a crash or an endless run. A separate, plain reader judges thousands of damaged and drawn inputs.
 - Speed and memory, on a few large inputs.
 - That the checks on merges and plans never have to stop the command.
-- That a plan makes the joins described above. One that joined nothing would meet every claim.
+- That a plan makes the joins described above, and that a mark rules out no others. One that joined nothing would meet every claim.
+- That `report` and `why` print the same with a mark as without it.
 - That the difference shown is the nearest, that each near match is as large as it can be and is listed once, and what a near match would save.
 - That `report`, `why` and `plan` print those answers, all of them and in order, and that a plan's bytes saved or lost are the change in its size. All that they print is compared with a slow, plain version's on a thousand or more random programs.
 
 ## Speed
-Grouping is Hopcroft's algorithm, and takes O(calls × log copies). Two million copies take 1.3 s and 260 MB, and 40 million take 31 s and 5 GB. Planning two million copies in 1,242 bodies takes about 1.5 s, grouping included.
+Grouping is Hopcroft's algorithm, and takes O(calls × log copies). Two million copies take 1.3 s and 260 MB, and 40 million take 31 s and 5 GB. Planning two million copies in 1,242 bodies takes about 1.5 s, grouping included. If any routine is hot, a plan makes one more pass of that algorithm, which adds about a tenth to its memory.
 
 These grow faster than the input:
 - **The copies** can be every arrangement of a routine's types. A recursion that shuffles 10 of them makes 3.6 million.
