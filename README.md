@@ -99,20 +99,23 @@ A stub costs a jump on every call, and an offset takes up a register. To spare a
 As the name of a routine, a type or a field, `hot` marks nothing.
 
 ## What's proved and what's tested
-The proofs begin once the input has been read into layouts, and into each routine's list of facts and calls. They end just before the answers are put into words. src/meaning.stet says what a fact's value is in a copy. They trust the lookup of a field by its name, and that the library's `key_at` returns.
+The proofs begin once the input has been read into layouts, and into each routine's list of facts and calls. They end just before the answers are put into words. A fact is a size, an offset or a set of pointer positions that a summary depends on, and src/meaning.stet says what its value is in a copy. The proofs trust the lookup of a field by its name, and that reading an entry of the library's maps and sets (`key_at`) returns.
 
-**Checked on every run, by a proved check**
-- If two copies share a body, they're of one routine, and their types give its facts the same values. So do the copies that they reach by any chain of calls, however long. The command would stop before it reported a wrong merge.
+Bytes are counted from the `routine` lines and `--stub` alone. Code that takes an offset is assumed to be no larger than code that doesn't.
+
+**Checked on every run, by a proved check.** The command would stop before it printed an answer that broke one of these.
+- **No merge is wrong.** If two copies share a body, they're of one routine, and their types give its facts the same values. The same holds for the two copies that they reach by any chain of calls, however long.
 - **A plan can be built.** The same call from any two copies in a group lands in one group. In a group of two or more, at any depth of calls, each fact is the same in all of its copies, or is an offset at a fixed distance from the one that each copy passes.
 - **A hot routine is never given an argument or a stub.** Each of its copies is in a group of just one body.
-- **A plan never makes the program larger.** The command would stop before it printed a plan that broke this rule or the two above.
+- **A plan never makes the program larger** in total, though one routine may grow.
 
 **Proved**
 - **The copies** are those that the `use` lines name and all that they call, each once. Each has the callees and the values that its own types give it.
-- **Every possible merge is made.** Two copies share a body unless the same calls lead from them to copies of different routines, or to a fact with two values. With the check on merges above, that settles which copies share a body, and neither depends on whether a routine is hot.
+- **Every possible merge is made.** Two copies share a body unless the same calls lead from them to copies of different routines, or to a fact with two values.
+- **A hot mark never changes which copies share a body.** The rule above and "No merge is wrong" settle that between them, and neither looks at the mark.
 - **A difference is always found** for two copies of a routine that don't share a body. The same calls lead to the two copies that it names, those are of one routine, and their types give its fact different values. The search for it ends, and can't crash.
 - **A near match really unites its bodies.** At any depth of calls, each fact is the same in all of them, or is an offset that each body moves by its own fixed amount. The offsets that are listed are the bodies' own.
-- **No near pair is missed.** Any two bodies of a routine that one offset would unite are in a near match together. Remembering or forgetting earlier verdicts can't change that.
+- **No near pair is missed.** If two bodies of a routine, and all that they call, differ only in offsets and by one amount, they're in a near match together.
 - **The bytes saved,** for each routine and in total, are those of all the copies but the first of each body. Each copy is counted once, and belongs to one body.
 - **A plan has each copy in exactly one group,** with all that share its body. Unless that body is alone, the copy is given the value that its own types give the group's offset.
 - **A plan's size,** for each routine and in total, is one copy of the code for each group, and a stub for each body in a group of two or more.
@@ -120,11 +123,11 @@ The proofs begin once the input has been read into layouts, and into each routin
 Apart from the search for a difference, these are about runs that finish. None of them says that valid input is accepted.
 
 **Only tested**
-- Reading the input, which includes the `hot` mark, and working out the facts that each line of a summary uses.
+- Reading the command line and the input, which includes the `hot` mark, and working out the facts that each line of a summary uses.
 - That valid input gets a report, and a mistake is refused with its line, without a crash or an endless run. A separate, plain reader judges thousands of damaged and drawn inputs.
 - Speed and memory, on a few large inputs.
 - That the checks on merges and plans never have to stop the command.
-- That a plan makes the joins described above, and that a mark rules out no others. One that joined nothing would meet every claim.
+- That a plan makes the joins that "Plans" describes, and that a mark rules out only those that "Hot routines" describes. A plan that joined nothing would pass every proof.
 - That `report` and `why` print the same with a mark as without it.
 - That the difference shown is the nearest, that each near match is as large as it can be and is listed once, and what a near match would save.
 - That `report`, `why` and `plan` print those answers, all of them and in order, and that a plan's bytes saved or lost are the change in its size. All that they print is compared with a slow, plain version's on a thousand or more random programs.
