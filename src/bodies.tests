@@ -32,7 +32,7 @@ const lists = """
   """
 
 fn leaders_of_walks(summary: Str) -> List<u32> {
-  copy Bodies.new(Copies.find_all(Program.parse("{lists}\n{summary}"))).leaders[..5]
+  copy Bodies.new(Copies.find_all(Program.parse("{lists}\n{summary}\n"))).leaders[..5]
 }
 
 test "only the facts that a routine uses keep its copies apart" {

@@ -20,7 +20,7 @@ fn shown_values(copies: Copies, id: Int) -> List<Text> {
 
 // Lists each copy with the values of its facts and its callees, or else says what's wrong.
 fn listing(summaries: Str) -> Text {
-  copies = Copies.find_all(Program.parse("{summaries}\n{layouts}")) catch BadInput(bad) {
+  copies = Copies.find_all(Program.parse("{summaries}\n{layouts}\n")) catch BadInput(bad) {
     return "{bad.line}: {bad.message}"
   }
 

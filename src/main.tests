@@ -34,6 +34,7 @@ const named = """
   use hot<B>
   use hot<C>
   use hot<hot>
+
   """
 
 fn with_tool(scene: fn()) {
@@ -151,6 +152,7 @@ test "a hot routine's callee has to pay for its own stubs" with scenarios {
       reads T.key
     use probe<A>
     use probe<B>
+
     """
   with_tool(() => {
     expect run_command("plan -", input: input)
@@ -198,6 +200,7 @@ test "totals don't overflow" with scenarios {
     type B size 2
     use f<A>
     use f<B>
+
     """
   with_tool(() => {
     expect run_command("report -", input: input).stdout.ends_with(
@@ -209,7 +212,7 @@ test "totals don't overflow" with scenarios {
 test "each way to fail has its exit code, and prints no report" with scenarios {
   command = each("report", "plan")
   with_tool(() => {
-    expect run_command("{command} -", input: "\nuse f")
+    expect run_command("{command} -", input: "\nuse f\n")
       == CommandResult { exit_code: 1, stderr: "share-code: line 2: f has no summary\n" }
     expect run_command("{command} x")
       == CommandResult { exit_code: 2, stderr: "share-code: \"x\": no such file or folder\n" }

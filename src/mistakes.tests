@@ -62,7 +62,7 @@ fn damage_line(input: Str, edit rng: random.Rng) -> Text {
     }
   }
 
-  lines.join("\n")
+  lines.join("\n") + "\n"
 }
 
 fn damage_byte(input: Str, edit rng: random.Rng) -> List<u8> {
@@ -127,7 +127,7 @@ test "so is one with hot routines" (seed: u32, marks: u32) {
 
 test "so is a drawn one" (seed: u32) { _ = check(drawn_input(seed)) }
 
-test "so are any bytes" (input: List<u8>) { _ = check(input) }
+test "so are any bytes" (input: List<u8>) { _ = check(concat([input, each("", "\n")])) }
 
 expect check("\u{feff}") is none
 

@@ -95,6 +95,7 @@ test "a callee may lose bytes, and breaking even isn't enough" {
     use peek<B>
     use poke<A>
     use poke<B>
+
     """
   expect plan_of(input) == """
     sort: 3 bodies to 1, 370 bytes saved
@@ -149,6 +150,7 @@ test "what's left of a near match can still be a group" {
     use get<D>
     use get<E>
     use get<F>
+
     """
   expect plan_of(input, 0) == """
     get: 6 bodies to 2, 400 bytes saved
@@ -193,6 +195,7 @@ test "a body that can't join the first of its near match tries the next" {
     use remove<D>
     use insert<A>
     use insert<B>
+
     """
   expect plan_of(input) == """
     remove: 3 bodies to 2, 180 bytes saved
@@ -238,6 +241,7 @@ test "a recursion's groups have to hold at every level" {
       reads T.next
       calls walk<T.next.*>
     use walk<A>
+
     """
   expect plan_of(input) == """
     walk: 3 bodies to 2, 80 bytes saved
@@ -264,6 +268,7 @@ test "a plan's bytes don't overflow" {
     use f<A>
     use f<C>
     use f<D>
+
     """
   expect plan_of(input, 1).ends_with(
     "18446744073709551611 bytes saved (27670116110564327421 before, 9223372036854775810 after)\n"
@@ -273,6 +278,6 @@ test "a plan's bytes don't overflow" {
 
 test "a program with one body or none has just a total" {
   expect plan_of("") == "total: 0 bodies to 0, 0 bytes saved (0 before, 0 after)\n"
-  expect plan_of("routine f bytes 1\nuse f")
+  expect plan_of("routine f bytes 1\nuse f\n")
     == "total: 1 body to 1, 0 bytes saved (1 before, 1 after)\n"
 }

@@ -1,7 +1,9 @@
 import tasks
 import ./syntax { BadInput }
 
-fn problem(input: [u8]) -> Text {
+// Ends the last of these lines, and reads them.
+fn problem(lines: [u8]) -> Text {
+  input = concat([lines, "\n"])
   _ = Program.parse(input) catch BadInput(bad) { return "{bad.line}: {bad.message}" }
   "accepted"
 }
@@ -20,6 +22,7 @@ test "layouts come in any order, and their fields may overlap" {
     type Twin size 32 pointers 0 16\r
     type *Node size 8 pointers 0
     type u64 size 8
+
     """)
   var types = copy program.types
   node = id_of(edit types, "Node")
@@ -142,7 +145,7 @@ test "reading takes memory in proportion to the input" (
 
 // Lists the facts of a routine f<T> that has this summary.
 fn facts_of(summary: Str) -> Text {
-  program = Program.parse("routine f<T> bytes 1\n{summary}")
+  program = Program.parse("routine f<T> bytes 1\n{summary}\n")
   routine = program.routines[0]
   routine.facts
     .map((fact, _) => "{fact.kind.name} {routine.spell(fact.place, program.types)}")
@@ -165,7 +168,7 @@ test "finding what's behind a pointer reads the pointer" {
 
 test "a fact or a call that's repeated counts once" {
   expect facts_of("measures T\ncopies T") == "size T, pointers T"
-  program = Program.parse("routine f<T> bytes 1\ncalls g<T>\ncalls g<T>\nroutine g<U> bytes 1")
+  program = Program.parse("routine f<T> bytes 1\ncalls g<T>\ncalls g<T>\nroutine g<U> bytes 1\n")
   expect program.routines[0].calls.keys() == [routine.Call { callee: 1, arguments: [0] }]
   expect program.routines[0].calls.values() == [2]
 }
@@ -184,7 +187,7 @@ test "a summary or a use that makes no sense is refused" {
   expect problem("routine f bytes 1\nuse f\nreads A") == "3: `reads` belongs below a `routine`"
 }
 
-fn is_hot(input: Str) -> Bool { Program.parse(input).routines[0].is_hot }
+fn is_hot(lines: Str) -> Bool { Program.parse("{lines}\n").routines[0].is_hot }
 
 test "a routine's line may end with `hot`" {
   expect is_hot("routine f<T> bytes 1{each(" ", "\t ")}hot{each("", " ", "\r\n", "#", "  # loop")}")

@@ -310,9 +310,9 @@ test "it reads back what a World writes" (seed: u32) {
 }
 
 test "it finds each kind of mistake" {
-  expect read_input("type A\n\ntype B size 1 1\nuse f\nreads A").faults == Set.of([1, 3, 4, 5])
-  expect read_input("type A size 8\nfield a A at 0\nfield b B at 0").faults == Set.of([2, 3])
+  expect read_input("type A\n\ntype B size 1 1\nuse f\nreads A\n").faults == Set.of([1, 3, 4, 5])
+  expect read_input("type A size 8\nfield a A at 0\nfield b B at 0\n").faults == Set.of([2, 3])
   expect read_input(
-    "type A size 1\nuse f<A>\nroutine f<T> bytes 1\nreads T.a\nreads T\ncalls f<*T>"
+    "type A size 1\nuse f<A>\nroutine f<T> bytes 1\nreads T.a\nreads T\ncalls f<*T>\n"
   ).faults == Set.of([4, 6])
 }

@@ -26,6 +26,7 @@ const input = """
   use f<B>
   use f<C>
   use f<Twin>
+
   """
 
 fn example() -> Bodies { Bodies.new(Copies.find_all(Program.parse(input))) }

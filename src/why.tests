@@ -40,7 +40,7 @@ test "it does for a thousand seeds, which have long chains of calls and every ki
 }
 
 test "a copy is only found by the whole of its name" {
-  copies = Copies.find_all(Program.parse("routine f<T> bytes 1\ntype AB size 1\nuse f<AB>"))
+  copies = Copies.find_all(Program.parse("routine f<T> bytes 1\ntype AB size 1\nuse f<AB>\n"))
   expect copies.find("f< AB >") == 0
   expect copies.find(each("", "f", "f<A", "f<A>", "f<AB>x", "f<AB, AB>")) is none
 }
