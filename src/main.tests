@@ -186,9 +186,52 @@ test "a wrong mark is refused with its line" with scenarios {
   })
 }
 
-test "an empty program saves nothing" with scenarios {
+// Without its last two bytes, B's key is where A's is.
+const far_key = """
+  type u64 size 8
+  routine get<T> bytes 50
+    reads T.key
+  use get<A>
+  use get<B>
+  type A size 256
+    field key u64 at 16
+  type B size 256
+    field key u64 at 160
+
+  """
+
+test "every command refuses input that stops in the middle of a line" with scenarios {
+  command = each("report -", "why - get<A> get<B>", "plan -", "plan - --map")
+  message = "the line end is missing, so the input may be cut short\n"
   with_tool(() => {
-    expect run_command("report -", input: "").stdout
+    expect run_command(command, input: far_key.trim_suffix("0\n"))
+      == CommandResult { exit_code: 1, stderr: "share-code: line 9: {message}" }
+    for last in ["  ", "# the end", "\r"] {
+      expect run_command(command, input: far_key + last)
+        == CommandResult { exit_code: 1, stderr: "share-code: line 10: {message}" }
+    }
+  })
+}
+
+test "the same input is read when it's whole" with scenarios {
+  with_tool(() => {
+    expect run_command("report -", input: far_key).stdout == """
+      get: 2 copies in 2 bodies, 0 bytes saved
+        body 1: get<A>
+        body 2: get<B>
+        1 and 2 differ: the offset of T.key is 16 in get<A> but 160 in get<B>
+        near match of 1, 2: pass the offset of T.key in get (16, 160) to save up to 50 bytes
+
+      total: 2 copies in 2 bodies, 0 bytes saved (100 before, 100 after)
+
+      """
+  })
+}
+
+test "an empty program saves nothing" with scenarios {
+  input = each("", "\u{feff}")
+  with_tool(() => {
+    expect run_command("report -", input: input).stdout
       == "total: 0 copies in 0 bodies, 0 bytes saved (0 before, 0 after)\n"
   })
 }
