@@ -141,6 +141,7 @@ test "thousands of those are, and among them they have every kind of mistake" {
 
   expect outcomes.count(outcome => outcome == "accepted") >= 500
   kinds = [
+    "cut short",
     "isn't UTF-8",
     "isn't a keyword",
     "isn't a number",
@@ -180,4 +181,22 @@ test "comments and line endings never change a report" (seed: u32) {
   }
 
   expect report_of(copies) == model.expected_report(world, false)
+}
+
+// Nor does this. What's left may have other mistakes, but the cut is what the user has to hear of.
+test "input that stops anywhere inside a line is refused at that line" (seed: u32) {
+  var rng = random.new(seed), input = pick(["", "\u{feff}"], edit rng)
+  start = input.size
+  for line in World.from_seed(seed).input().lines() {
+    input.add(line + pick(["\n", "\r\n", " # é\n", "\n  \n", "\n\r\n"], edit rng))
+  }
+
+  for _ in 0..20 {
+    kept = input.bytes[..start + 1 + rng.below(input.size - start)]
+    if kept.last() == '\n' { continue }
+    last_line = kept.count(byte => byte == '\n') + 1
+    expect Program.parse(kept) fails BadInput { line, message }
+      and line == last_line
+      and message.contains("cut short")
+  }
 }

@@ -19,6 +19,11 @@ pub type Program {
 type Section = nothing | layout(TypeId) | summary(Int)
 
 pub fn Program.parse(input: [u8]) -> Program {
+  // Rule 6. Input that stops in the middle of a line gives no answer.
+  claim if succeeds {
+    input.is_empty() or input == byte_order_mark or input.last() == '\n'
+  }
+
   var program = Program { types: Types.new(), parameter_counts: Map() }
 
   // The routines are declared first, so that a call can name one that comes later.

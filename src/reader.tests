@@ -137,7 +137,9 @@ pub fn read_input(input: [u8]) -> Reading {
 
 fn Reading.read_lines(edit self, input: [u8]) -> List<Placed> {
   var statements = List<Placed>(), type_name = "", routine_name = ""
-  for index, bytes in input.split('\n').list() {
+  lines = input.split('\n').list()
+  if not lines[lines.size - 1].is_empty() { @faults.add(lines.size) }
+  for index, bytes in lines {
     if bytes.split('\r').filter(piece => not piece.trim().is_empty()).size > 1 {
       @faults.add(index + 1)
     }
@@ -310,6 +312,7 @@ test "it reads back what a World writes" (seed: u32) {
 }
 
 test "it finds each kind of mistake" {
+  expect read_input("type A size 1\ntype B size 1").faults == Set.of([2])
   expect read_input("type A\n\ntype B size 1 1\nuse f\nreads A\n").faults == Set.of([1, 3, 4, 5])
   expect read_input("type A size 8\nfield a A at 0\nfield b B at 0\n").faults == Set.of([2, 3])
   expect read_input(
