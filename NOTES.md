@@ -33,7 +33,8 @@ There are none.
 - A space can come before a path's `.`, but not after it.
 - A carriage return with text on both sides is refused, even in a comment.
 - Types can nest 1,000 deep, and numbers go up to 2^63 - 1. No valid input is refused for the time or memory that it takes.
-- Only one mistake is reported, and it needn't be the first in the file.
+- Only one mistake is reported, and it needn't be the first in the file. A last line without its LF is reported before any other.
+- Input that's empty, or only a byte order mark, has no last line, and is accepted.
 - `why` exits with 0 whether or not the copies can merge, and with 2 if the program has no such copy.
 - A plan takes the near matches with the largest "save up to" first, and ties in the report's order. It keeps one's joins only if the program is then smaller than it was just before them, so breaking even isn't enough.
 - Two bodies aren't joined if the same calls lead them to different bodies of a hot routine, at any depth, since rules 7 and 10 couldn't both hold. They can be joined if those calls lead to one body.

@@ -37,6 +37,8 @@ The file `-` is standard input. The exit code is 1 for a mistake in the input, 2
 ## The input
 Each line has one statement and ends with LF or CR LF, and `#` starts a comment. Types, routines and uses can come in any order. Numbers are decimal, and count bytes.
 
+The last line needs its LF too, even if it's blank or a comment, or else the input is refused as one that may be cut short. **A cut between two lines can't be seen,** so what's left is taken for the whole program.
+
     type u64 size 8
     type *Node size 8 pointers 0     # A pointer type has a layout, like any other.
     type Node size 16 pointers 8     # List every pointer, including those inside fields.

@@ -24,23 +24,36 @@ pub fn Program.parse(input: [u8]) -> Program {
     input.is_empty() or input == byte_order_mark or input.last() == '\n'
   }
 
+  lines = input.strip_prefix(byte_order_mark) else input
+  check_last_line(lines)
+
   var program = Program { types: Types.new(), parameter_counts: Map() }
 
   // The routines are declared first, so that a call can name one that comes later.
-  each_line(input, (keyword, edit line) => {
+  each_line(lines, (keyword, edit line) => {
     if keyword == "routine" { program.declare_routine(edit line) }
   })
 
   var section = Section.nothing
-  each_line(input, (keyword, edit line) => section = program.read_line(section, keyword, edit line))
+  each_line(lines, (keyword, edit line) => section = program.read_line(section, keyword, edit line))
   program.types.check_fields()
   program
 }
 
+// This comes before any other check, since a cut can make a mistake of any line that's left.
+fn check_last_line(lines: [u8]) {
+  if lines.last() is some(last) and last != '\n' {
+    fail BadInput {
+      line: lines.count(byte => byte == '\n') + 1,
+      message: "the line end is missing, so the input may be cut short",
+    }
+  }
+}
+
 // Passes on each line that isn't blank, after reading its first word.
-fn each_line(input: [u8], visit: fn(Str, edit Line) fails BadInput) {
+fn each_line(lines: [u8], visit: fn(Str, edit Line) fails BadInput) {
   var number = 0
-  for bytes in (input.strip_prefix(byte_order_mark) else input).split('\n') {
+  for bytes in lines.split('\n') {
     number += 1
     text = bytes.utf8() else fail BadInput { line: number, message: "this isn't UTF-8" }
     var line = Line.new(number, text)
