@@ -228,6 +228,64 @@ test "the same input is read when it's whole" with scenarios {
   })
 }
 
+test "every command refuses a pointer type that leaves out its holder's pointer" with scenarios {
+  command = each("report -", "why - move<Node> move<Count>", "plan -", "plan - --map")
+  input = """
+    type u64 size 8
+    type *Node size 8
+    type Node size 16 pointers 8
+      field next *Node at 8
+    type Count size 16
+      field next u64 at 8
+    routine move<T> bytes 50
+      copies T.next
+    use move<Node>
+    use move<Count>
+
+    """
+  message = "Node lists a pointer at 8, but the field's type *Node lists none\n"
+  with_tool(() => {
+    expect run_command(command, input: input)
+      == CommandResult { exit_code: 1, stderr: "share-code: line 4: {message}" }
+  })
+}
+
+test "a pointer that neither layout lists, or that another field puts there, is read"
+    with scenarios {
+  input = """
+    type u64 size 8
+    type *Raw size 8
+    type *Node size 8 pointers 0
+    type Count size 16
+      field next u64 at 8
+    type Handle size 16 pointers 0
+      field next *Raw at 8
+    type Either size 16 pointers 8
+      field next *Raw at 8
+      field node *Node at 8
+    type Node size 16 pointers 8
+      field next *Node at 8
+    routine move<T> bytes 50
+      copies T.next
+    use move<Count>
+    use move<Handle>
+    use move<Either>
+    use move<Node>
+
+    """
+  with_tool(() => {
+    expect run_command("report -", input: input).stdout == """
+      move: 4 copies in 2 bodies, 100 bytes saved
+        body 1: move<Count> = move<Handle> = move<Either>
+        body 2: move<Node>
+        1 and 2 differ: T.next has a pointer at 0 in move<Node> but not in move<Count>
+
+      total: 4 copies in 2 bodies, 100 bytes saved (200 before, 100 after)
+
+      """
+  })
+}
+
 test "an empty program saves nothing" with scenarios {
   input = each("", "\u{feff}")
   with_tool(() => {

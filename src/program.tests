@@ -46,6 +46,23 @@ test "a layout that contradicts itself is refused" {
     == "2: the field puts a pointer at 8, which A doesn't list"
 }
 
+test "a pointer at any byte of a pointer field has to come from a field's type" {
+  slice = "type Slice size 32 pointers"
+  rest = "field len u64 at 0\nfield items *Item at 8\ntype *Item size 16\ntype u64 size 8"
+  at = each(8, 16, 23)
+  expect problem("{slice} {at}\n{rest}")
+    == "3: Slice lists a pointer at {at}, but the field's type *Item lists none"
+  expect problem("{slice} 0 7 24\n{rest}") == "accepted"
+}
+
+test "a union's other member only accounts for the pointers that it puts there" {
+  start = "type *Raw size 16\ntype Box size 8 pointers 4\ntype U size 16 pointers 4 12\n"
+  fields = "field raw *Raw at 0\nfield low Box at 0"
+  expect problem("{start}{fields}")
+    == "4: U lists a pointer at 12, but the field's type *Raw lists none"
+  expect problem("{start}{fields}\nfield high Box at 8") == "accepted"
+}
+
 test "a type can't contain itself, except behind a pointer" {
   size = each(0, 8)
   (a, b, c) = ("type A size {size}\n", "type B size {size}\n", "type C size {size}\n")
