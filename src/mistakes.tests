@@ -7,7 +7,7 @@ import ./program { Program }
 import ./reader
 import ./report
 import ./syntax { BadInput }
-import ./worlds { World }
+import ./worlds { Member, Shape, World }
 
 // Returns the message, or none if the input was rightly accepted and got the right report.
 fn check(input: [u8]) -> Text? {
@@ -117,6 +117,52 @@ fn drawn_input(seed: Int) -> Text {
   input
 }
 
+// Draws small unions, whose fields are pointers, numbers and earlier unions. Each lists the
+// pointers of its fields, and may list others.
+fn drawn_unions(seed: Int) -> World {
+  var rng = random.new(seed), world = World {}
+  for name in ["*A", "*B", "V<*A>", "Word"] {
+    size = rng.below(4)
+    pointers: List<Int> = if size > 0 and rng.chance(0.4) { [rng.below(size)] } else { [] }
+    world.shapes[name] = Shape { size, pointers }
+  }
+
+  for i in 0..=rng.below(3) {
+    var union = Shape { size: 6 + i, pointers: [] }
+    var listed = Set.of(List.filled_by(rng.below(3), _ => rng.below(union.size)))
+    for field in 0..rng.below(5) {
+      type_name = copy world.shapes.key_at(rng.below(world.shapes.size))
+      inner = world.shapes[type_name]
+      offset = rng.below(union.size - inner.size + 1)
+      listed.extend(inner.pointers.map(position => offset + position))
+      union.fields["f{field}"] = Member { type_name, offset }
+    }
+
+    union.pointers = listed.keys().sorted()
+    world.shapes["U{i}"] = union
+  }
+
+  world
+}
+
+test "unions of pointers and numbers are refused just when the plain reader finds a fault" {
+  refused_count = List
+    .filled_by(3000, seed => check(drawn_unions(seed).input()))
+    .count(message => message is not none)
+  expect 300 <= refused_count <= 2700
+}
+
+// This doesn't ask the plain reader. A record's `next` is a pointer, which the record lists.
+test "no report is given for a program whose pointer type forgot its pointer" (seed: u32) {
+  var world = if each(false, true) { World.with_near_matches(seed) } else { World.from_seed(seed) }
+  forgetful = copy world.shapes["R0"].fields["next"].type_name
+  world.shapes[forgetful].pointers.clear()
+  input = world.input()
+  expect Program.parse(input) fails BadInput { line, message }
+    and input.lines()[line - 1].contains(" {forgetful} at ")
+    and message.contains(forgetful)
+}
+
 test "a damaged program is refused at a line that's at fault, or is reported on" (seed: u32) {
   _ = check(damaged_input(seed))
 }
@@ -158,6 +204,7 @@ test "thousands of those are, and among them they have every kind of mistake" {
     "is outside",
     "ends outside",
     "doesn't list",
+    "lists none",
     "contain itself",
     " takes ",
   ]

@@ -211,6 +211,16 @@ fn World.has_layout_for(self, placed: Placed) -> Bool {
   i128(member.offset) + inner.size <= outer.size
     and inner.pointers.all(position => outer.pointers.has(member.offset + position))
     and not @types_inside(member.type_name).has(placed.owner)
+    and not (member.type_name.starts_with("*")
+      and inner.pointers.is_empty()
+      and outer.pointers.any(position => 0 <= position - member.offset < inner.size
+        and not @puts_pointer(outer, position)))
+}
+
+fn World.puts_pointer(self, shape: Shape, position: Int) -> Bool {
+  shape.fields.any((_, member) => {
+    @shapes.get(member.type_name) is some(inner) and inner.pointers.has(position - member.offset)
+  })
 }
 
 fn World.types_inside(self, name: Str) -> Set<Text> {
@@ -312,6 +322,8 @@ test "it reads back what a World writes" (seed: u32) {
 }
 
 test "it finds each kind of mistake" {
+  expect read_input("type *A size 8\ntype A size 8 pointers 7\nfield a *A at 0\n").faults
+    == Set.of([3])
   expect read_input("type A size 1\ntype B size 1").faults == Set.of([2])
   expect read_input("type A\n\ntype B size 1 1\nuse f\nreads A\n").faults == Set.of([1, 3, 4, 5])
   expect read_input("type A size 8\nfield a A at 0\nfield b B at 0\n").faults == Set.of([2, 3])
