@@ -27,7 +27,7 @@ There are none.
 - Fields may overlap, as in a union, and a layout needn't list the fields that no summary names.
 - A pointer has no width, so `size 8 pointers 6 7` is accepted, and so is a pointer in the middle of a `u64` field.
 - A type can't contain itself, directly or through other types' fields, even if its size is 0.
-- A pointer position exists only if a layout lists it, so a pointer type that lists none is one that the collector ignores.
+- A pointer position exists only if a layout lists it, so a pointer type that lists none is one that the collector ignores, where README.md's rule on such fields accepts it. If several positions break that rule in one field, the lowest is named.
 - A summary's fields and types are only checked in the copies that are made of it.
 - A name can have any characters but spaces, ASCII control characters and `< > , . * #`. It's printed as it is. A parameter hides a type of the same name.
 - A space can come before a path's `.`, but not after it.

@@ -68,8 +68,14 @@ In a summary, `T.key` is a field, `T.next.*` is what a pointer points to, and `V
 
 `copies`, `reads` and `addresses` also read each pointer that their path follows.
 
-**Summaries and layouts are trusted.** If one leaves something out, copies that differ in it are merged.
+A type has to list each pointer that its fields' types list. In the other direction, a field is refused if all of these hold, as they do when `pointers 0` is forgotten on `*Node` above:
+- Its type is a `*` type whose layout lists no pointers.
+- The type that directly holds it lists a pointer at one of the field's bytes.
+- No other field of that type puts a pointer at that position, as a union's other member may.
+
+**Otherwise, summaries and layouts are trusted.** If one leaves something out, copies that differ in it are merged.
 - Alignment isn't a fact, and nor is what a type means. Code that uses aligned loads, adds floats or calls a type's own method depends on more than a summary can say.
+- A pointer that's left out of both its own type's layout and its holder's goes unnoticed.
 - `scans T.a` uses only the field's type, as `measures T.a` and `calls f<T.a>` do. If the field's place matters, add `addresses T.a`.
 
 ## Near matches

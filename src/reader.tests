@@ -213,8 +213,10 @@ fn World.has_layout_for(self, placed: Placed) -> Bool {
     and not @types_inside(member.type_name).has(placed.owner)
     and not (member.type_name.starts_with("*")
       and inner.pointers.is_empty()
-      and outer.pointers.any(position => 0 <= position - member.offset < inner.size
-        and not @puts_pointer(outer, position)))
+      and outer.pointers.any(
+        position => 0 <= position - member.offset < inner.size
+          and not @puts_pointer(outer, position)
+      ))
 }
 
 fn World.puts_pointer(self, shape: Shape, position: Int) -> Bool {

@@ -138,7 +138,47 @@ pub fn Types.check_fields(self) {
   }
 
   @check_containment()
+
+  // A type's fields are all read together.
+  for run in @fields.entry_list().chunks_by(entry => entry.key.0) {
+    @check_pointer_fields(run[0].key.0, run.map(entry => entry.value))
+  }
 }
+
+// If a pointer type left out a pointer that its holder lists, it would be merged with a number.
+fn Types.check_pointer_fields(self, owner: TypeId, fields: [Field]) {
+  bare = fields.filter(field => {
+    @target(field.type_id) is not none and @pointers_of(field.type_id).is_empty()
+  })
+
+  if bare.is_empty() { return }
+
+  listed = @pointers_of(owner)
+  var is_put = List.filled(listed.size, false)
+  for field in fields {
+    for position in @pointers_of(field.type_id) {
+      is_put[listed.partition_point(other => other < field.offset + position)] = true
+    }
+  }
+
+  strays = List.filled_by(listed.size, at => at).filter(at => not is_put[at]).map(at => listed[at])
+  for field in bare {
+    position = strays.get(strays.partition_point(other => other < field.offset)) else continue
+    if position - field.offset < @checked_layout(field.type_id).size {
+      fail BadInput {
+        line: field.line,
+        message: "{@spelling(owner)} lists a pointer at {position}, "
+          + "but the field's type {@spelling(field.type_id)} lists none",
+      }
+    }
+  }
+}
+
+fn Types.checked_layout(self, id: TypeId) -> Layout {
+  @layout(id) else panic("a field's type and its holder have been checked for layouts")
+}
+
+fn Types.pointers_of(self, id: TypeId) -> [Int] { @pointer_positions(@checked_layout(id).pointers) }
 
 // A type that holds nothing but itself fits in itself, so the sizes don't rule that out.
 fn Types.check_containment(self) {
