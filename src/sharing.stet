@@ -1,10 +1,11 @@
 // A plan for sharing code: its groups of bodies, each body's offset, and the bytes that it takes.
 //
 // joins.stet proposes the groups, and this checks them before anything is printed.
-import ./bodies { Bodies, call_same_bodies, merged_copies_agree, reached, same_bodies }
+import ./bodies { Bodies, merged_copies_agree, reached }
 import ./differences { Difference }
 import ./near { NearMatch, one_offset_unites }
 import ./savings { Savings }
+import ./seating { Seat, are_seated, arrange, calls_have_one_target, have_one_target }
 import ./shifts { Finder }
 
 // Bodies that keep one copy of their routine's code. A body that's alone has no argument.
@@ -17,9 +18,6 @@ pub data Argument {
   path: ProofOnly<List<Int>>,
   offsets: List<Int>,  // for each body
 }
-
-// A copy's body is number `rank` in its group.
-pub data Seat { group: u32, rank: u32 }
 
 pub type Plan {
   pub readonly bodies: read Bodies,
@@ -98,29 +96,6 @@ pub fn Plan.check(
   Plan { bodies, stub_bytes, groups, seats, routine_bytes, bytes_before, bytes_after }
 }
 
-// Returns the leaders of each group, and each copy's seat.
-fn arrange(bodies: Bodies, labels: [u32]) -> (List<List<u32>>, List<Seat>) {
-  claim are_seated(bodies, result.0, result.1, bodies.leaders.size)
-
-  var members = List<List<u32>>(), seats = List<Seat>(), seen = Set<u32>()
-  for id, leader in bodies.leaders {
-    invariant are_seated(bodies, members, seats, id)
-
-    if leader != id {
-      seats.push(seats[leader])
-      continue
-    }
-
-    seen.add(labels[id])
-    group = seen.position(labels[id]) else never
-    if group == members.size { members.push([]) }
-    seats.push(Seat { group: u32(group), rank: u32(members[group].size) })
-    members[group].push(leader)
-  }
-
-  (members, seats)
-}
-
 // Returns none if there are several bodies and no one offset unites them.
 fn unite(edit finder: Finder, bodies: Bodies, leaders: [u32]) -> Group? {
   proved require identical(finder.bodies(), bodies) and bodies.are_distinct(leaders)
@@ -139,22 +114,6 @@ fn unite(edit finder: Finder, bodies: Bodies, leaders: [u32]) -> Group? {
     leaders: copy leaders,
     argument: Argument { found, difference, path: proof_only(path), offsets },
   }
-}
-
-fn calls_have_one_target(bodies: Bodies, members: [List<u32>], seats: [Seat]) -> Bool {
-  claim if result {
-    have_one_target(bodies, members, seats.map(seat => seat.group))
-  }
-
-  calls = bodies.copies.calls
-  groups = seats.map(seat => seat.group)
-  for id, group in groups {
-    if not call_same_bodies(calls.successors(id), calls.successors(members[group][0]), groups) {
-      return false
-    }
-  }
-
-  true
 }
 
 pub fn Plan.group_of(self, id: Int) -> read Group { @groups[@seats[id].group] }
@@ -178,34 +137,6 @@ pub fn Plan.offset_of(self, id: Int) -> Int? {
   argument = try @group_of(id).argument
   proof merged_copies_agree(@bodies, @bodies.leaders[id], id, argument.path)
   argument.offsets[@seats[id].rank]
-}
-
-// Each copy before `end` has a seat that holds its body, and no body is in any other seat.
-spec fn are_seated(bodies: Bodies, members: [List<u32>], seats: [Seat], end: Int) -> Bool {
-  seats.size == end
-    and end <= bodies.leaders.size
-    and (every id, seat in seats {
-      seat.group < members.size
-        and seat.rank < members[seat.group].size
-        and members[seat.group][seat.rank] == bodies.leaders[id]
-    })
-    and every group, leaders in members {
-      leaders.size > 0 and bodies.are_distinct(leaders) and every rank, leader in leaders {
-        leader < end and seats[leader].group == group and seats[leader].rank == rank
-      }
-    }
-}
-
-// Each copy calls the same groups as the first copy of its own group does.
-spec fn have_one_target(bodies: Bodies, members: [List<u32>], groups: [u32]) -> Bool {
-  calls = bodies.copies.calls
-  every id, group in groups {
-    id < calls.node_count
-      and group < members.size
-      and members[group].size > 0
-      and members[group][0] < calls.node_count
-      and same_bodies(calls.successors(id), calls.successors(members[group][0]), groups)
-  }
 }
 
 // The group is one body, or else a near match in which each body has its own value of one offset.
