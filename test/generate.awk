@@ -11,6 +11,26 @@ function record(name, size, key, tag, following) {
   print "  field tag u64 at " tag
 }
 
+# Returns a number below `limit`. This gives the same ones in every awk, which rand() doesn't.
+function draw(limit) { state = state * 16807 % 2147483647; return state % limit }
+
+# Makes a record whose fields x0, x1 and so on are each in a different one of 16 places.
+function shuffled_record(name, field_count, places, j, k) {
+  print "type " name " size 128"
+  for (j = 0; j < 16; j++) places[j] = 8 * j
+  for (j = 0; j < field_count; j++) {
+    k = j + draw(16 - j)
+    print "  field x" j " u64 at " places[k]
+    places[k] = places[j]
+  }
+}
+
+# Makes two calls from routine number r. With `is_forward` there's no recursion.
+function two_calls(r, count, is_forward) {
+  if (!is_forward || r + 1 < count) print "  calls f" (r + 1) % count "<T>"
+  if (!is_forward || (r > 1 && 2 * r < count)) print "  calls f" (2 * r) % count "<T>"
+}
+
 function tangle(count, r) {
   for (r = 0; r < count; r++) {
     routine("f" r)
@@ -22,6 +42,7 @@ function tangle(count, r) {
 
 BEGIN {
   print "type u64 size 8"
+  state = 1
 
   # A big project: n types in 12 layouts, each used with 200 routines that call each other.
   if (kind == "wide") {
@@ -90,6 +111,32 @@ BEGIN {
       print "use f0<S" i ">"
     }
     tangle(1000)
+  }
+
+  # n records of two fields, and a routine that converts any of them to any other.
+  if (kind == "pairs") {
+    print "routine get<T> bytes 30\n  reads T.x\n  reads T.y"
+    print "routine convert<A, B> bytes 100\n  calls get<A>\n  calls get<B>"
+    routine("row")
+    for (i = 0; i < n; i++) print "  calls convert<T, S" i ">"
+    for (i = 0; i < n; i++) {
+      print "type S" i " size 320\n  field x u64 at " 8 * (i % 20)
+      print "  field y u64 at " 160 + 8 * int(i / 20) "\nuse row<S" i ">"
+    }
+  }
+
+  # n records of six fields, and 100 routines that call each other. Every other one reads a field.
+  # The forward kind has three fields, and 200 routines that only call later ones.
+  if (kind == "records" || kind == "forward-records") {
+    is_forward = kind == "forward-records"
+    field_count = is_forward ? 3 : 6
+    count = is_forward ? 200 : 100
+    for (i = 0; i < n; i++) { shuffled_record("S" i, field_count); print "use f0<S" i ">" }
+    for (r = 0; r < count; r++) {
+      routine("f" r)
+      if (r % 2) print "  reads T.x" int(r / 2) % field_count
+      two_calls(r, count, is_forward)
+    }
   }
 
   # One near match of n bodies, in a routine that calls a hot one.
