@@ -139,6 +139,33 @@ BEGIN {
     }
   }
 
+  # A program drawn from the seed n, with about 200,000 copies. Its records have up to 12 fields in
+  # any order, and its routines take one or two of them, and read a field or none.
+  if (kind == "drawn-records") {
+    state = 1000003 * n
+    field_count = 4 + draw(9)
+    is_forward = draw(2)
+    if (n % 2) {
+      type_count = 3000 + draw(3000); count = int(200000 / type_count)
+    } else {
+      type_count = 200 + draw(100); count = 2 * field_count
+      routine("row")
+      for (i = 0; i < type_count; i++) print "  calls pair<T, S" i ">\n  calls swapped<T, S" i ">"
+      print "routine pair<A, B> bytes 100\n  calls f0<A>\n  calls f0<B>"
+      print "routine swapped<A, B> bytes 100\n  reads A.x0\n  calls pair<B, A>"
+    }
+    for (i = 0; i < type_count; i++) {
+      shuffled_record("S" i, field_count)
+      print "use " (n % 2 ? "f0" : "row") "<S" i ">"
+    }
+    for (r = 0; r < count; r++) {
+      routine("f" r)
+      if (draw(4)) print "  reads T.x" draw(field_count)
+      if (r + 1 < count) print "  calls f" (r + 1) "<T>"
+      print "  calls f" (is_forward ? r + draw(count - r) : draw(count)) "<T>"
+    }
+  }
+
   # One near match of n bodies, in a routine that calls a hot one.
   if (kind == "hot-callee") {
     for (i = 0; i < n; i++) {

@@ -37,3 +37,9 @@ expect_total '299900 bodies to 299900, 0 bytes saved (29990000 before, 29990000 
 generate forward-records 10000
 run plan
 expect_sum '3709834563 33781767'
+
+for seed in 1 2 3 4 5 6; do
+  generate drawn-records "$seed"
+  run report
+  run plan
+done
