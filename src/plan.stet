@@ -43,7 +43,7 @@ fn make(bodies: Bodies, savings: Savings, stub_bytes: Int) -> Plan {
   from bodies
   proved require every section in savings.sections { bodies.are_distinct(section.leaders) }
 
-  var finder = Finder.new(bodies)
+  var finder = Finder.with_table(bodies)
   labels = joins.choose(edit finder, bodies, savings.sections, stub_bytes)
   Plan.check(edit finder, bodies, savings, labels, stub_bytes)
     else panic("the joins made a plan that can't be built, slows a hot routine, or is larger")

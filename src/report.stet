@@ -11,7 +11,7 @@ import ./shifts { Finder }
 pub fn write<E>(bodies: Bodies, all_pairs: Bool, add: fn([u8]) fails E) {
   members = Groups.new(bodies.leaders, bodies.leaders.size)
   savings = Savings.new(bodies)
-  var finder = Finder.new(bodies)
+  var finder = Finder.with_table(bodies)
   for section in savings.sections {
     name = bodies.copies.program.routines[section.routine].name
     counts = describe_counts(section.copy_count, section.leaders.size)

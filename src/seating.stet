@@ -7,10 +7,14 @@ pub data Seat { group: u32, rank: u32 }
 // Returns the leaders of each group, and each copy's seat.
 pub fn arrange(bodies: Bodies, labels: [u32]) -> (List<List<u32>>, List<Seat>) {
   claim are_seated(bodies, result.0, result.1, bodies.leaders.size)
+  claim have_labels(bodies, labels, result.1)
 
   var members = List<List<u32>>(), seats = List<Seat>(), seen = Set<u32>()
   for id, leader in bodies.leaders {
-    invariant are_seated(bodies, members, seats, id)
+    invariant are_seated(bodies, members, seats, id) and seen.size == members.size
+    invariant every done, seat in seats {
+      labels.get(bodies.leaders[done]) == seen.key_at(seat.group)
+    }
 
     if leader != id {
       seats.push(seats[leader])
@@ -68,5 +72,15 @@ pub spec fn have_one_target(bodies: Bodies, members: [List<u32>], groups: [u32])
       and members[group].size > 0
       and members[group][0] < calls.node_count
       and same_bodies(calls.successors(id), calls.successors(members[group][0]), groups)
+  }
+}
+
+// Two copies are in one group exactly if their leaders have the same label.
+spec fn have_labels(bodies: Bodies, labels: [u32], seats: [Seat]) -> Bool {
+  seats.size == bodies.leaders.size and every a in 0..seats.size {
+    every b in 0..seats.size {
+      (seats[a].group == seats[b].group)
+        == (labels.get(bodies.leaders[a]) == labels.get(bodies.leaders[b]))
+    }
   }
 }

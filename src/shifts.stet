@@ -6,6 +6,7 @@
 part proofs/shifts
 
 import ./bodies { Bodies, one_body_agrees }
+import ./columns { Column, Table, explains_all }
 import ./copies { Copies, labels_are_facts }
 import ./groups { Groups, members_are }
 import ./pair_set { Pair, PairSet }
@@ -18,6 +19,9 @@ const short_search = 32
 // Past this many verdicts, which take about half a gigabyte, they're forgotten, except that a bit
 // is kept for each pair that was far.
 const max_remembered = 1 << 23
+
+// A family with more columns than this is searched instead, which bounds the table's memory.
+const max_columns = 64
 
 // Each offset that differs is `amount` larger in the second copy. `only` is their value in the
 // first, if they all have the same one.
@@ -35,9 +39,9 @@ pub spec fn unites(copies: Copies, a: Int, b: Int, shift: Shift) -> Bool {
   every depth: Depth { unites_down_to(copies, a, b, shift, depth.calls) }
 }
 
-spec data Depth { calls: Int }
+pub spec data Depth { calls: Int }
 
-spec fn unites_down_to(copies: Copies, a: Int, b: Int, shift: Shift, depth: Int) -> Bool {
+pub spec fn unites_down_to(copies: Copies, a: Int, b: Int, shift: Shift, depth: Int) -> Bool {
   decreases max(depth, 0)
 
   if not explains_own_facts(copies, a, b, shift) { return false }
@@ -52,11 +56,11 @@ pub spec fn explains_own_facts(copies: Copies, a: Int, b: Int, shift: Shift) -> 
   }
 }
 
-spec fn explains_values(shift: Shift, left: Int, right: Int) -> Bool {
+pub spec fn explains_values(shift: Shift, left: Int, right: Int) -> Bool {
   left == right or (right == left + shift.amount and (shift.only is none or shift.only == left))
 }
 
-spec fn differ_only_in_offsets(copies: Copies, a: Int, b: Int) -> Bool {
+pub spec fn differ_only_in_offsets(copies: Copies, a: Int, b: Int) -> Bool {
   0 <= a < copies.labels.size
     and 0 <= b < copies.labels.size
     and copies.routine_of(a) == copies.routine_of(b)
@@ -111,6 +115,7 @@ type Search {
 
 pub type Finder {
   pub readonly families: List<u32>,  // It's the same for copies that differ in nothing but offsets.
+  pub readonly table: Table = Table {},  // A pair that it covers needs no search.
   search: Search,
   // Tests lower these limits.
   short_search: Int = short_search,
@@ -120,6 +125,12 @@ pub type Finder {
   // large recursion would search the whole of it again.
   claim @search.is_settled_before(@search.verdicts.size)
   claim @families.size == @search.shapes.size
+  claim @table.is_exact(@search.bodies, @families)
+  claim every a in 0..@families.size {
+    every b in 0..@families.size {
+      if @families[a] == @families[b] { @search.shapes[a] == @search.shapes[b] }
+    }
+  }
   // No near match is missed because its copies are in different families.
   claim every a in 0..@families.size {
     every b in 0..@families.size {
@@ -155,6 +166,31 @@ pub fn Finder.new(bodies: Bodies) -> Finder {
   }))
 
   Finder { families, search: Search { bodies, shapes, verdicts: Map(), far } }
+}
+
+// Makes a Finder for comparing all the bodies of each family, and not just a few.
+pub fn Finder.with_table(bodies: Bodies) -> Finder {
+  claim identical(result.bodies(), bodies)
+
+  var finder = Finder.new(bodies)
+  var sizes = List.filled(bodies.leaders.size, u32(0)), pair_count = 0, body_count = 0
+  for id, leader in bodies.leaders {
+    if leader != id { continue }
+    pair_count += sizes[finder.families[id]]
+    sizes[finder.families[id]] += 1
+    body_count += 1
+  }
+
+  // The table has far fewer values than there are pairs, so a wasted one costs little.
+  max_width = min(pair_count / max(2 * body_count, 1), max_columns)
+  if max_width > 0 { finder.tabulate(max_width) }
+  finder
+}
+
+fn Finder.tabulate(edit self, max_width: Int) {
+  claim identical(@bodies(), old @bodies())
+
+  @table = Table.new(@search.bodies, @families, max_width)
 }
 
 fn labels_without_offsets(copies: Copies) -> List<u32> {
@@ -219,19 +255,23 @@ pub fn Finder.shift(edit self, a: Int, b: Int) -> Shift? {
   pair = (search.bodies.leaders[a], search.bodies.leaders[b])
   proof leaders_stand_for_copies(bodies, a, b)
   proof own_facts_come_first(bodies.copies, pair)
-  if @families[a] != @families[b]
+  if @families[pair.0] != @families[pair.1]
       or own_verdict(search.bodies.copies, search.shapes, pair) is :far {
     return none
   }
 
-  if search.verdicts.size > @max_remembered { search.forget_all() }
-
-  first = search.verdicts.size
-  root = search.position(pair)
-  verdict = if root < first {
-    search.verdicts.value_at(root)
+  verdict = if @table.columns_of(pair.0) is some(columns) {
+    column_verdict(columns, @table.seats[pair.0].rank, @table.seats[pair.1].rank)
   } else {
-    search.run(first, @short_search, @max_remembered)
+    if search.verdicts.size > @max_remembered { search.forget_all() }
+
+    first = search.verdicts.size
+    root = search.position(pair)
+    if root < first {
+      search.verdicts.value_at(root)
+    } else {
+      search.run(first, @short_search, @max_remembered)
+    }
   }
 
   prove is_exact(bodies.copies, pair, verdict)
@@ -409,6 +449,26 @@ fn own_verdict(copies: Copies, shapes: [u32], pair: Pair) -> Verdict {
     amount = others[at] - value
     if amount != 0 {
       verdict = join(verdict, :near(Shift { amount, only: value }))
+    }
+  }
+
+  verdict
+}
+
+fn column_verdict(columns: [Column], left: Int, right: Int) -> Verdict {
+  claim every shift: Shift {
+    admits(result, shift) == explains_all(columns, left, right, shift)
+  }
+
+  var verdict = Verdict.equal
+  for done, column in columns {
+    invariant every shift: Shift {
+      admits(verdict, shift) == explains_all(columns[..done], left, right, shift)
+    }
+
+    amount = column[right] - column[left]
+    if amount != 0 {
+      verdict = join(verdict, :near(Shift { amount, only: column[left] }))
     }
   }
 

@@ -48,6 +48,36 @@ test "verdicts are the plain version's, whether they're fresh, remembered or for
   expect times_forgotten >= 100
 }
 
+test "a table of any width gives the plain version's verdicts, and needs no search for its own" {
+  set_time_limit(120s)
+  var listed_count = 0, searched_count = 0
+  for seed in 0..1000 {
+    world = if seed % 2 == 0 { World.with_near_matches(seed) } else { World.from_seed(seed) }
+    bodies = Bodies.new(Copies.find_all(Program.parse(world.input())))
+    instances = model.all_instances(world)
+    var searching = Finder.new(bodies), tabulated = Finder.new(bodies)
+    tabulated.tabulate([1, 2, 3, 5, max_columns][seed % 5])
+    tabulated.short_search = 0
+    for a, left in instances.first_items(20) {
+      for b, right in instances.first_items(20) {
+        if left.routine != right.routine or bodies.leaders[a] == bodies.leaders[b] { continue }
+        remembered = tabulated.search.verdicts.size
+        shift = tabulated.shift(a, b)
+        expect shift == searching.shift(a, b)
+        expect (shift is not none) == model.one_argument_unites(world, [left, right])
+        if tabulated.table.columns_of(a) is none {
+          searched_count += 1
+        } else {
+          listed_count += 1
+          expect tabulated.search.verdicts.size == remembered
+        }
+      }
+    }
+  }
+
+  expect listed_count >= 1000 and searched_count >= 1000
+}
+
 // Lists the pairs of copies that are of one routine, and that neither share a body nor nearly do.
 fn far_pairs(world: World) -> List<(Int, Int)> {
   instances = model.all_instances(world)

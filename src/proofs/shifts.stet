@@ -143,7 +143,7 @@ proof fn same_down_to(bodies: Bodies, a: Int, b: Int, x: Int, y: Int, shift: Shi
   }
 }
 
-proof fn one_body_down_to(bodies: Bodies, a: Int, b: Int, shift: Shift, depth: Int) {
+pub proof fn one_body_down_to(bodies: Bodies, a: Int, b: Int, shift: Shift, depth: Int) {
   require 0 <= a < bodies.leaders.size,
     0 <= b < bodies.leaders.size,
     bodies.leaders[a] == bodies.leaders[b]
@@ -161,7 +161,7 @@ proof fn one_body_down_to(bodies: Bodies, a: Int, b: Int, shift: Shift, depth: I
   }
 }
 
-proof fn leaders_down_to(bodies: Bodies, a: Int, b: Int, shift: Shift, depth: Int) {
+pub proof fn leaders_down_to(bodies: Bodies, a: Int, b: Int, shift: Shift, depth: Int) {
   require 0 <= a < bodies.leaders.size, 0 <= b < bodies.leaders.size
   claim unites_down_to(bodies.copies, a, b, shift, depth)
     == unites_down_to(bodies.copies, bodies.leaders[a], bodies.leaders[b], shift, depth)
@@ -176,7 +176,7 @@ proof fn leaders_down_to(bodies: Bodies, a: Int, b: Int, shift: Shift, depth: In
   }
 }
 
-proof fn leaders_stand_for_copies(bodies: Bodies, a: Int, b: Int) {
+pub proof fn leaders_stand_for_copies(bodies: Bodies, a: Int, b: Int) {
   require 0 <= a < bodies.leaders.size, 0 <= b < bodies.leaders.size
   claim every shift: Shift {
     unites(bodies.copies, a, b, shift)
