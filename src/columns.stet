@@ -43,7 +43,7 @@ pub spec fn Table.is_exact(self, bodies: Bodies, labels: [u32]) -> Bool {
           and bodies.leaders.get(a) == u32.of(a)
           and bodies.leaders.get(b) == u32.of(b)
           and @listed(a) is some(columns) {
-        b < @seats.size and every shift: Shift {
+        @listed(b) == columns and every shift: Shift {
           unites(bodies.copies, a, b, shift)
             == explains_all(columns, @seats[a].rank, @seats[b].rank, shift)
         }

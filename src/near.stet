@@ -4,7 +4,8 @@ part proofs/near
 import ./bodies { Bodies, reached }
 import ./copies { Copies }
 import ./differences { Difference }
-import ./shifts { Finder, Shift, callees_are_united, explains_own_facts, unites }
+import ./lines { Points, Step, are_among, share_a_set }
+import ./shifts { Finder, Shift, callees_are_united, columns_explain, explains_own_facts, unites }
 import ./types { is_rising }
 
 // Bodies that one argument unites, as positions in a list of leaders. `shifts` has the shift from
@@ -13,7 +14,7 @@ pub data NearMatch { members: List<Int>, shifts: List<Shift> }
 
 type Gathering {
   matches: List<NearMatch> = [],
-  unions: List<List<Int>>,  // for each body, its places in `matches`
+  unions: List<List<Int>>,  // for each body, its places in `matches` since its set was begun
   united_with: List<Int>,   // for each body, one that it's in a match with, or -1
 }
   claim every body, places in @unions {
@@ -73,29 +74,97 @@ pub fn find_matches(edit finder: Finder, leaders: [u32]) -> List<NearMatch> {
 
 fn Gathering.add_family(edit self, edit finder: Finder, leaders: [u32], family: [Int]) {
   spec bodies = old finder.bodies()
-  proved require bodies.are_distinct(leaders)
-    and is_rising(family)
-    and every body in family { 0 <= body < leaders.size }
+  proved require bodies.are_distinct(leaders) and is_rising(family) and every body in family {
+    0 <= body < leaders.size
+      and finder.families[leaders[body]] == finder.families[leaders[family[0]]]
+  }
+
   proved require every found in @matches { found.is_real(bodies.copies, leaders) }
   claim identical(finder.bodies(), bodies) and finder.families == old finder.families
   claim every found in @matches { found.is_real(bodies.copies, leaders) }
   claim keeps_unions(old @matches, @matches)
   claim covers(bodies.copies, leaders, @matches, family)
 
-  for rank in 0..family.size {
+  sets = likely_sets(finder, leaders, family)
+  for done, set in sets {
     invariant identical(finder.bodies(), bodies) and finder.families == old finder.families
-    invariant every done in family[..rank] {
-      every later in family {
+    invariant every found in @matches { found.is_real(bodies.copies, leaders) }
+    invariant keeps_unions(old @matches, @matches)
+    invariant every each in sets[..done] { covers(bodies.copies, leaders, @matches, each) }
+
+    @add_set(edit finder, leaders, set)
+  }
+}
+
+// Returns sets of the family's bodies. Each near match is within just one of them.
+fn likely_sets(finder: Finder, leaders: [u32], family: [Int]) -> List<List<Int>> {
+  spec copies = finder.bodies().copies
+  proved require finder.bodies().are_distinct(leaders) and is_rising(family)
+  proved require every body in family {
+    0 <= body < leaders.size
+      and finder.families[leaders[body]] == finder.families[leaders[family[0]]]
+  }
+
+  claim are_among(result, family)
+  claim every a in family {
+    every b in family {
+      every shift: Shift {
+        if a != b and unites(copies, leaders[a], leaders[b], shift) { share_a_set(result, a, b) }
+      }
+    }
+  }
+
+  // Splitting takes several passes for each column, so a few bodies are quicker to try in pairs.
+  columns = finder.table.columns_of(leaders[family[0]]) else return [copy family]
+  if family.size <= 4 * columns.size { return [copy family] }
+
+  points = Points { leaders, seats: finder.table.seats }
+  sets = points.lines(columns, family)
+  prove every a in family {
+    every b in family {
+      every shift: Shift {
+        if a != b and unites(copies, leaders[a], leaders[b], shift) { share_a_set(sets, a, b) }
+      }
+    }
+  } by {
+    columns_explain(finder, leaders[family[0]], leaders[a], leaders[b], shift)
+    if unites(copies, leaders[a], leaders[b], shift) {
+      prove points.moves_by(columns, a, b, Step { amount: shift.amount }.amount)
+    }
+  }
+
+  sets
+}
+
+// Tries the pairs of these bodies.
+fn Gathering.add_set(edit self, edit finder: Finder, leaders: [u32], set: [Int]) {
+  spec bodies = old finder.bodies()
+  proved require bodies.are_distinct(leaders)
+    and is_rising(set)
+    and every body in set { 0 <= body < leaders.size }
+  proved require every found in @matches { found.is_real(bodies.copies, leaders) }
+  claim identical(finder.bodies(), bodies) and finder.families == old finder.families
+  claim every found in @matches { found.is_real(bodies.copies, leaders) }
+  claim keeps_unions(old @matches, @matches)
+  claim covers(bodies.copies, leaders, @matches, set)
+
+  // A match in another set has no two of these bodies, so it can't spare any pair a try.
+  for body in set { @unions[body].clear() }
+
+  for rank in 0..set.size {
+    invariant identical(finder.bodies(), bodies) and finder.families == old finder.families
+    invariant every done in set[..rank] {
+      every later in set {
         later <= done or is_covered(bodies.copies, leaders, @matches, done, later)
       }
     }
 
     first_new = @matches.size
-    @add_matches_of(edit finder, leaders, family[rank], family[rank + 1..])
+    @add_matches_of(edit finder, leaders, set[rank], set[rank + 1..])
 
-    // If one argument unites the whole family, there's no other pair to try.
-    if @matches.size > first_new and @matches[first_new].members.size == family.size {
-      prove every body in family { @matches[first_new].members.has(body) }
+    // If one argument unites the whole set, there's no other pair to try.
+    if @matches.size > first_new and @matches[first_new].members.size == set.size {
+      prove every body in set { @matches[first_new].members.has(body) }
       return
     }
   }

@@ -1,3 +1,4 @@
+import random
 import ./bodies { Bodies }
 import ./copies { Copies }
 import ./program { Program }
@@ -42,4 +43,43 @@ test "the largest offsets don't overflow" {
   top = Int.max_value() - 1
   expect matches_of(both, [(0, top), (top, top), (top, 0)]) == [[0, 1], [1, 2]]
   expect matches_of(both, [(0, 0), (top, 0), (top, top)]) == [[0, 1], [0, 2], [1, 2]]
+}
+
+// Makes up to 80 types with up to five fields, each in one of a few places. f reads some of the
+// fields, and its callee reads the rest.
+fn drawn_bodies(seed: Int) -> Bodies {
+  var rng = random.new(seed), input = "type u8 size 1\nroutine f<T> bytes 1\ncalls g<T>\n"
+  field_count = 1 + rng.below(5)
+  first_in_callee = rng.below(field_count)
+  for field in 0..field_count {
+    if field == first_in_callee { input.add("routine g<T> bytes 1\ncalls f<T>\n") }
+    input.add("reads T.x{field}\n")
+  }
+
+  step = [1, 8, Int.max_value() / 4][rng.below(3)]
+  spread = 2 + rng.below(3)
+  for i in 0..=rng.below(80) {
+    input.add("use f<S{i}>\ntype S{i} size 9223372036854775807\n")
+    for field in 0..field_count {
+      input.add("field x{field} u8 at {step * rng.below(spread)}\n")
+    }
+  }
+
+  Bodies.new(Copies.find_all(Program.parse(input)))
+}
+
+test "splitting a family into lines finds just the matches that trying every pair does" {
+  set_time_limit(120s)
+  var split_count = 0
+  for seed in 0..300 {
+    bodies = drawn_bodies(seed)
+    leaders = Set.of(bodies.leaders).keys().filter(id => bodies.copies.routine_id(id) == 0)
+    var searching = Finder.new(bodies), tabulated = Finder.with_table(bodies)
+    expect find_matches(edit tabulated, leaders) == find_matches(edit searching, leaders)
+
+    family = List.filled_by(leaders.size, at => at)
+    if likely_sets(tabulated, leaders, family).size > 1 { split_count += 1 }
+  }
+
+  expect split_count >= 100
 }

@@ -23,6 +23,14 @@ test "the report is the plain version's for the first two thousand seeds" {
   }
 }
 
+test "so is it for Worlds with many bodies" {
+  set_time_limit(120s)
+  for seed in 0..150 {
+    world = World.with_many_bodies(seed)
+    expect report_of(world.input()) == model.expected_report(world, false)
+  }
+}
+
 // Rule 11. The report lists each body's copies.
 test "marking routines as hot changes nothing" (seed: u32, marks: u32, all_pairs: Bool) {
   world = if each(false, true) { World.with_near_matches(seed) } else { World.from_seed(seed) }

@@ -70,8 +70,25 @@ pub fn World.from_seed(seed: Int) -> World {
 // A World whose records differ only in a few offsets, so that its near matches are many and
 // overlap.
 pub fn World.with_near_matches(seed: Int) -> World {
-  var rng = random.new(seed), world = World {}
+  var rng = random.new(seed)
   record_count = 2 + rng.below(6)
+  World.of_records(record_count, edit rng)
+}
+
+// The same, with f0 used on enough records that its bodies are split into lines.
+pub fn World.with_many_bodies(seed: Int) -> World {
+  var rng = random.new(seed)
+  record_count = 12 + rng.below(12)
+  var world = World.of_records(record_count, edit rng)
+  for i in 0..record_count {
+    world.roots.push(Instance { routine: "f0", arguments: ["R{i}"] })
+  }
+
+  world
+}
+
+fn World.of_records(record_count: Int, edit rng: random.Rng) -> World {
+  var world = World {}
   spread = 2 + rng.below(3)
   world.shapes["u64"] = Shape { size: 8, pointers: [] }
   for i in 0..record_count {
