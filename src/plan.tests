@@ -281,3 +281,64 @@ test "a program with one body or none has just a total" {
   expect plan_of("routine f bytes 1\nuse f\n")
     == "total: 1 body to 1, 0 bytes saved (1 before, 1 after)\n"
 }
+
+test "a recursion that pays as a whole is joined, but not a caller that would lose more" {
+  var input = "type u64 size 8\n"
+  for i in 0..3 {
+    input.add("type S{i} size 80\nfield key u64 at {8 * i}\nuse f0<S{i}>\n")
+  }
+
+  for (name, bytes, callee) in [("f0", 80, "f1"), ("f1", 90, "f2"), ("f2", 91, "f1")] {
+    input.add("routine {name}<T> bytes {bytes}\nreads T.key\ncalls {callee}<T>\n")
+  }
+
+  expect plan_of(input, 60) == """
+    f1: 3 bodies to 1, 0 bytes saved
+      pass the offset of T.key in f1
+        0: f1<S0>
+        8: f1<S1>
+        16: f1<S2>
+
+    f2: 3 bodies to 1, 2 bytes saved
+      pass the offset of T.key in f2
+        0: f2<S0>
+        8: f2<S1>
+        16: f2<S2>
+
+    total: 9 bodies to 5, 2 bytes saved (783 before, 781 after)
+
+    """
+}
+
+test "a routine of two types has groups for each of them" {
+  var input = "type u64 size 8\nroutine get<T> bytes 30\nreads T.x\nreads T.y\n"
+    + "routine convert<A, B> bytes 100\ncalls get<A>\ncalls get<B>\nroutine row<T> bytes 100\n"
+    + "calls convert<T, S0>\ncalls convert<T, S1>\ncalls convert<T, S2>\n"
+  for i, (x, y) in [(0, 160), (8, 160), (0, 168)] {
+    input.add("type S{i} size 320\nfield x u64 at {x}\nfield y u64 at {y}\nuse row<S{i}>\n")
+  }
+
+  expect plan_of(input) == """
+    get: 3 bodies to 2, 10 bytes saved
+      pass the offset of T.x in get
+        0: get<S0>
+        8: get<S1>
+
+    convert: 9 bodies to 5, 320 bytes saved
+      pass the offset of T.x in get
+        0: convert<S0, S0>
+        8: convert<S0, S1>
+      pass the offset of T.x in get
+        0: convert<S0, S2>
+        8: convert<S1, S2>
+      pass the offset of T.x in get
+        0: convert<S1, S0>
+        8: convert<S1, S1>
+      pass the offset of T.x in get
+        0: convert<S2, S0>
+        8: convert<S2, S1>
+
+    total: 15 bodies to 10, 330 bytes saved (1290 before, 960 after)
+
+    """
+}

@@ -1,7 +1,9 @@
 # Writes a large input: awk -v kind=KIND -v n=N -f generate.awk
 # In a kind whose routines have numbers, -v hot=NAME marks that routine.
 
-function routine(name) { print "routine " name "<T> bytes 100" (name == hot ? " hot" : "") }
+function routine(name, bytes) {
+  print "routine " name "<T> bytes " (bytes ? bytes : 100) (name == hot ? " hot" : "")
+}
 
 function record(name, size, key, tag, following) {
   print "type *" name " size 8 pointers 0"
@@ -163,6 +165,18 @@ BEGIN {
       if (draw(4)) print "  reads T.x" draw(field_count)
       if (r + 1 < count) print "  calls f" (r + 1) "<T>"
       print "  calls f" (is_forward ? r + draw(count - r) : draw(count)) "<T>"
+    }
+  }
+
+  # n routines that each read the key of 10 types. They call each other, or only later ones, or are
+  # of 8 bytes and call the next and any two.
+  if (kind == "keys" || kind == "forward-keys" || kind == "small-keys") {
+    for (i = 0; i < 10; i++) print "type S" i " size 80\n  field key u64 at " 8 * i "\nuse f0<S" i ">"
+    for (r = 0; r < n; r++) {
+      routine("f" r, kind == "small-keys" ? 8 : 100)
+      print "  reads T.key"
+      if (kind != "small-keys") two_calls(r, n, kind == "forward-keys")
+      else print "  calls f" (r + 1) % n "<T>\n  calls f" draw(n) "<T>\n  calls f" draw(n) "<T>"
     }
   }
 

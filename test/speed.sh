@@ -1,6 +1,6 @@
 #!/bin/sh
-# Runs inputs that have far too many pairs of bodies to try them all through the built program,
-# $PROGRAM. Each has half a minute.
+# Runs inputs that have far too many pairs of bodies, or joins, to try them all through the built
+# program, $PROGRAM. Each has half a minute.
 set -eu
 
 generate() { awk -v kind="$1" -v n="$2" -v hot="${3-}" -f "$(dirname "$0")/generate.awk" > in; }
@@ -43,3 +43,16 @@ for seed in 1 2 3 4 5 6; do
   run report
   run plan
 done
+
+# Each routine's near match leads to most of the others, and joining them all doesn't pay.
+for kind in keys forward-keys; do
+  generate "$kind" 20000
+  run plan --stub 90
+  expect_total '200000 bodies to 200000, 0 bytes saved (20000000 before, 20000000 after)'
+  run plan --stub 89
+  expect_total '200000 bodies to 20000, 200000 bytes saved (20000000 before, 19800000 after)'
+done
+
+generate small-keys 20000
+run plan
+expect_total '200000 bodies to 200000, 0 bytes saved (1600000 before, 1600000 after)'
