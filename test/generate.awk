@@ -180,6 +180,31 @@ BEGIN {
     }
   }
 
+  # A program drawn from the seed n, in which most joins don't pay or are refused far down. Its types
+  # make a grid of offsets, and its routines are small, apart from one near the end of the calls.
+  # They come in either order. In a recursion, their sizes are mixed, and a few would pay alone.
+  if (kind == "drawn-joins") {
+    state = 1000003 * n
+    is_forward = n % 2
+    is_reversed = int(n / 2) % 2
+    is_refused = n > 4
+    width = 6 + draw(6); height = is_refused ? 3 : 1 + draw(3)
+    count = int(300000 / width / height)
+    for (i = 0; i < width * height; i++) {
+      record("S" i, 4096, 8 + 8 * (i % width), 1000 + 1000 * int(i / width), "S" i)
+      print "use f0<S" i ">"
+    }
+    for (k = 0; k < count; k++) {
+      r = is_reversed ? count - 1 - k : k
+      routine("f" r, is_refused ? 100 : is_forward ? 1 + draw(10) : 1 + draw(15))
+      if (r + 1 < count) print "  calls f" (r + 1) "<T>"
+      else print "  calls last<T>"
+      print "  calls f" (is_forward ? r + draw(count - r) : draw(count)) "<T>"
+    }
+    routine("last", 500)
+    print "  reads T.key\n  reads T.tag"
+  }
+
   # One near match of n bodies, in a routine that calls a hot one.
   if (kind == "hot-callee") {
     for (i = 0; i < n; i++) {

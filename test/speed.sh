@@ -56,3 +56,8 @@ done
 generate small-keys 20000
 run plan
 expect_total '200000 bodies to 200000, 0 bytes saved (1600000 before, 1600000 after)'
+
+for seed in 1 2 3 4 5 6; do
+  generate drawn-joins "$seed"
+  run plan
+done
