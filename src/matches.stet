@@ -1,0 +1,78 @@
+// The near matches that a plan may use, and where their calls lead.
+//
+// Every pair of a match's bodies differs in the same places. So a call leads them all to one body,
+// or else to different bodies of one other match, and two matches have at most one body in common.
+import graph { Graph }
+import ./bodies { Bodies }
+import ./groups { Groups }
+
+// A body, as one of a match's. It may be in several.
+pub data Member { body: u32, match_id: u32 }
+
+pub type Matches {
+  pub readonly members: List<Member>,       // each match's in turn
+  pub readonly calls: Graph = Graph.new(),  // between members, but for calls that lead to one body
+  starts: List<Int>,                        // for each match, and then the end of the last
+  by_body: Groups,
+}
+
+// Takes each match's leaders. Any match that one of them calls has to be there too.
+pub fn Matches.new(bodies: Bodies, sets: [List<u32>]) -> Matches {
+  var members = List<Member>(), starts: List<Int> = [0]
+  for id, set in sets {
+    for body in set { members.push(Member { body, match_id: u32(id) }) }
+    starts.push(members.size)
+  }
+
+  by_body = Groups.new(members.map(member => member.body), bodies.leaders.size)
+  var matches = Matches { members, starts, by_body }
+  matches.calls = matches.follow_calls(bodies, sets)
+  matches
+}
+
+pub fn Matches.count(self) -> Int { @starts.size - 1 }
+
+// A match's members are those from its own start to the next match's.
+pub fn Matches.start(self, id: Int) -> Int { @starts[id] }
+
+// Returns the members that this body is, in rising order.
+pub fn Matches.members_for(self, body: u32) -> [u32] { @by_body.members(body) }
+
+fn Matches.follow_calls(self, bodies: Bodies, sets: [List<u32>]) -> Graph {
+  var calls = Graph.new(), called = List<(Int, u32)>()
+  for set in sets {
+    called.clear()
+    for slot in 0..bodies.copies.calls.successors(set[0]).size {
+      (first, second) = (callee(bodies, set[0], slot), callee(bodies, set[1], slot))
+      if first != second { called.push((slot, @match_with(first, second))) }
+    }
+
+    for body in set {
+      for (slot, id) in called {
+        own = @members_for(callee(bodies, body, slot))
+        calls.add(own[own.partition_point(member => member < @starts[id])])
+      }
+
+      calls.end_node()
+    }
+  }
+
+  calls
+}
+
+// Returns the body that this one reaches by its call number `slot`.
+fn callee(bodies: Bodies, body: u32, slot: Int) -> u32 {
+  bodies.leaders[bodies.copies.calls.successors(body)[slot]]
+}
+
+fn Matches.match_with(self, a: u32, b: u32) -> u32 {
+  (left, right) = (@members_for(a), @members_for(b))
+  var i = 0, j = 0
+  while i < left.size and j < right.size {
+    (x, y) = (@members[left[i]].match_id, @members[right[j]].match_id)
+    if x == y { return x }
+    if x < y { i += 1 } else { j += 1 }
+  }
+
+  panic("the callees of a near match are in no match together")
+}
