@@ -2,6 +2,7 @@
 //
 // The groups are a union-find whose merges can be undone, so a join that's refused or doesn't pay
 // costs only the time that it took to try.
+import graph { Graph }
 import ./bodies { Bodies }
 import ./hot
 import ./matches { Matches }
@@ -23,6 +24,10 @@ type Joins {
   nodes: List<Node>,       // for each copy, though only leaders are joined
   merged: List<u32> = [],  // the roots that were put below another, in order
   bytes_saved: i128 = 0,
+  // A member is blocked if it is, or its calls lead to, a body that's in a group of another match.
+  // Every join of it would be refused, and perhaps only after a long chain of calls.
+  is_blocked: List<Bool>,
+  callers: Graph,  // between members
 }
 
 type Checkpoint { merge_count: Size, bytes_saved: i128 }
@@ -71,7 +76,8 @@ fn usable_matches(edit finder: Finder, bodies: Bodies, sections: [Section]) -> M
 
 fn Joins.new(bodies: Bodies, matches: Matches, stub_bytes: Int) -> Joins {
   nodes = List.filled_by(bodies.leaders.size, id => Node { parent: u32(id) })
-  Joins { bodies, matches, stub_bytes, nodes }
+  is_blocked = List.filled(matches.members.size, false)
+  Joins { bodies, matches, stub_bytes, nodes, is_blocked, callers: matches.calls.reversed() }
 }
 
 fn Joins.try_match(edit self, id: Int) {
@@ -81,6 +87,7 @@ fn Joins.try_match(edit self, id: Int) {
   // groups grow, so the first body of each group is the only one to try.
   var firsts = List<u32>()
   for member in @matches.start(id)..@matches.start(id + 1) {
+    if @is_blocked[member] { continue }
     var is_joined = false
     for first in firsts {
       is_joined = @try_join(first, u32(member))
@@ -90,7 +97,24 @@ fn Joins.try_match(edit self, id: Int) {
     if not is_joined { firsts.push(u32(member)) }
   }
 
-  if @bytes_saved <= start.bytes_saved { @roll_back(start) }
+  if @bytes_saved > start.bytes_saved { @keep(start) } else { @roll_back(start) }
+}
+
+// The merges since the checkpoint are for good, so their bodies are lost to their other matches.
+fn Joins.keep(edit self, checkpoint: Checkpoint) {
+  var lost = List<Int>()
+  for child in @merged[checkpoint.merge_count..] {
+    match_id = @nodes[@root(child)].match_id
+    for body in [child, @nodes[child].parent] {
+      for member in @matches.members_for(body) {
+        if @matches.members[member].match_id != match_id and not @is_blocked[member] {
+          lost.push(member)
+        }
+      }
+    }
+  }
+
+  _ = @callers.mark_reached(edit @is_blocked, lost, (_, _) => true)
 }
 
 // Joins two members of a near match and all that they reach by the same calls, or else returns

@@ -85,6 +85,25 @@ test "a join is refused if it would give a body two offsets" {
   expect groups_of([], input) == "walk<Low> walk<High>"
 }
 
+test "a join that a group far down would refuse isn't tried" {
+  var input = "type u8 size 1\nroutine f<T> bytes 1\ncalls g<T>\nroutine g<T> bytes 1\ncalls h<T>\n"
+    + "routine h<T> bytes 100\nreads T.x\nreads T.y\n"
+  for (name, x, y) in [("A", 0, 0), ("B", 1, 0), ("C", 0, 2)] {
+    input.add("type {name} size 9\nfield x u8 at {x}\nfield y u8 at {y}\nuse f<{name}>\n")
+  }
+
+  bodies = Bodies.new(Copies.find_all(Program.parse(input)))
+  var finder = Finder.new(bodies)
+  matches = usable_matches(edit finder, bodies, Savings.new(bodies).sections)
+  var joins = Joins.new(bodies, matches, 10)
+  joins.try_match(0)
+
+  // h<A> and h<B> are now a group, and these can't be joined with C's.
+  blocked = List.filled_by(matches.members.size, at => at).filter(at => joins.is_blocked[at])
+  expect blocked.map(at => bodies.copies.spelling(matches.members[at].body))
+    == ["h<A>", "f<A>", "g<A>"]
+}
+
 test "a hot routine's bodies stay alone, even if a stub is free" {
   routines = "routine f<T> bytes 900 hot; reads T.x; {three_uses}"
   expect groups_of([(0, 0), (1, 0), (2, 0)], routines, each(0, 10)) == ""

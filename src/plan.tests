@@ -41,6 +41,16 @@ test "the plan is the plain version's for two thousand Worlds with many near mat
   expect counts.size == 5 and counts.all((_, count) => count >= 10)
 }
 
+test "so is it for Worlds with many bodies" {
+  set_time_limit(120s)
+  for seed in 0..100 {
+    world = World.with_many_bodies(seed)
+    (input, stub_bytes) = (world.input(), 5 * (seed % 4))
+    expect (plan_of(input, stub_bytes), map_of(input, stub_bytes))
+      == model.expected_plan(world, stub_bytes)
+  }
+}
+
 test "so are they with hot routines" (seed: u32, marks: u32, stub: u8, is_crowded: Bool) {
   plain = if is_crowded { World.with_near_matches(seed) } else { World.from_seed(seed) }
   world = plain.marked(marks)
