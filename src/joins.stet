@@ -1,12 +1,14 @@
 // Chooses which bodies to join into groups, by trying each near match once.
 //
 // The groups are a union-find whose merges can be undone, so a join that's refused or doesn't pay
-// costs only the time that it took to try.
+// costs only the time that it took to try. That can still be the time for a whole program, so joins
+// that are sure to be refused or undone are skipped.
 import graph { Graph }
 import ./bodies { Bodies }
 import ./hot
 import ./matches { Matches }
 import ./near
+import ./prospects { Parts }
 import ./savings { Section }
 import ./shifts { Finder }
 
@@ -28,6 +30,9 @@ type Joins {
   // Every join of it would be refused, and perhaps only after a long chain of calls.
   is_blocked: List<Bool>,
   callers: Graph,  // between members
+  // For each match, if they've been worked out since the last joins that were kept.
+  prospects: List<Bool>? = none,
+  undone_count: Int = 0,  // the merges undone since they last were
 }
 
 type Checkpoint { merge_count: Size, bytes_saved: i128 }
@@ -45,7 +50,10 @@ pub fn choose(
 
   matches = usable_matches(edit finder, bodies, sections)
   var joins = Joins.new(bodies, matches, stub_bytes)
-  for id in 0..matches.count() { joins.try_match(id) }
+  for id in 0..matches.count() {
+    if joins.could_pay(id) { joins.try_match(id) }
+  }
+
   List.filled_by(bodies.leaders.size, id => joins.root(u32(id)))
 }
 
@@ -78,6 +86,32 @@ fn Joins.new(bodies: Bodies, matches: Matches, stub_bytes: Int) -> Joins {
   nodes = List.filled_by(bodies.leaders.size, id => Node { parent: u32(id) })
   is_blocked = List.filled(matches.members.size, false)
   Joins { bodies, matches, stub_bytes, nodes, is_blocked, callers: matches.calls.reversed() }
+}
+
+// Finding the prospects takes a pass over all the matches, so it waits until undone merges have
+// wasted about as much time as that.
+fn Joins.could_pay(edit self, id: Int) -> Bool {
+  if @prospects is none and @undone_count > @matches.members.size + @matches.calls.targets.size {
+    @prospects = @find_prospects()
+    @undone_count = 0
+  }
+
+  @prospects is not some(known) or known[id]
+}
+
+fn Joins.find_prospects(self) -> List<Bool> {
+  var parts = List.filled_by(@matches.count(), id => Parts {
+    body_bytes: @bodies.copies.routine(@matches.members[@matches.start(id)].body).bytes,
+  })
+
+  for at, member in @matches.members {
+    node = @nodes[member.body]
+    if @is_blocked[at] or node.parent != member.body { continue }
+    edit own = parts[member.match_id]
+    if node.size == 1 { own.alone += 1 } else { own.groups += 1 }
+  }
+
+  prospects.find(@matches, parts, @stub_bytes)
 }
 
 fn Joins.try_match(edit self, id: Int) {
@@ -115,6 +149,7 @@ fn Joins.keep(edit self, checkpoint: Checkpoint) {
   }
 
   _ = @callers.mark_reached(edit @is_blocked, lost, (_, _) => true)
+  @prospects = none
 }
 
 // Joins two members of a near match and all that they reach by the same calls, or else returns
@@ -179,6 +214,7 @@ fn Joins.roll_back(edit self, checkpoint: Checkpoint) {
     @nodes[root].size -= @nodes[child].size
   }
 
+  @undone_count += @merged.size - checkpoint.merge_count
   @merged.truncate(checkpoint.merge_count)
   @bytes_saved = checkpoint.bytes_saved
 }

@@ -1,6 +1,8 @@
+import random
 import ./copies { Copies }
 import ./program { Program }
 import ./savings { Savings }
+import ./worlds { World }
 
 // Makes a type A, B, C and so on for each pair of offsets, with the fields x and y there. Returns
 // the groups of two or more, as in "f<A> f<B>, g<A> g<B>".
@@ -135,4 +137,53 @@ test "a near match that's ruled out doesn't use up a callee" {
   offsets = [(0, 0), (1, 0), (0, 1)]
   expect groups_of(offsets, "{routines}; reads T.x") == "f<A> f<B>, h<A> h<B>, k<A> k<B>"
   expect groups_of(offsets, "{routines} hot; reads T.x") == "g<A> g<C>, h<A> h<C>"
+}
+
+// A World seldom wastes enough merges to have its prospects found, so this finds them at each turn.
+test "no match that would pay is ruled out, and most that wouldn't are" {
+  set_time_limit(120s)
+  var kept_count = 0, ruled_out_count = 0, missed_count = 0
+  for seed in 0..6000 {
+    var rng = random.new(seed)
+    var world = if seed % 3 == 0 {
+      World.with_many_bodies(seed)
+    } else {
+      World.with_near_matches(seed)
+    }
+
+    for name in world.summaries.keys() { world.summaries[name].bytes = rng.below(16) }
+    if seed % 5 == 0 { world = world.marked(seed) }
+
+    bodies = Bodies.new(Copies.find_all(Program.parse(world.input())))
+    var finder = Finder.new(bodies)
+    matches = usable_matches(edit finder, bodies, Savings.new(bodies).sections)
+    var joins = Joins.new(bodies, matches, rng.below(9))
+    for id in 0..matches.count() {
+      (could_pay, before) = (joins.find_prospects()[id], joins.bytes_saved)
+      joins.try_match(id)
+      if joins.bytes_saved > before {
+        expect could_pay
+        kept_count += 1
+      } else if could_pay {
+        missed_count += 1
+      } else {
+        ruled_out_count += 1
+      }
+    }
+  }
+
+  expect kept_count >= 1000 and ruled_out_count >= 1000 and ruled_out_count > missed_count
+}
+
+// The f's go first and don't pay, which wastes enough to have the prospects found. h wouldn't pay
+// then either, but once `top` has put two of its bodies in a group, the third needs only one stub.
+test "a match that was ruled out is tried if joins that were kept since might make it pay" {
+  var routines = "use top<A>; use top<B>; routine top<T> bytes 30; calls h<T>"
+    + "; use h<C>; routine h<T> bytes 12; reads T.x"
+  for name in "ABCDEF".chars { routines.add("; use f0<{name}>") }
+  for i in 0..8 {
+    routines.add("; routine f{i}<T> bytes 11; reads T.x; calls f{(i + 1) % 8}<T>")
+  }
+
+  expect groups_of(List.filled_by(6, x => (x, 0)), routines) == "top<A> top<B>, h<C> h<A> h<B>"
 }
