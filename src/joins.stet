@@ -148,6 +148,7 @@ fn Joins.keep(edit self, checkpoint: Checkpoint) {
     }
   }
 
+  // allow(slow-guard): It loops over `lost`, as the call itself does.
   _ = @callers.mark_reached(edit @is_blocked, lost, (_, _) => true)
   @prospects = none
 }

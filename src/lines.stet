@@ -67,7 +67,10 @@ fn Points.lines_along(self, pivot: [Int], columns: [Column], bodies: [Int]) -> L
 
   (first, rest) = (columns[0], columns[1..])
   var lines = List<List<Int>>()
-  groups = @group(first, none, bodies) + @group(first, pivot, bodies)
+  var groups = @group(first, pivot, bodies)
+
+  // If the column moves with the pivot in all of them, it's constant on none of their lines.
+  if groups.size > 1 { groups.append(@group(first, none, bodies)) }
   for done, group in groups {
     invariant are_among(lines, bodies)
     invariant every a in bodies {

@@ -181,9 +181,12 @@ pub fn Finder.with_table(bodies: Bodies) -> Finder {
     body_count += 1
   }
 
-  // The table has far fewer values than there are pairs, so a wasted one costs little.
-  max_width = min(pair_count / max(2 * body_count, 1), max_columns)
-  if max_width > 0 { finder.tabulate(max_width) }
+  // A family may turn out to have too many columns. That wastes little if the limit is a few, and
+  // beyond those, a small part of the pairs that each body is in.
+  if pair_count > body_count {
+    finder.tabulate(min(4 + pair_count / body_count / 8, max_columns))
+  }
+
   finder
 }
 
@@ -255,14 +258,12 @@ pub fn Finder.shift(edit self, a: Int, b: Int) -> Shift? {
   pair = (search.bodies.leaders[a], search.bodies.leaders[b])
   proof leaders_stand_for_copies(bodies, a, b)
   proof own_facts_come_first(bodies.copies, pair)
-  if @families[pair.0] != @families[pair.1]
-      or own_verdict(search.bodies.copies, search.shapes, pair) is :far {
-    return none
-  }
+  if @families[pair.0] != @families[pair.1] { return none }
 
   verdict = if @table.columns_of(pair.0) is some(columns) {
     column_verdict(columns, @table.seats[pair.0].rank, @table.seats[pair.1].rank)
   } else {
+    if own_verdict(search.bodies.copies, search.shapes, pair) is :far { return none }
     if search.verdicts.size > @max_remembered { search.forget_all() }
 
     first = search.verdicts.size
@@ -469,6 +470,7 @@ fn column_verdict(columns: [Column], left: Int, right: Int) -> Verdict {
     amount = column[right] - column[left]
     if amount != 0 {
       verdict = join(verdict, :near(Shift { amount, only: column[left] }))
+      if verdict is :far { break }
     }
   }
 
