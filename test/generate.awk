@@ -107,12 +107,16 @@ BEGIN {
   }
 
   # A tangle of 1,000 routines, used with n types of which only the first two are a near match.
-  if (kind == "crowded-tangle") {
+  # In the searched kind, 70 more fields move with the key, which is too many columns for the table.
+  if (kind == "crowded-tangle" || kind == "searched-tangle") {
+    field_count = kind == "searched-tangle" ? 70 : 0
     for (i = 0; i < n; i++) {
       record("S" i, 4096, i ? 8 + i : 1000, i ? 8 + 2 * i : 10, "S" i)
+      for (j = 1; j <= field_count; j++) print "  field x" j " u64 at " (i ? 8 + i : 1000) + j
       print "use f0<S" i ">"
     }
     tangle(1000)
+    for (j = 1; j <= field_count; j++) print "  reads T.x" j
   }
 
   # n records of two fields, and a routine that converts any of them to any other.

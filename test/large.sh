@@ -76,10 +76,12 @@ generate tangle 1000
 "$PROGRAM" report in > out
 expect_near_matches 13000
 
-# This has more pairs of bodies than there's room to keep verdicts for. It takes a few seconds.
-generate crowded-tangle 135
-timeout 90 "$PROGRAM" report in > out || { echo "the crowded tangle ended with $?"; exit 1; }
-expect_near_matches 1000
+# The second has more pairs to search than there's room to keep verdicts for. It takes a few seconds.
+for kind in crowded-tangle searched-tangle; do
+  generate "$kind" 135
+  timeout 90 "$PROGRAM" report in > out || { echo "$kind ended with $?"; exit 1; }
+  expect_near_matches 1000
+done
 
 generate all-near 100000
 "$PROGRAM" report in > out
