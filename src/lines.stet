@@ -16,7 +16,7 @@ fn Points.value(self, column: [Int], body: Int) -> Int {
   column[@seats[@leaders[body]].rank]
 }
 
-// Returns the lines through two or more of these bodies, and some pairs that aren't lines.
+// Returns the lines through two or more of these bodies.
 pub fn Points.lines(self, columns: [Column], bodies: [Int]) -> List<List<Int>> {
   proved require is_rising(bodies)
   claim are_among(result, bodies)
@@ -29,7 +29,7 @@ pub fn Points.lines(self, columns: [Column], bodies: [Int]) -> List<List<Int>> {
   }
 
   if bodies.size < 2 { return [] }
-  if bodies.size == 2 or columns.is_empty() { return [copy bodies] }
+  if columns.is_empty() { return [copy bodies] }
 
   (first, rest) = (columns[0], columns[1..])
   var lines = @lines_along(first, rest, bodies)
@@ -63,7 +63,10 @@ fn Points.lines_along(self, pivot: [Int], columns: [Column], bodies: [Int]) -> L
   }
 
   if bodies.all(body => @value(pivot, body) == @value(pivot, bodies[0])) { return [] }
-  if bodies.size == 2 or columns.is_empty() { return [copy bodies] }
+  if columns.is_empty() { return [copy bodies] }
+  if bodies is [a, b] {
+    return if @are_in_line(pivot, columns, a, b) { [copy bodies] } else { [] }
+  }
 
   (first, rest) = (columns[0], columns[1..])
   var lines = List<List<Int>>()
@@ -85,6 +88,19 @@ fn Points.lines_along(self, pivot: [Int], columns: [Column], bodies: [Int]) -> L
   }
 
   lines
+}
+
+// Two bodies are quicker to compare than to group.
+fn Points.are_in_line(self, pivot: [Int], columns: [Column], a: Int, b: Int) -> Bool {
+  claim result or not (@follows(pivot, columns, a, b) or @follows(pivot, columns, b, a))
+
+  amount = @value(pivot, b) - @value(pivot, a)
+  for column in columns {
+    difference = @value(column, b) - @value(column, a)
+    if difference != 0 and difference != amount { return false }
+  }
+
+  true
 }
 
 // Groups the bodies by their value in a column, less that in `base` if there is one.

@@ -75,10 +75,17 @@ test "splitting a family into lines finds just the matches that trying every pai
     bodies = drawn_bodies(seed)
     leaders = Set.of(bodies.leaders).keys().filter(id => bodies.copies.routine_id(id) == 0)
     var searching = Finder.new(bodies), tabulated = Finder.with_table(bodies)
-    expect find_matches(edit tabulated, leaders) == find_matches(edit searching, leaders)
+    matches = find_matches(edit tabulated, leaders)
+    expect matches == find_matches(edit searching, leaders)
 
     family = List.filled_by(leaders.size, at => at)
-    if likely_sets(tabulated, leaders, family).size > 1 { split_count += 1 }
+    sets = likely_sets(tabulated, leaders, family)
+    if sets.size > 1 {
+      split_count += 1
+
+      // Any other set would only take up memory.
+      expect sets.sorted() == matches.map(found => copy found.members)
+    }
   }
 
   expect split_count >= 100
