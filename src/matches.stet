@@ -39,12 +39,20 @@ pub fn Matches.start(self, id: Int) -> Int { @starts[id] }
 pub fn Matches.members_for(self, body: u32) -> [u32] { @by_body.members(body) }
 
 fn Matches.follow_calls(self, bodies: Bodies, sets: [List<u32>]) -> Graph {
+  // A body can be in thousands of matches, so their ids are put side by side to be scanned.
+  ids = @by_body.positions.map(member => @members[member].match_id)
+  starts = @by_body.starts
   var calls = Graph.new(), called = List<(Int, u32)>()
   for set in sets {
     called.clear()
     for slot in 0..bodies.copies.calls.successors(set[0]).size {
       (first, second) = (callee(bodies, set[0], slot), callee(bodies, set[1], slot))
-      if first != second { called.push((slot, @match_with(first, second))) }
+      if first == second { continue }
+      id = common_match(
+        ids[starts[first]..starts[first + 1]],
+        ids[starts[second]..starts[second + 1]],
+      )
+      called.push((slot, id))
     }
 
     for body in set {
@@ -65,13 +73,12 @@ fn callee(bodies: Bodies, body: u32, slot: Int) -> u32 {
   bodies.leaders[bodies.copies.calls.successors(body)[slot]]
 }
 
-fn Matches.match_with(self, a: u32, b: u32) -> u32 {
-  (left, right) = (@members_for(a), @members_for(b))
+// Returns the one match that's in both of these rising lists.
+fn common_match(left: [u32], right: [u32]) -> u32 {
   var i = 0, j = 0
   while i < left.size and j < right.size {
-    (x, y) = (@members[left[i]].match_id, @members[right[j]].match_id)
-    if x == y { return x }
-    if x < y { i += 1 } else { j += 1 }
+    if left[i] == right[j] { return left[i] }
+    if left[i] < right[j] { i += 1 } else { j += 1 }
   }
 
   panic("the callees of a near match are in no match together")
