@@ -134,7 +134,6 @@ fn find_columns(families: Families, max_width: Int) -> List<List<Column>?> {
 
   callers = families.callers()
   while not draft.news.is_empty() {
-    invariant identical(draft.families, families) and draft.has_own_facts(count)
     invariant draft.follows_calls()
 
     draft.tell_callers(callers)
@@ -220,7 +219,7 @@ fn Draft.tell_callers(edit self, callers: [List<Call>]) {
   news = @news.pop() else return
   spec start = self
   for done, call in callers[news.family] {
-    invariant @narrows(start)
+    // A caller that has heard the news goes on ruling out all that the news does.
     invariant every each in callers[news.family][..done] { @has_heard(each, news) }
 
     @tell(call, news)

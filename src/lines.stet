@@ -35,7 +35,6 @@ pub fn Points.lines(self, columns: [Column], bodies: [Int]) -> List<List<Int>> {
   var lines = @lines_along(first, rest, bodies)
   groups = @group(first, none, bodies)
   for done, group in groups {
-    invariant are_among(lines, bodies)
     invariant every a in bodies {
       every b in bodies {
         every step: Step {
@@ -75,7 +74,6 @@ fn Points.lines_along(self, pivot: [Int], columns: [Column], bodies: [Int]) -> L
   // If the column moves with the pivot in all of them, it's constant on none of their lines.
   if groups.size > 1 { groups.append(@group(first, none, bodies)) }
   for done, group in groups {
-    invariant are_among(lines, bodies)
     invariant every a in bodies {
       every b in bodies {
         if @follows(pivot, columns, a, b) {

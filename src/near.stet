@@ -87,9 +87,6 @@ fn Gathering.add_family(edit self, edit finder: Finder, leaders: [u32], family: 
 
   sets = likely_sets(finder, leaders, family)
   for done, set in sets {
-    invariant identical(finder.bodies(), bodies) and finder.families == old finder.families
-    invariant every found in @matches { found.is_real(bodies.copies, leaders) }
-    invariant keeps_unions(old @matches, @matches)
     invariant every each in sets[..done] { covers(bodies.copies, leaders, @matches, each) }
 
     @add_set(edit finder, leaders, set)

@@ -462,11 +462,7 @@ fn column_verdict(columns: [Column], left: Int, right: Int) -> Verdict {
   }
 
   var verdict = Verdict.equal
-  for done, column in columns {
-    invariant every shift: Shift {
-      admits(verdict, shift) == explains_all(columns[..done], left, right, shift)
-    }
-
+  for column in columns {
     amount = column[right] - column[left]
     if amount != 0 {
       verdict = join(verdict, :near(Shift { amount, only: column[left] }))

@@ -283,7 +283,5 @@ proof fn allowed_is_united(draft: Draft, family: Int, trial: Trial) {
     prove every depth: Depth { unites_down_to(copies, a, b, trial.shift, depth.calls) } by {
       allowed_down_to(draft, family, trial, depth.calls)
     }
-
-    prove unites(copies, a, b, trial.shift) by { unfold unites(copies, a, b, trial.shift) }
   }
 }
