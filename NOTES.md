@@ -9,12 +9,13 @@ There are none.
 3. Every refused merge comes with a concrete difference, which is really there and which the copies really use.
 4. A near match is reported exactly when passing one offset would unite the bodies.
 5. The bytes saved are those of the copies that are no longer needed, and no copy is lost or counted twice.
-6. Input that's incomplete or contradicts itself is refused with its line number. It never gives a report, a plan, a crash or an endless run.
+6. Input that's incomplete or contradicts itself is refused with its line number. That includes input that stops in the middle of a line, and a `*` field whose type leaves out a pointer that its holder lists, as README.md describes. It never gives a report, a plan, a crash or an endless run.
 7. A plan can be built: one offset unites each group of two or more, and the same call from any two copies in a group lands in one group.
 8. Every copy is in exactly one group of a plan, along with all that share its body, and is given its own offset.
 9. A plan's bytes are exact, stubs included, and it never makes the program larger.
 10. A hot routine is never given an argument or a stub.
 11. Marking a routine never changes which copies share a body.
+12. No near match or saving is given up for speed.
 
 ## Other rules
 - Only copies of the same routine are merged, and each has the size that its `routine` line gives.
@@ -38,6 +39,7 @@ There are none.
 - `why` exits with 0 whether or not the copies can merge, and with 2 if the program has no such copy.
 - A plan takes the near matches with the largest "save up to" first, and ties in the report's order. It keeps one's joins only if the program is then smaller than it was just before them, so breaking even isn't enough.
 - Two bodies aren't joined if the same calls lead them to different bodies of a hot routine, at any depth, since rules 7 and 10 couldn't both hold. They can be joined if those calls lead to one body.
+- A plan doesn't say which mark ruled a join out.
 - The mark is exactly `hot`, in lower case. Any other word there, or anything but a comment after it, is a mistake.
 - A plan lists routines and bodies in the report's order, and not by what the plan saves. Groups go by their first body.
 - A group's offset is the one that the report would name for just its bodies, which is where the first two of them differ first.

@@ -107,7 +107,7 @@ A stub costs a jump on every call, and an offset takes up a register. To spare a
 As the name of a routine, a type or a field, `hot` marks nothing.
 
 ## What's proved and what's tested
-The proofs begin once the input has been read into layouts, and into each routine's list of facts and calls. They end just before the answers are put into words. A fact is a size, an offset or a set of pointer positions that a summary depends on, and src/meaning.stet says what its value is in a copy. The proofs trust the lookup of a field by its name, and that reading an entry of the library's maps and sets (`key_at`) returns.
+Apart from the one on the last line's end, the proofs begin once the input has been read into layouts, and into each routine's list of facts and calls. They end just before the answers are put into words. A fact is a size, an offset or a set of pointer positions that a summary depends on, and src/meaning.stet says what its value is in a copy. The proofs trust the lookup of a field by its name, and that reading an entry of the library's maps and sets (`key_at`) returns.
 
 Bytes are counted from the `routine` lines and `--stub` alone. Code that takes an offset is assumed to be no larger than code that doesn't.
 
@@ -118,12 +118,13 @@ Bytes are counted from the `routine` lines and `--stub` alone. Code that takes a
 - **A plan never makes the program larger** in total, though one routine may grow.
 
 **Proved**
+- **Input that stops in the middle of a line is never accepted.** The line and the words of the refusal are only tested.
 - **The copies** are those that the `use` lines name and all that they call, each once. Each has the callees and the values that its own types give it.
 - **Every possible merge is made.** Two copies share a body unless the same calls lead from them to copies of different routines, or to a fact with two values.
 - **A hot mark never changes which copies share a body.** The rule above and "No merge is wrong" settle that between them, and neither looks at the mark.
 - **A difference is always found** for two copies of a routine that don't share a body. The same calls lead to the two copies that it names, those are of one routine, and their types give its fact different values. The search for it ends, and can't crash.
 - **A near match really unites its bodies.** At any depth of calls, each fact is the same in all of them, or is an offset that each body moves by its own fixed amount. The offsets that are listed are the bodies' own.
-- **No near pair is missed.** If two bodies of a routine, and all that they call, differ only in offsets and by one amount, they're in a near match together.
+- **No near pair is missed.** If two bodies of a routine, and all that they call, differ only in offsets and by one amount, they're in a near match together. This and the rule above rely on a proved check, made on each run that needs it, that bodies which differ only in offsets call bodies which do too.
 - **The bytes saved,** for each routine and in total, are those of all the copies but the first of each body. Each copy is counted once, and belongs to one body.
 - **A plan has each copy in exactly one group,** with all that share its body. Unless that body is alone, the copy is given the value that its own types give the group's offset.
 - **A plan's size,** for each routine and in total, is one copy of the code for each group, and a stub for each body in a group of two or more.
@@ -131,11 +132,11 @@ Bytes are counted from the `routine` lines and `--stub` alone. Code that takes a
 Apart from the search for a difference, these are about runs that finish. None of them says that valid input is accepted.
 
 **Only tested**
-- Reading the command line and the input, which includes the `hot` mark, and working out the facts that each line of a summary uses.
+- Reading the command line and the input, which includes the `hot` mark and the rules on a field's pointers, and working out the facts that each line of a summary uses.
 - That valid input gets a report, and a mistake is refused with its line, without a crash or an endless run. A separate, plain reader judges thousands of damaged and drawn inputs.
-- Speed and memory, on a few large inputs.
-- That the checks on merges and plans never have to stop the command.
-- That a plan makes the joins that "Plans" describes, and that a mark rules out only those that "Hot routines" describes. A plan that joined nothing would pass every proof.
+- Speed and memory, on large inputs, of which a dozen are drawn.
+- That the checks on merges, near matches and plans never have to stop the command.
+- That a plan makes the joins that "Plans" describes, that it skips none that would be kept, and that a mark rules out only those that "Hot routines" describes. A plan that joined nothing would pass every proof.
 - That `report` and `why` print the same with a mark as without it.
 - That the difference shown is the nearest, that each near match is as large as it can be and is listed once, and what a near match would save.
 - That `report`, `why` and `plan` print those answers, all of them and in order, and that a plan's bytes saved or lost are the change in its size. All that they print is compared with a slow, plain version's on a thousand or more random programs.
@@ -143,10 +144,13 @@ Apart from the search for a difference, these are about runs that finish. None o
 ## Speed
 Grouping is Hopcroft's algorithm, and takes O(calls × log copies). Two million copies take 1.3 s and 260 MB, and 40 million take 31 s and 5 GB. Planning two million copies in 1,242 bodies takes about 1.5 s, grouping included. If any routine is hot, a plan makes one more pass of that algorithm, which adds about a tenth to its memory.
 
-These grow faster than the input:
+Near matches come from a table of the offsets in which a routine's bodies differ, in them or in anything they call. 3,000 records of six fields, used by 100 routines that call each other, take about a second to report or plan, and so do the 90,000 bodies of a routine of two types. 4,400 types used by 1,000 routines take about 10 s and 1.3 GB. A plan skips the joins that it can tell would be refused or wouldn't pay, so 20,000 routines that call each other take half a second, whatever `--stub` is.
+
+These grow faster than the input, and **most can take minutes:**
 - **The copies** can be every arrangement of a routine's types. A recursion that shuffles 10 of them makes 3.6 million.
 - **Each difference** takes time for its depth, so a chain of 50,000 calls that differs only at the end takes from half a minute to a minute.
-- **Bodies that differ only in offsets** are compared in pairs. If the routine reads those offsets itself, 10,000 bodies take about a second, and 100,000 take 42 s. If they're 10 calls down, 3,000 take about 10 s. A recursion of 1,000 routines with 300 such bodies each takes 25 s.
-- **The search for a near match** keeps about half a gigabyte of verdicts, and beyond that a bit for each pair that isn't near. But it can't stop while its two copies still look near, so two rings of 5,000 and 5,001 types can take 1.8 GB. Near pairs that it had no room for are searched again.
-- **A join that's refused or undone** takes time for all the calls that it followed. A recursion of 1,000 routines with 30 bodies each takes 3 s to plan. A chain of 1,000 types in which every pair is a near match takes about 10 s.
+- **Bodies that differ in too many offsets** for the table are compared in pairs, by a search of their callees. The table has room for 64 if routines have about 1,000 bodies each, and for fewer below that, such as 10 for 100 bodies. 3,000 records of 70 fields, used by 100 routines that call each other, take 2.5 minutes. Types that point to each other can have an offset for each depth, and 10,000 that do so at random take from 10 s to a minute.
+- **That search** keeps about half a gigabyte of verdicts, and beyond that a bit for each pair that isn't near. But it can't stop while its two copies still look near, so two rings of 5,000 and 5,001 types can take 1.8 GB. Near pairs that it had no room for are searched again. With 70 fields that move together, the plan of 4,400 types and 1,000 routines hadn't finished after 10 minutes.
+- **Many offsets with few values each** are slow to group. 100,000 records of 40 fields, each in one of two places, take a minute.
+- **A join that's tried and undone** takes time for all the calls that it followed. 20,000 routines that only call later ones take a minute to plan, if many would pay alone but their callees lose more. A chain of types in which every pair is a near match takes 6 s for 1,000 types, and 3.5 minutes for 3,000.
 - **Each field** is checked against all of its type's pointers, so a union of 20,000 fields with 20,000 pointers each takes about 5 s.

@@ -1,4 +1,5 @@
 // Lists the offsets in which each family's bodies differ, so that comparing two needs no search.
+// A family is the bodies that differ in nothing but offsets, at any depth of calls.
 //
 // Any chain of calls and any fact at its end make a column, with a value for each body of a family.
 // There's no end to the chains in a recursion, but they mostly repeat a few columns, such as one
@@ -9,8 +10,8 @@ import ./bodies { Bodies }
 import ./copies { Copies }
 import ./seating { Seat, are_seated, arrange, calls_have_one_target, have_one_target }
 import ./shifts {
-  Shift, callees_are_united, differ_only_in_offsets, explains_own_facts, explains_values,
-  leaders_down_to, leaders_stand_for_copies, one_body_down_to, unites, unites_down_to, Depth,
+  Depth, Shift, callees_are_united, differ_only_in_offsets, explains_own_facts, explains_values,
+  leaders_down_to, leaders_stand_for_copies, one_body_down_to, unites, unites_down_to,
 }
 
 // One offset's value in each body of a family, by rank.

@@ -30,9 +30,9 @@ type Joins {
   // Every join of it would be refused, and perhaps only after a long chain of calls.
   is_blocked: List<Bool>,
   callers: Graph,  // between members
-  // For each match, if they've been worked out since the last joins that were kept.
+  // Whether each match might pay. Keeping any joins makes this out of date, and so none.
   prospects: List<Bool>? = none,
-  undone_count: Int = 0,  // the merges undone since they last were
+  undone_count: Int = 0,  // the merges undone since the prospects were last found
 }
 
 type Checkpoint { merge_count: Size, bytes_saved: i128 }
