@@ -82,11 +82,11 @@ A type has to list each pointer that its fields' types list. In the other direct
 Bodies are a near match if only offsets differ, in them or in anything they call, and all of those differ by the same amount. With three or more bodies, the same offsets have to differ in each pair. If several offsets move together, as the fields of an inner record do, the report says to pass one "and find the others from it". A body can be in several near matches, so their savings don't add up, and they leave out the cost of the argument.
 
 ## Plans
-A plan puts the report's bodies in groups, and each group keeps one copy of its routine's code. In a group of two or more, that code takes one offset as an argument, and each body adds a stub that passes it. A stub is 10 bytes, unless `--stub N` gives another size. The total's "before" is the report's "after".
+A plan puts the report's bodies in groups, and each group keeps one copy of its routine's code. In a group of two or more, that code takes one offset as an argument, and each body adds a stub that passes it, even if only shared code calls that body. A stub is 10 bytes, unless `--stub N` gives another size. The total's "before" is the report's "after".
 
 Joining two bodies joins their whole groups. Each call in shared code has one target, so it also joins the bodies that they reach by the same calls. A join is allowed only if every group of two or more is then a near match, and isn't of a hot routine.
 
-The plan takes each of the report's near matches once, largest "save up to" first, and joins each of its bodies to the first earlier one that's allowed. It undoes those joins unless they made the whole program smaller, so a callee may lose bytes when the whole gains. **The plan needn't be the smallest possible,** since an early choice can rule out better ones.
+The plan takes each of the report's near matches once, largest "save up to" first, and joins each of its bodies to the first earlier one that's allowed. It undoes those joins unless they made the whole program smaller, so breaking even isn't enough, but a callee may lose bytes when the whole gains. **The plan needn't be the smallest possible,** since an early choice can rule out better ones.
 
 `--map` is for a compiler to read. It prints only a line for each copy, in the order in which they're found. The three columns are separated by tabs: the copy, the first copy of its group's first body, and its offset, or `-` if its body is alone.
 
@@ -102,7 +102,7 @@ A stub costs a jump on every call, and an offset takes up a register. To spare a
 - Each of its bodies stays alone, whatever `--stub` is. It has no section in the plan and its copies have `-` in the map, but its bodies and bytes count in the total.
 - Its copies that share a body still share it. `report` and `why` ignore the mark, so they still show its near matches.
 - The mark isn't inherited, so a routine that it calls may be given an argument.
-- **Its callers can lose savings too.** A call in shared code has one target, so two bodies stay apart if the same calls lead them to different bodies of a hot routine.
+- **Its callers can lose savings too.** A call in shared code has one target, so two bodies stay apart if the same calls lead them to different bodies of a hot routine, at any depth. They can be joined if those calls lead to one body.
 
 As the name of a routine, a type or a field, `hot` marks nothing.
 

@@ -110,8 +110,9 @@ pub spec fn reached(calls: Graph, start: Int, path: [Int]) -> Int? {
   if 0 <= slot < callees.size and callees[slot] < calls.node_count { callees[slot] } else { none }
 }
 
-// Rule 1. If two copies share a body, then whatever chain of calls one can make, so can the other,
-// and the two copies that they reach are of one routine, and have the same values for its facts.
+// Half of rule 1. If two copies share a body, then whatever chain of calls one can make, so can the
+// other, and the two copies that they reach are of one routine, and have the same values for its
+// facts.
 pub proof fn merged_copies_agree(bodies: Bodies, a: Size, b: Size, path: [Int]) {
   require a < bodies.leaders.size, b < bodies.leaders.size, bodies.leaders[a] == bodies.leaders[b]
   claim if reached(bodies.copies.calls, a, path) is some(x) {
@@ -136,7 +137,8 @@ pub spec fn differ_after(copies: Copies, a: Int, b: Int, path: [Int]) -> Bool {
     and not copies.own_facts_agree(x, y)
 }
 
-// Rule 2. If no chain of calls shows two copies to differ in a fact that's used, they share a body.
+// The other half of rule 1. If no chain of calls shows two copies to differ in a fact that's used,
+// they share a body.
 pub proof fn copies_that_agree_are_merged(bodies: Bodies, a: Size, b: Size) {
   require a < bodies.leaders.size, b < bodies.leaders.size
   require every path: List<Int> { not differ_after(bodies.copies, a, b, path) }

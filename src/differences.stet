@@ -15,7 +15,7 @@ pub fn find(bodies: Bodies, a: Size, b: Size, edit path: List<Int>) -> Differenc
     bodies.leaders[a] != bodies.leaders[b]
   proved require bodies.copies.routine_of(a) == bodies.copies.routine_of(b)
 
-  // Rule 3. There's always a difference. The same calls really lead to both of its copies, which
+  // Rule 2. There's always a difference. The same calls really lead to both of its copies, which
   // are of one routine, and their types really give that routine's fact two values.
   claim never panics
   claim terminates

@@ -1,4 +1,4 @@
-// Rule 6, on damaged and drawn input. The plain reader says which inputs have mistakes, and where.
+// Rule 5, on damaged and drawn input. The plain reader says which inputs have mistakes, and where.
 import random
 import ./bodies { Bodies }
 import ./copies { Copies }

@@ -29,7 +29,7 @@ pub fn find_matches(edit finder: Finder, leaders: [u32]) -> List<NearMatch> {
   proved require bodies.are_distinct(leaders)
   claim identical(finder.bodies(), bodies)
 
-  // Rule 4. Each match is real, and any two bodies that one offset unites are in a match together.
+  // Rule 3. Each match is real, and any two bodies that one offset unites are in a match together.
   claim every found in result { found.is_real(bodies.copies, leaders) }
   claim every later in 0..leaders.size {
     every earlier in 0..later { is_covered(bodies.copies, leaders, result, earlier, later) }
@@ -345,7 +345,7 @@ pub spec fn is_covered(
       or every shift: Shift { not unites(copies, leaders[a], leaders[b], shift) })
 }
 
-// Rule 4, for a whole match. Wherever the same calls lead its members, a fact is either the same in
+// Rule 3, for a whole match. Wherever the same calls lead its members, a fact is either the same in
 // them all, or it's an offset that each member has moved by its own shift. So a body that's passed
 // that shift can stand in for them all.
 pub proof fn one_offset_unites(

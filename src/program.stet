@@ -19,7 +19,7 @@ pub type Program {
 type Section = nothing | layout(TypeId) | summary(Int)
 
 pub fn Program.parse(input: [u8]) -> Program {
-  // Rule 6. Input that stops in the middle of a line gives no answer.
+  // Rule 5. Input that stops in the middle of a line gives no answer.
   claim if succeeds {
     input.is_empty() or input == byte_order_mark or input.last() == '\n'
   }

@@ -31,7 +31,7 @@ test "so is it for Worlds with many bodies" {
   }
 }
 
-// Rule 11. The report lists each body's copies.
+// Rule 1. The report lists each body's copies.
 test "marking routines as hot changes nothing" (seed: u32, marks: u32, all_pairs: Bool) {
   world = if each(false, true) { World.with_near_matches(seed) } else { World.from_seed(seed) }
   expect report_of(world.marked(marks).input(), all_pairs) == report_of(world.input(), all_pairs)

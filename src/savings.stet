@@ -19,7 +19,7 @@ pub fn Section.bytes_saved(self) -> i128 { i128(@body_bytes) * (@copy_count - @l
 pub fn Savings.new(bodies: Bodies) -> Savings {
   spec ids = range_list(0, bodies.leaders.size)
 
-  // Rule 5. The bytes saved are those of the copies that are no longer needed.
+  // Rule 4. The bytes saved are those of the copies that are no longer needed.
   claim every section in result.sections {
     section.bytes_saved() == ids.sum(id => if is_copy_of(bodies, id, section.routine) {
       spared_bytes(bodies, id)

@@ -28,20 +28,20 @@ pub type Plan {
   pub readonly bytes_before: i128,
   pub readonly bytes_after: i128,
 }
-  // Rule 7. One offset unites each group, and each of its calls has one target.
+  // Rule 6. One offset unites each group, and each of its calls has one target.
   claim every group in @groups { group.is_united(@bodies) }
   claim have_one_target(
     @bodies,
     @groups.map(group => group.leaders),
     @seats.map(seat => seat.group),
   )
-  // Rule 8. Each copy is in exactly one group, with its body.
+  // Rule 6. Each copy is in exactly one group, with its body.
   claim are_seated(@bodies, @groups.map(group => group.leaders), @seats, @bodies.leaders.size)
-  // Rule 9. The bytes are exact, and the program is no larger.
+  // Rule 7. The bytes are exact, and the program is no larger.
   claim @bytes_after == @groups.sum(group => group.exact_bytes(@bodies, @stub_bytes))
   claim are_routine_bytes(@bodies, @groups, @stub_bytes, @routine_bytes)
   claim @bytes_after <= @bytes_before
-  // Rule 10. A hot routine's body is alone, so it has no argument and no stub.
+  // Rule 8. A hot routine's body is alone, so it has no argument and no stub.
   claim every id, seat in @seats {
     if @bodies.copies.program.routines[@bodies.copies.routine_of(id)].is_hot {
       @groups[seat.group].leaders.size == 1 and @groups[seat.group].argument is none
@@ -122,10 +122,10 @@ pub fn Plan.group_of(self, id: Int) -> read Group { @groups[@seats[id].group] }
 pub fn Plan.offset_of(self, id: Int) -> Int? {
   claim (result is none) == (@group_of(id).leaders.size == 1)
 
-  // Rule 10. A copy of a hot routine passes nothing.
+  // Rule 8. A copy of a hot routine passes nothing.
   claim if @bodies.copies.program.routines[@bodies.copies.routine_of(id)].is_hot { result is none }
 
-  // Rule 8. It's the value that this very copy's types give to the offset that's passed.
+  // Rule 6. It's the value that this very copy's types give to the offset that's passed.
   claim if result is some(offset) {
     @group_of(id).argument is some(passed)
       and reached(@bodies.copies.calls, id, passed.path) is some(own)
@@ -187,7 +187,7 @@ spec fn are_routine_bytes(
   }
 }
 
-// Rules 7 and 8, for one copy. Wherever its calls lead, the shared code finds the right value for
+// Rule 6, for one copy. Wherever its calls lead, the shared code finds the right value for
 // each fact. A fact on which the group's first two bodies agree is built in, and any other is an
 // offset at a fixed distance from the one that the copy passes.
 pub proof fn shared_code_finds_each_fact(plan: Plan, id: Size, path: [Int]) {

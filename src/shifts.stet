@@ -236,7 +236,7 @@ pub fn Finder.shift(edit self, a: Int, b: Int) -> Shift? {
   claim identical(@bodies(), bodies) and @families == old @families
   claim 0 <= a < bodies.leaders.size and 0 <= b < bodies.leaders.size
 
-  // Rule 4, for two copies.
+  // Rule 3, for two copies.
   claim if result is some(shift) {
     shift.amount != 0
       and bodies.leaders[a] != bodies.leaders[b]
