@@ -286,6 +286,201 @@ test "a pointer that neither layout lists, or that another field puts there, is 
   })
 }
 
+test "addresses, measures and scans each keep different copies apart" with scenarios {
+  input = """
+    type u32 size 4
+    type u64 size 8
+    type *void size 8 pointers 0
+    type A size 16
+      field v u64 at 0
+    type B size 16 pointers 0
+      field v *void at 0
+    type C size 16
+      field v u32 at 8
+    routine place<T> bytes 10
+      addresses T.v
+    routine width<T> bytes 20
+      measures T.v
+    routine trace<T> bytes 30
+      scans T.v
+    routine all<T> bytes 40
+      calls place<T>
+      calls width<T>
+      calls trace<T>
+    use all<A>
+    use all<B>
+    use all<C>
+
+    """
+  with_tool(() => {
+    expect run_command("report - --all-pairs", input: input).stdout == """
+      trace: 3 copies in 2 bodies, 30 bytes saved
+        body 1: trace<A> = trace<C>
+        body 2: trace<B>
+        1 and 2 differ: T.v has a pointer at 0 in trace<B> but not in trace<A>
+
+      width: 3 copies in 2 bodies, 20 bytes saved
+        body 1: width<A> = width<B>
+        body 2: width<C>
+        1 and 2 differ: the size of T.v is 8 in width<A> but 4 in width<C>
+
+      place: 3 copies in 2 bodies, 10 bytes saved
+        body 1: place<A> = place<B>
+        body 2: place<C>
+        1 and 2 differ: the offset of T.v is 0 in place<A> but 8 in place<C>
+        near match of 1, 2: pass the offset of T.v in place (0, 8) to save up to 10 bytes
+
+      all: 3 copies in 3 bodies, 0 bytes saved
+        body 1: all<A>
+        body 2: all<B>
+        body 3: all<C>
+        1 and 2 differ 1 call down: T.v has a pointer at 0 in trace<B> but not in trace<A>
+        1 and 3 differ 1 call down: the offset of T.v is 0 in place<A> but 8 in place<C>
+        2 and 3 differ 1 call down: the offset of T.v is 0 in place<B> but 8 in place<C>
+
+      total: 12 copies in 9 bodies, 60 bytes saved (300 before, 240 after)
+
+      """
+  })
+}
+
+test "why lists each call on the way to an inner record's offset" with scenarios {
+  input = """
+    type u64 size 8
+    type Span size 16
+      field lo u64 at 0
+      field hi u64 at 8
+    type A size 32
+      field span Span at 0
+    type B size 32
+      field span Span at 16
+    routine sort<T> bytes 200
+      calls less<T>
+    routine less<T> bytes 50
+      calls length<T>
+    routine length<T> bytes 20
+      reads T.span.lo
+      reads T.span.hi
+    use sort<A>
+    use sort<B>
+
+    """
+  with_tool(() => {
+    expect run_command("why - sort<B> sort<A>", input: input).stdout == """
+      sort<B> and sort<A> can't share a body:
+        line 10 calls less<B> and less<A>
+        line 12 calls length<B> and length<A>
+        the offset of T.span.lo is 16 in length<B> but 0 in length<A>
+        near match: pass that offset and find the others from it to unite them
+
+      """
+    expect run_command("why - sort<A> sort<Span>", input: input)
+      == CommandResult { exit_code: 2, stderr: "share-code: the program has no copy sort<Span>\n" }
+  })
+}
+
+test "why takes lines that end with CR LF, and a copy's name with spaces in it" with scenarios {
+  input = """
+    type u64 size 8
+    type *Ring size 8 pointers 0
+    type *Even size 8 pointers 0
+    type *Odd size 8 pointers 0
+    type Ring size 16 pointers 0
+      field next *Ring at 0
+      field key u64 at 8
+    type Even size 32 pointers 0 24
+      field next *Odd at 0
+      field key u64 at 8
+      field owner *Ring at 24
+    type Odd size 24 pointers 0
+      field next *Even at 0
+      field key u64 at 8
+    routine walk<T> bytes 80
+      reads T.next.*.key
+      calls walk<T.next.*>
+    use walk<Ring>
+    use walk<Even>
+
+    """
+  with_tool(() => {
+    expect run_command("why - walk<Ring> 'walk< Odd >'", input: input.replace("\n", "\r\n"))
+      == CommandResult { stdout: "walk<Ring> and walk<Odd> share a body\n" }
+  })
+}
+
+test "a plan joins the callers that reach one body of a hot routine" with scenarios {
+  input = """
+    type u64 size 8
+    type A size 32
+      field key u64 at 0
+      field len u64 at 16
+    type B size 32
+      field key u64 at 8
+      field len u64 at 16
+    type C size 32
+      field key u64 at 0
+      field len u64 at 24
+    routine find<T> bytes 200
+      reads T.len
+      calls hash<T>
+    routine hash<T> bytes 60 hot
+      reads T.key
+    use find<A>
+    use find<B>
+    use find<C>
+
+    """
+  with_tool(() => {
+    expect run_command("plan -", input: input).stdout == """
+      find: 3 bodies to 2, 180 bytes saved
+        pass the offset of T.len in find
+          16: find<A>
+          24: find<C>
+
+      total: 5 bodies to 4, 180 bytes saved (720 before, 540 after)
+
+      """
+  })
+}
+
+test "a grid of offsets is planned a near match at a time, which can leave bodies alone"
+    with scenarios {
+  var input = "type u64 size 8\nroutine get<T> bytes 100\nreads T.x\nreads T.y\n"
+  for i in 0..9 {
+    input.add("type S{i} size 64\nfield x u64 at {8 * (i % 3)}\n")
+    input.add("field y u64 at {32 + 8 * (i / 3)}\nuse get<S{i}>\n")
+  }
+
+  with_tool(() => {
+    expect run_command("plan - --map", input: input).stdout == """
+      get<S0>\tget<S0>\t0
+      get<S1>\tget<S0>\t8
+      get<S2>\tget<S0>\t16
+      get<S3>\tget<S3>\t40
+      get<S4>\tget<S4>\t8
+      get<S5>\tget<S5>\t-
+      get<S6>\tget<S3>\t48
+      get<S7>\tget<S7>\t-
+      get<S8>\tget<S4>\t16
+
+      """
+  })
+}
+
+test "a type or a recursion that has no end is refused with its line" with scenarios {
+  nested = "type A size 0\nfield b B at 0\ntype B size 0\nfield a A at 0\n"
+  growing = "type u32 size 4\ntype Vec<u32> size 24 pointers 0\n"
+    + "routine grow<T> bytes 10\ncalls grow<Vec<T>>\nuse grow<u32>\n"
+  (input, message) = each(
+    (nested, "line 2: the field makes A contain itself"),
+    (growing, "line 4: in grow<Vec<u32>>, Vec<Vec<u32>> has no layout"),
+  )
+  with_tool(() => {
+    expect run_command("report -", input: input)
+      == CommandResult { exit_code: 1, stderr: "share-code: {message}\n" }
+  })
+}
+
 test "an empty program saves nothing" with scenarios {
   input = each("", "\u{feff}")
   with_tool(() => {
