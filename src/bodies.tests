@@ -1,4 +1,4 @@
-import ./program { Program }
+import ./helpers { bodies_of }
 
 // Even and Odd alternate. Ring has only itself, and Skewed leads to a Ring with its key elsewhere.
 const lists = """
@@ -32,7 +32,7 @@ const lists = """
   """
 
 fn leaders_of_walks(summary: Str) -> List<u32> {
-  copy Bodies.new(Copies.find_all(Program.parse("{lists}\n{summary}\n"))).leaders[..5]
+  copy bodies_of("{lists}\n{summary}\n").leaders[..5]
 }
 
 test "only the facts that a routine uses keep its copies apart" {

@@ -1,4 +1,4 @@
-import ./program { Program }
+import ./helpers { bodies_of }
 import ./shifts { Finder }
 
 // Returns the columns of f<A>, f<B> and f<C>, whose types differ in x and y but not in z.
@@ -9,7 +9,7 @@ fn columns_for(summaries: Str, max_width: Int) -> List<Column>? {
     input.add("use f<{name}>\n")
   }
 
-  bodies = Bodies.new(Copies.find_all(Program.parse(input)))
+  bodies = bodies_of(input)
   table = Table.new(bodies, Finder.new(bodies).families, max_width)
   (try table.columns_of(0)).sorted()
 }

@@ -1,3 +1,5 @@
+import ./helpers { copies_of }
+
 const layouts = """
   type u32 size 4
   type *Node size 8 pointers 0
@@ -20,7 +22,7 @@ fn shown_values(copies: Copies, id: Int) -> List<Text> {
 
 // Lists each copy with the values of its facts and its callees, or else says what's wrong.
 fn listing(summaries: Str) -> Text {
-  copies = Copies.find_all(Program.parse("{summaries}\n{layouts}\n")) catch BadInput(bad) {
+  copies = copies_of("{summaries}\n{layouts}\n") catch BadInput(bad) {
     return "{bad.line}: {bad.message}"
   }
 

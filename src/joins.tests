@@ -1,6 +1,5 @@
 import random
-import ./copies { Copies }
-import ./program { Program }
+import ./helpers { bodies_of }
 import ./savings { Savings }
 import ./worlds { World }
 
@@ -13,7 +12,7 @@ fn groups_of(offsets: [(Int, Int)], routines: Str, stub_bytes: Int = 10) -> Text
     input.add("field x u8 at {x}\nfield y u8 at {y}\n")
   }
 
-  bodies = Bodies.new(Copies.find_all(Program.parse(input)))
+  bodies = bodies_of(input)
   var finder = Finder.new(bodies)
   labels = choose(edit finder, bodies, Savings.new(bodies).sections, stub_bytes)
   groups = Set.of(bodies.leaders).keys().group_by(leader => labels[leader]).values()
@@ -94,7 +93,7 @@ test "a join that a group far down would refuse isn't tried" {
     input.add("type {name} size 9\nfield x u8 at {x}\nfield y u8 at {y}\nuse f<{name}>\n")
   }
 
-  bodies = Bodies.new(Copies.find_all(Program.parse(input)))
+  bodies = bodies_of(input)
   var finder = Finder.new(bodies)
   matches = usable_matches(edit finder, bodies, Savings.new(bodies).sections)
   var joins = Joins.new(bodies, matches, 10)
@@ -154,7 +153,7 @@ test "no match that would pay is ruled out, and most that wouldn't are" {
     for name in world.summaries.keys() { world.summaries[name].bytes = rng.below(16) }
     if seed % 5 == 0 { world = world.marked(seed) }
 
-    bodies = Bodies.new(Copies.find_all(Program.parse(world.input())))
+    bodies = bodies_of(world.input())
     var finder = Finder.new(bodies)
     matches = usable_matches(edit finder, bodies, Savings.new(bodies).sections)
     var joins = Joins.new(bodies, matches, rng.below(9))

@@ -1,5 +1,4 @@
-import ./copies { Copies }
-import ./program { Program }
+import ./helpers { bodies_of }
 
 test "a member calls the members of the one match that has all of its match's callees" {
   var input = "type u8 size 1\nroutine f<T> bytes 1\ncalls g<A>\ncalls g<T>\n"
@@ -9,7 +8,7 @@ test "a member calls the members of the one match that has all of its match's ca
   }
 
   // The bodies are f<A>, f<B>, f<C>, and then the same of g.
-  bodies = Bodies.new(Copies.find_all(Program.parse(input)))
+  bodies = bodies_of(input)
   matches = Matches.new(bodies, [[3, 5], [0, 1], [0, 2], [3, 4]])
   expect matches.calls.to_lists() == [[], [], [6], [7], [0], [1], [], []]
   expect matches.members_for(3) == [0, 6] and matches.start(3) == 6 and matches.count() == 4

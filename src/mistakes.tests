@@ -1,33 +1,25 @@
 // Rule 5, on damaged and drawn input. The plain reader says which inputs have mistakes, and where.
 import random
-import ./bodies { Bodies }
-import ./copies { Copies }
+import ./helpers { report_of }
 import ./model
 import ./program { Program }
 import ./reader
-import ./report
 import ./syntax { BadInput }
 import ./worlds { Member, Shape, World }
 
 // Returns the message, or none if the input was rightly accepted and got the right report.
 fn check(input: [u8]) -> Text? {
   reading = reader.read_input(input)
-  copies = Copies.find_all(Program.parse(input)) catch BadInput(bad) {
+  report = report_of(input) catch BadInput(bad) {
     expect reading.faults.has(bad.line)
     return bad.message
   }
 
   expect reading.faults.is_empty()
-  expect copies.program.routines.map(routine => routine.is_hot)
+  expect Program.parse(input).routines.map(routine => routine.is_hot)
     == reading.world.summaries.map((_, summary) => summary.is_hot)
-  expect report_of(copies) == model.expected_report(reading.world, false)
+  expect report == model.expected_report(reading.world, false)
   none
-}
-
-fn report_of(take copies: Copies) -> Text {
-  var output = List<u8>()
-  report.write(Bodies.new(copies), false, bytes => output.extend(bytes))
-  output.utf8_lossy()
 }
 
 fn pick(choices: [Str], edit rng: random.Rng) -> Text { copy choices[rng.below(choices.size)] }
@@ -222,12 +214,12 @@ test "comments and line endings never change a report" (seed: u32) {
     input.add(pick(if is_odd { ["\r", "\r\r", "\r\t"] } else { ["\n", "\r\n", "\n\n"] }, edit rng))
   }
 
-  copies = Copies.find_all(Program.parse(input)) catch BadInput(_) {
+  report = report_of(input) catch BadInput(_) {
     expect has_odd_ending
     return
   }
 
-  expect report_of(copies) == model.expected_report(world, false)
+  expect report == model.expected_report(world, false)
 }
 
 // Nor does this. What's left may have other mistakes, but the cut is what the user has to hear of.

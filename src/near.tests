@@ -1,7 +1,6 @@
 import random
 import ./bodies { Bodies }
-import ./copies { Copies }
-import ./program { Program }
+import ./helpers { bodies_of }
 
 // Makes a type for each pair of offsets, with the fields x and y there, and uses f on each.
 fn bodies_for(summary: Str, offsets: [(Int, Int)]) -> Bodies {
@@ -11,7 +10,7 @@ fn bodies_for(summary: Str, offsets: [(Int, Int)]) -> Bodies {
     input.add("use f<S{i}>\n")
   }
 
-  Bodies.new(Copies.find_all(Program.parse(input)))
+  bodies_of(input)
 }
 
 fn matches_of(summary: Str, offsets: [(Int, Int)]) -> List<List<Int>> {
@@ -65,7 +64,7 @@ fn drawn_bodies(seed: Int) -> Bodies {
     }
   }
 
-  Bodies.new(Copies.find_all(Program.parse(input)))
+  bodies_of(input)
 }
 
 test "splitting a family into lines finds just the matches that trying every pair does" {

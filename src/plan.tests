@@ -1,18 +1,17 @@
-import ./copies { Copies }
+import ./helpers { bodies_of }
 import ./model
-import ./program { Program }
 import ./worlds { World }
 
 fn plan_of(input: Str, stub_bytes: Int = 10) -> Text {
   var output = List<u8>()
-  bodies = Bodies.new(Copies.find_all(Program.parse(input)))
+  bodies = bodies_of(input)
   write(bodies, stub_bytes, bytes => output.extend(bytes))
   output.utf8_lossy()
 }
 
 fn map_of(input: Str, stub_bytes: Int) -> Text {
   var output = List<u8>()
-  bodies = Bodies.new(Copies.find_all(Program.parse(input)))
+  bodies = bodies_of(input)
   write_map(bodies, stub_bytes, bytes => output.extend(bytes))
   output.utf8_lossy()
 }

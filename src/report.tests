@@ -1,13 +1,6 @@
-import ./copies { Copies }
+import ./helpers { report_of }
 import ./model
-import ./program { Program }
 import ./worlds { World }
-
-fn report_of(input: Str, all_pairs: Bool = false) -> Text {
-  var output = List<u8>()
-  write(Bodies.new(Copies.find_all(Program.parse(input))), all_pairs, bytes => output.extend(bytes))
-  output.utf8_lossy()
-}
 
 test "the whole report is the plain version's" (seed: u32, all_pairs: Bool) {
   world = World.from_seed(seed)

@@ -1,5 +1,4 @@
-import ./copies { Copies }
-import ./program { Program }
+import ./helpers { bodies_of }
 
 // The copies are f<A>, f<B>, f<C>, f<Twin>, and then the same of g. A and Twin share their bodies.
 // Each pair of A, B and C is a near match, but no one offset unites all three.
@@ -29,7 +28,7 @@ const input = """
 
   """
 
-fn example() -> Bodies { Bodies.new(Copies.find_all(Program.parse(input))) }
+fn example() -> Bodies { bodies_of(input) }
 
 fn check(bodies: Bodies, labels: [u32], stub_bytes: Int = 10) -> Plan? {
   from bodies
@@ -66,7 +65,7 @@ test "the check rejects a larger program" {
 
 test "the check rejects a group of a hot routine's bodies" {
   marked = input.replace("bytes 100", "bytes 100 hot")
-  bodies = Bodies.new(Copies.find_all(Program.parse(marked)))
+  bodies = bodies_of(marked)
   expect check(bodies, [0, 0, 2, 0, 4, 4, 6, 4], 0) is none
   expect check(bodies, [0, 1, 2, 0, 4, 4, 6, 4], 0) is not none
 }

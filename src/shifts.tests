@@ -1,5 +1,5 @@
+import ./helpers { bodies_of }
 import ./model
-import ./program { Program }
 import ./worlds { World }
 
 test "a recursion is near only if one offset serves every level" {
@@ -9,7 +9,7 @@ test "a recursion is near only if one offset serves every level" {
     input.add("type *{name} size 8\nuse walk<{name}>\n")
   }
 
-  bodies = Bodies.new(Copies.find_all(Program.parse(input)))
+  bodies = bodies_of(input)
   var finder = Finder.new(bodies)
   (odd, even, b, c) = (0, 1, 2, 3)
   expect finder.shift(b, c) == Shift { amount: 8, only: 0 }
@@ -23,7 +23,7 @@ test "verdicts are the plain version's, whether they're fresh, remembered or for
   var times_forgotten = 0
   for seed in 0..1000 {
     world = World.from_seed(seed)
-    bodies = Bodies.new(Copies.find_all(Program.parse(world.input())))
+    bodies = bodies_of(world.input())
     instances = model.all_instances(world)
     var fresh = Finder.new(bodies), remembering = Finder.new(bodies)
     fresh.short_search = Int.max_value()
@@ -53,7 +53,7 @@ test "a table of any width gives the plain version's verdicts, and needs no sear
   var listed_count = 0, searched_count = 0
   for seed in 0..1000 {
     world = if seed % 2 == 0 { World.with_near_matches(seed) } else { World.from_seed(seed) }
-    bodies = Bodies.new(Copies.find_all(Program.parse(world.input())))
+    bodies = bodies_of(world.input())
     instances = model.all_instances(world)
     var searching = Finder.new(bodies), tabulated = Finder.new(bodies)
     tabulated.tabulate([1, 2, 3, 5, max_columns][seed % 5])
@@ -99,7 +99,7 @@ test "however little is remembered, a far pair's calls are only followed once" {
   var search_count = 0
   for seed in 0..500 {
     world = World.from_seed(seed)
-    bodies = Bodies.new(Copies.find_all(Program.parse(world.input())))
+    bodies = bodies_of(world.input())
     var finder = Finder.new(bodies)
     finder.short_search = 0
     finder.max_remembered = seed % 7
@@ -130,7 +130,7 @@ fn rings(length: Int) -> Bodies {
     }
   }
 
-  Bodies.new(Copies.find_all(Program.parse(input)))
+  bodies_of(input)
 }
 
 test "one search doesn't fill memory after its answer is known" {

@@ -1,13 +1,12 @@
-import ./copies { Copies }
+import ./helpers { bodies_of, copies_of }
 import ./model
-import ./program { Program }
 import ./worlds { World }
 
 // Compares the answers for several pairs of copies with the plain version's, and returns them.
 fn check_answers(seed: Int) -> List<Text> { check_world(World.from_seed(seed)) }
 
 fn check_world(world: World) -> List<Text> {
-  bodies = Bodies.new(Copies.find_all(Program.parse(world.input())))
+  bodies = bodies_of(world.input())
   instances = model.all_instances(world).filter(instance => instance.routine == "f0")
   var answers = List<Text>()
   for a in instances.first_items(6) {
@@ -40,7 +39,7 @@ test "it does for a thousand seeds, which have long chains of calls and every ki
 }
 
 test "a copy is only found by the whole of its name" {
-  copies = Copies.find_all(Program.parse("routine f<T> bytes 1\ntype AB size 1\nuse f<AB>\n"))
+  copies = copies_of("routine f<T> bytes 1\ntype AB size 1\nuse f<AB>\n")
   expect copies.find("f< AB >") == 0
   expect copies.find(each("", "f", "f<A", "f<A>", "f<AB>x", "f<AB, AB>")) is none
 }
