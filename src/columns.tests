@@ -1,15 +1,10 @@
-import ./helpers { bodies_of }
+import ./helpers { bodies_with_records, use_each }
 import ./shifts { Finder }
 
 // Returns the columns of f<A>, f<B> and f<C>, whose types differ in x and y but not in z.
 fn columns_for(summaries: Str, max_width: Int) -> List<Column>? {
-  var input = "type u8 size 1\nroutine f<T> bytes 1\n{summaries.replace("; ", "\n")}\n"
-  for (name, x, y) in [("A", 1, 5), ("B", 2, 5), ("C", 3, 7)] {
-    input.add("type {name} size 9\nfield x u8 at {x}\nfield y u8 at {y}\nfield z u8 at 0\n")
-    input.add("use f<{name}>\n")
-  }
-
-  bodies = bodies_of(input)
+  statements = "routine f<T> bytes 1; {summaries}; {use_each("f", 3)}"
+  bodies = bodies_with_records([(1, 5), (2, 5), (3, 7)], statements)
   table = Table.new(bodies, Finder.new(bodies).families, max_width)
   (try table.columns_of(0)).sorted()
 }

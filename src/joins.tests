@@ -1,18 +1,11 @@
 import random
-import ./helpers { bodies_of }
+import ./helpers { bodies_of, bodies_with_records, use_each }
 import ./savings { Savings }
 import ./worlds { World }
 
-// Makes a type A, B, C and so on for each pair of offsets, with the fields x and y there. Returns
-// the groups of two or more, as in "f<A> f<B>, g<A> g<B>".
+// Returns the groups of two or more, as in "f<A> f<B>, g<A> g<B>".
 fn groups_of(offsets: [(Int, Int)], routines: Str, stub_bytes: Int = 10) -> Text {
-  var input = "type u8 size 1\n{routines.replace("; ", "\n")}\n"
-  for i, (x, y) in offsets {
-    input.add("type {"ABCDEF"[i..i + 1]} size 9223372036854775807\n")
-    input.add("field x u8 at {x}\nfield y u8 at {y}\n")
-  }
-
-  bodies = bodies_of(input)
+  bodies = bodies_with_records(offsets, routines)
   var finder = Finder.new(bodies)
   labels = choose(edit finder, bodies, Savings.new(bodies).sections, stub_bytes)
   groups = Set.of(bodies.leaders).keys().group_by(leader => labels[leader]).values()
@@ -23,7 +16,7 @@ fn groups_of(offsets: [(Int, Int)], routines: Str, stub_bytes: Int = 10) -> Text
 }
 
 const reads_both = "reads T.x; reads T.y"
-const three_uses = "use f<A>; use f<B>; use f<C>"
+const three_uses = use_each("f", 3)
 
 test "a near match is used only if it more than pays for its stubs" {
   routines = "routine f<T> bytes 30; reads T.x; {three_uses}"
@@ -87,13 +80,9 @@ test "a join is refused if it would give a body two offsets" {
 }
 
 test "a join that a group far down would refuse isn't tried" {
-  var input = "type u8 size 1\nroutine f<T> bytes 1\ncalls g<T>\nroutine g<T> bytes 1\ncalls h<T>\n"
-    + "routine h<T> bytes 100\nreads T.x\nreads T.y\n"
-  for (name, x, y) in [("A", 0, 0), ("B", 1, 0), ("C", 0, 2)] {
-    input.add("type {name} size 9\nfield x u8 at {x}\nfield y u8 at {y}\nuse f<{name}>\n")
-  }
-
-  bodies = bodies_of(input)
+  routines = "{three_uses}; routine f<T> bytes 1; calls g<T>; routine g<T> bytes 1; calls h<T>"
+    + "; routine h<T> bytes 100; {reads_both}"
+  bodies = bodies_with_records([(0, 0), (1, 0), (0, 2)], routines)
   var finder = Finder.new(bodies)
   matches = usable_matches(edit finder, bodies, Savings.new(bodies).sections)
   var joins = Joins.new(bodies, matches, 10)
@@ -178,8 +167,7 @@ test "no match that would pay is ruled out, and most that wouldn't are" {
 // then either, but once `top` has put two of its bodies in a group, the third needs only one stub.
 test "a match that was ruled out is tried if joins that were kept since might make it pay" {
   var routines = "use top<A>; use top<B>; routine top<T> bytes 30; calls h<T>"
-    + "; use h<C>; routine h<T> bytes 12; reads T.x"
-  for name in "ABCDEF".chars { routines.add("; use f0<{name}>") }
+    + "; use h<C>; routine h<T> bytes 12; reads T.x; {use_each("f0", 6)}"
   for i in 0..8 {
     routines.add("; routine f{i}<T> bytes 11; reads T.x; calls f{(i + 1) % 8}<T>")
   }

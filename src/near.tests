@@ -1,26 +1,17 @@
 import random
 import ./bodies { Bodies }
-import ./helpers { bodies_of }
+import ./helpers { bodies_of, bodies_with_records, use_each }
 
-// Makes a type for each pair of offsets, with the fields x and y there, and uses f on each.
-fn bodies_for(summary: Str, offsets: [(Int, Int)]) -> Bodies {
-  var input = "type u8 size 1\nroutine f<T> bytes 1\n{summary}\n"
-  for i, (x, y) in offsets {
-    input.add("type S{i} size 9223372036854775807\nfield x u8 at {x}\nfield y u8 at {y}\n")
-    input.add("use f<S{i}>\n")
-  }
-
-  bodies_of(input)
-}
-
+// Returns the members of each near match of f, which has this summary and is used with each record.
 fn matches_of(summary: Str, offsets: [(Int, Int)]) -> List<List<Int>> {
-  bodies = bodies_for(summary, offsets)
+  uses = use_each("f", offsets.size)
+  bodies = bodies_with_records(offsets, "routine f<T> bytes 1; {summary}; {uses}")
   var finder = Finder.new(bodies)
   find_matches(edit finder, bodies.leaders[..offsets.size]).map(found => copy found.members)
 }
 
-const both = "reads T.x\nreads T.y"
-const split = "reads T.x\ncalls g<T>\nroutine g<T> bytes 1\nreads T.y"
+const both = "reads T.x; reads T.y"
+const split = "reads T.x; calls g<T>; routine g<T> bytes 1; reads T.y"
 
 test "one offset unites any number of bodies" {
   expect matches_of(each(both, split), [(0, 9), (4, 9), (2, 9)]) == [[0, 1, 2]]
