@@ -16,21 +16,27 @@ fn map_of(input: Str, stub_bytes: Int) -> Text {
   output.utf8_lossy()
 }
 
+// Compares the plan and its map with the plain version's, and returns the plan.
+fn check_plan(world: World, stub_bytes: Int) -> Text {
+  input = world.input()
+  text = plan_of(input, stub_bytes)
+  expect (text, map_of(input, stub_bytes)) == model.expected_plan(world, stub_bytes)
+  text
+}
+
+fn drawn_world(seed: Int, is_crowded: Bool) -> World {
+  if is_crowded { World.with_near_matches(seed) } else { World.from_seed(seed) }
+}
+
 test "the whole plan and its map are the plain version's" (seed: u32, stub: u8, is_crowded: Bool) {
-  world = if is_crowded { World.with_near_matches(seed) } else { World.from_seed(seed) }
-  (input, stub_bytes) = (world.input(), Int(stub % 32))
-  expect (plan_of(input, stub_bytes), map_of(input, stub_bytes))
-    == model.expected_plan(world, stub_bytes)
+  _ = check_plan(drawn_world(seed, is_crowded), stub % 32)
 }
 
 test "the plan is the plain version's for two thousand Worlds with many near matches" {
   set_time_limit(120s)
   var counts = Map<Text, Int>()
   for seed in 0..2000 {
-    world = World.with_near_matches(seed)
-    (input, stub_bytes) = (world.input(), 5 * (seed % 3))
-    text = plan_of(input, stub_bytes)
-    expect (text, map_of(input, stub_bytes)) == model.expected_plan(world, stub_bytes)
+    text = check_plan(World.with_near_matches(seed), 5 * (seed % 3))
     for words in [" lost", " = ", "find the others", "4 bodies to 1", ">\n  pass"] {
       if text.contains(words) { counts.increment(words) }
     }
@@ -42,31 +48,19 @@ test "the plan is the plain version's for two thousand Worlds with many near mat
 
 test "so is it for Worlds with many bodies" {
   set_time_limit(120s)
-  for seed in 0..100 {
-    world = World.with_many_bodies(seed)
-    (input, stub_bytes) = (world.input(), 5 * (seed % 4))
-    expect (plan_of(input, stub_bytes), map_of(input, stub_bytes))
-      == model.expected_plan(world, stub_bytes)
-  }
+  for seed in 0..100 { _ = check_plan(World.with_many_bodies(seed), 5 * (seed % 4)) }
 }
 
 test "so are they with hot routines" (seed: u32, marks: u32, stub: u8, is_crowded: Bool) {
-  plain = if is_crowded { World.with_near_matches(seed) } else { World.from_seed(seed) }
-  world = plain.marked(marks)
-  (input, stub_bytes) = (world.input(), Int(stub % 32))
-  expect (plan_of(input, stub_bytes), map_of(input, stub_bytes))
-    == model.expected_plan(world, stub_bytes)
+  _ = check_plan(drawn_world(seed, is_crowded).marked(marks), stub % 32)
 }
 
 test "the plan is the plain version's for two thousand Worlds with hot routines" {
   set_time_limit(120s)
   var changed_count = 0
   for seed in 0..2000 {
-    plain = World.with_near_matches(seed)
-    world = plain.marked(seed + 2000)
-    (input, stub_bytes) = (world.input(), 5 * (seed % 3))
-    text = plan_of(input, stub_bytes)
-    expect (text, map_of(input, stub_bytes)) == model.expected_plan(world, stub_bytes)
+    (plain, stub_bytes) = (World.with_near_matches(seed), 5 * (seed % 3))
+    text = check_plan(plain.marked(seed + 2000), stub_bytes)
     if text.contains("pass the") and text != plan_of(plain.input(), stub_bytes) {
       changed_count += 1
     }
