@@ -213,7 +213,7 @@ test "every command refuses input that stops in the middle of a line" with scena
   })
 }
 
-test "the same input is read when it's whole" with scenarios {
+test "input that's refused when it's cut short is read when it's whole" with scenarios {
   with_tool(() => {
     expect run_command("report -", input: far_key).stdout == """
       get: 2 copies in 2 bodies, 0 bytes saved

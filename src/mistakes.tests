@@ -159,17 +159,24 @@ test "a damaged program is refused at a line that's at fault, or is reported on"
   _ = check(damaged_input(seed))
 }
 
-test "so is one with hot routines" (seed: u32, marks: u32) {
+test "a damaged program with hot routines is rightly refused or reported on" (
+  seed: u32,
+  marks: u32,
+) {
   _ = check(damage(World.from_seed(seed).marked(marks), seed))
 }
 
-test "so is a drawn one" (seed: u32) { _ = check(drawn_input(seed)) }
+test "a program drawn from a few words is rightly refused or reported on" (seed: u32) {
+  _ = check(drawn_input(seed))
+}
 
-test "so are any bytes" (input: List<u8>) { _ = check(concat([input, each("", "\n")])) }
+test "any bytes are rightly refused or reported on" (input: List<u8>) {
+  _ = check(concat([input, each("", "\n")]))
+}
 
 expect check("\u{feff}") is none
 
-test "thousands of those are, and among them they have every kind of mistake" {
+test "thousands of damaged and drawn programs, with every kind of mistake, are rightly judged" {
   set_time_limit(120s)
   var outcomes = List<Text>()
   for seed in 0..3000 {
@@ -222,7 +229,8 @@ test "comments and line endings never change a report" (seed: u32) {
   expect report == model.expected_report(world, false)
 }
 
-// Nor does this. What's left may have other mistakes, but the cut is what the user has to hear of.
+// This doesn't ask the plain reader. What's left may have other mistakes, but the cut is what the
+// user has to hear of.
 test "input that stops anywhere inside a line is refused at that line" (seed: u32) {
   var rng = random.new(seed), input = pick(["", "\u{feff}"], edit rng)
   start = input.size

@@ -327,7 +327,7 @@ fn Plan.joined(self, world: World, a: Instance, b: Instance) -> Plan? {
   if shared.all(group => one_argument_unites(world, leaders_of(group))) { plan } else { none }
 }
 
-// Follows the ticket's steps, and returns the groups of bodies in the report's order.
+// Follows "Plans" in README.md, and returns the groups of bodies in the report's order.
 fn planned_groups(world: World, stub: Int) -> List<List<List<Instance>>> {
   var matches = List<List<Instance>>(), plan = Plan { bodies: [], labels: [] }
   for bodies in bodies_by_routine(world) {

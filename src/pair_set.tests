@@ -1,4 +1,4 @@
-test "it has just the pairs that were added" (groups: [u8; 200], pairs: List<(u8, u8)>) {
+test "a PairSet has just the pairs that were added" (groups: [u8; 200], pairs: List<(u8, u8)>) {
   var set = PairSet.new(groups.map(group => u32(group % 5))), plain = Set<Pair>()
   for (a, b) in pairs {
     pair = (u32(a % 3), u32(b % 200))

@@ -46,12 +46,17 @@ test "the plan is the plain version's for two thousand Worlds with many near mat
   expect counts.size == 5 and counts.all((_, count) => count >= 10)
 }
 
-test "so is it for Worlds with many bodies" {
+test "the plan is the plain version's for Worlds with many bodies" {
   set_time_limit(120s)
   for seed in 0..100 { _ = check_plan(World.with_many_bodies(seed), 5 * (seed % 4)) }
 }
 
-test "so are they with hot routines" (seed: u32, marks: u32, stub: u8, is_crowded: Bool) {
+test "the plan and its map are the plain version's when some routines are hot" (
+  seed: u32,
+  marks: u32,
+  stub: u8,
+  is_crowded: Bool,
+) {
   _ = check_plan(drawn_world(seed, is_crowded).marked(marks), stub % 32)
 }
 

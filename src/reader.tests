@@ -317,13 +317,13 @@ fn faults_in_copies(world: World, statements: [Placed]) -> List<Int> {
   faults
 }
 
-test "it reads back what a World writes" (seed: u32) {
+test "the plain reader reads back what a World writes" (seed: u32) {
   plain = World.from_seed(seed)
   world = if each(false, true) { plain.marked(seed) } else { plain }
   expect read_input(world.input()) == Reading { world, faults: Set() }
 }
 
-test "it finds each kind of mistake" {
+test "the plain reader finds each kind of mistake" {
   expect read_input("type *A size 8\ntype A size 8 pointers 7\nfield a *A at 0\n").faults
     == Set.of([3])
   expect read_input("type A size 1\ntype B size 1").faults == Set.of([2])

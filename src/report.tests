@@ -16,7 +16,7 @@ test "the report is the plain version's for the first two thousand seeds" {
   }
 }
 
-test "so is it for Worlds with many bodies" {
+test "the report is the plain version's for Worlds with many bodies" {
   set_time_limit(120s)
   for seed in 0..150 {
     world = World.with_many_bodies(seed)
@@ -25,13 +25,13 @@ test "so is it for Worlds with many bodies" {
 }
 
 // Rule 1. The report lists each body's copies.
-test "marking routines as hot changes nothing" (seed: u32, marks: u32, all_pairs: Bool) {
+test "hot marks don't change a report" (seed: u32, marks: u32, all_pairs: Bool) {
   world = if each(false, true) { World.with_near_matches(seed) } else { World.from_seed(seed) }
   expect report_of(world.marked(marks).input(), all_pairs) == report_of(world.input(), all_pairs)
 }
 
 // No summary in a World names these fields, or depends on the size of a Pair.
-test "fields that no routine depends on change nothing" (seed: u32, offsets: List<u8>) {
+test "fields that no routine depends on don't change a report" (seed: u32, offsets: List<u8>) {
   world = World.from_seed(seed)
   var changed = copy world
   for i, offset in offsets {

@@ -1,4 +1,4 @@
-test "it numbers rows as the built-in Set does" (small_rows: List<List<Bool>>, other: List<Int>) {
+test "rows are numbered as in the built-in Set" (small_rows: List<List<Bool>>, other: List<Int>) {
   var rows = Rows.new(), model = Set<List<Int>>()
   for row in small_rows.map(bits => bits.map(bit => Int(bit))) + [other] {
     expect rows.find(row).map(id => Int(id)) == model.position(row)

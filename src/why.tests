@@ -22,15 +22,15 @@ fn check_world(world: World) -> List<Text> {
   answers
 }
 
-test "it answers as the plain version does, for any two copies of a routine" (seed: u32) {
+test "why answers as the plain version does, for any two copies of a routine" (seed: u32) {
   _ = check_answers(seed)
 }
 
-test "it does with hot routines, which the plain version ignores" (seed: u32, marks: u32) {
+test "why ignores hot marks, as the plain version does" (seed: u32, marks: u32) {
   _ = check_world(World.with_near_matches(seed).marked(marks))
 }
 
-test "it does for a thousand seeds, which have long chains of calls and every kind of near match" {
+test "why answers as the plain version does for long chains of calls and every kind of near match" {
   set_time_limit(120s)
   answers = List.filled_by(1000, seed => seed).flat_map(seed => check_answers(seed))
   expect answers.count(answer => answer.count("\n  line ") >= 2) >= 10
