@@ -1,6 +1,6 @@
 // A graph's edges, listed by the node that they lead to.
 import graph { Graph }
-import ./groups { count_before, counts_grow, group_starts }
+import ./buckets { count_before, counts_grow, bucket_starts }
 
 // An edge, seen from its target: it's the source's edge number `slot`.
 pub data Arrival { source: u32, slot: u32 }
@@ -62,7 +62,7 @@ pub fn Arrivals.new(graph: Graph) -> Arrivals {
   proved require is_finished(graph)
   claim result.are_of(graph)
 
-  starts = group_starts(graph.targets, graph.node_count)
+  starts = bucket_starts(graph.targets, graph.node_count)
   var next = copy starts, edges = List.filled(graph.targets.size, Arrival { source: 0, slot: 0 })
   for source in 0..graph.node_count {
     for slot, target in graph.successors(source) {

@@ -4,7 +4,7 @@
 // or else to different bodies of one other match, and two matches have at most one body in common.
 import graph { Graph }
 import ./bodies { Bodies }
-import ./groups { Groups }
+import ./buckets { Buckets }
 
 // A body, as one of a match's. It may be in several.
 pub data Member { body: u32, match_id: u32 }
@@ -13,7 +13,7 @@ pub type Matches {
   pub readonly members: List<Member>,       // each match's in turn
   pub readonly calls: Graph = Graph.new(),  // between members, but for calls that lead to one body
   starts: List<Int>,                        // for each match, and then the end of the last
-  by_body: Groups,
+  by_body: Buckets,
 }
 
 // Takes each match's leaders. Any match that one of them calls has to be there too.
@@ -24,7 +24,7 @@ pub fn Matches.new(bodies: Bodies, sets: [List<u32>]) -> Matches {
     starts.push(members.size)
   }
 
-  by_body = Groups.new(members.map(member => member.body), bodies.leaders.size)
+  by_body = Buckets.new(members.map(member => member.body), bodies.leaders.size)
   var matches = Matches { members, starts, by_body }
   matches.calls = matches.follow_calls(bodies, sets)
   matches

@@ -1,7 +1,7 @@
 // A set of pairs of copies, as one bit for each.
 //
 // The copies of a group have seats side by side, so a copy's pairs with one group share few words.
-import ./groups { Groups, is_arrangement }
+import ./buckets { Buckets, is_arrangement }
 
 pub type Pair = (u32, u32)
 
@@ -19,7 +19,7 @@ pub type PairSet {
 pub fn PairSet.new(groups: [u32]) -> PairSet {
   claim every pair: Pair { not result.holds(pair) }
 
-  order = Groups.new(groups, groups.size)
+  order = Buckets.new(groups, groups.size)
   proof is_arrangement(order, groups)
   var seats = List.filled(groups.size, u32(0))
   for seat, id in order.positions {

@@ -1,6 +1,6 @@
 // Chooses which near matches to use, and writes the plan.
 import ./bodies { Bodies }
-import ./groups { Groups }
+import ./buckets { Buckets }
 import ./joins
 import ./report { describe_bytes }
 import ./savings { Savings }
@@ -11,7 +11,7 @@ import ./shifts { Finder }
 pub fn write<E>(bodies: Bodies, stub_bytes: Int, add: fn([u8]) fails E) {
   savings = Savings.new(bodies)
   plan = make(bodies, savings, stub_bytes)
-  members = Groups.new(bodies.leaders, bodies.leaders.size)
+  members = Buckets.new(bodies.leaders, bodies.leaders.size)
   for section in savings.sections {
     firsts = section.leaders.filter(leader => plan.seats[leader].rank == 0)
     if firsts.size == section.leaders.size { continue }
@@ -49,7 +49,7 @@ fn make(bodies: Bodies, savings: Savings, stub_bytes: Int) -> Plan {
     else panic("the joins made a plan that can't be built, slows a hot routine, or is larger")
 }
 
-fn write_group<E>(bodies: Bodies, group: Group, members: Groups, add: fn([u8]) fails E) {
+fn write_group<E>(bodies: Bodies, group: Group, members: Buckets, add: fn([u8]) fails E) {
   proved require members.are_of(bodies.leaders)
 
   argument = group.argument else return

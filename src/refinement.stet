@@ -12,7 +12,7 @@ part proofs/refinement
 
 import graph { Graph }
 import ./arrivals { Arrivals, follow, is_finished }
-import ./groups { Groups, is_arrangement }
+import ./buckets { Buckets, is_arrangement }
 
 // A block's members are members[start..end], and the first `marked` of those are about to be split
 // from the rest.
@@ -113,9 +113,9 @@ fn Partition.by_label(labels: [u32]) -> Partition {
   claim every origin in result.origins { origin.round == 0 }
 
   label_count = labels.max().map(last => Int(last) + 1) else 0
-  groups = Groups.new(labels, label_count)
-  proof is_arrangement(groups, labels)
-  Groups { starts, positions: members } = take groups
+  buckets = Buckets.new(labels, label_count)
+  proof is_arrangement(buckets, labels)
+  Buckets { starts, positions: members } = take buckets
   var seats = labels.map(label => Seat { block: label, position: 0 })
   for position, node in members {
     invariant every done in 0..position { seats[members[done]].position == done }

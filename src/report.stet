@@ -2,14 +2,14 @@
 // match, and then the totals.
 import ./bodies { Bodies }
 import ./differences
-import ./groups { Groups }
+import ./buckets { Buckets }
 import ./near { NearMatch }
 import ./savings { Savings, Section }
 import ./shifts { Finder }
 
 // Each body is compared with the one before it, or with `all_pairs`, with every one before it.
 pub fn write<E>(bodies: Bodies, all_pairs: Bool, add: fn([u8]) fails E) {
-  members = Groups.new(bodies.leaders, bodies.leaders.size)
+  members = Buckets.new(bodies.leaders, bodies.leaders.size)
   savings = Savings.new(bodies)
   var finder = Finder.with_table(bodies)
   for section in savings.sections {
@@ -28,7 +28,7 @@ pub fn write<E>(bodies: Bodies, all_pairs: Bool, add: fn([u8]) fails E) {
   add(describe_totals(savings))
 }
 
-fn write_bodies<E>(bodies: Bodies, leaders: [u32], members: Groups, add: fn([u8]) fails E) {
+fn write_bodies<E>(bodies: Bodies, leaders: [u32], members: Buckets, add: fn([u8]) fails E) {
   proved require members.are_of(bodies.leaders)
 
   for index, leader in leaders {
@@ -38,7 +38,7 @@ fn write_bodies<E>(bodies: Bodies, leaders: [u32], members: Groups, add: fn([u8]
 }
 
 // Ends a line with the copies that share this leader's body.
-pub fn write_copies<E>(bodies: Bodies, leader: u32, members: Groups, add: fn([u8]) fails E) {
+pub fn write_copies<E>(bodies: Bodies, leader: u32, members: Buckets, add: fn([u8]) fails E) {
   proved require members.are_of(bodies.leaders)
 
   for id in members.members(leader) {

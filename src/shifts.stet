@@ -8,7 +8,7 @@ part proofs/shifts
 import ./bodies { Bodies, one_body_agrees }
 import ./columns { Column, Table, explains_all }
 import ./copies { Copies, labels_are_facts }
-import ./groups { Groups, members_are }
+import ./buckets { Buckets, members_are }
 import ./pair_set { Pair, PairSet }
 import ./refinement { Partition }
 import ./rows { Rows }
@@ -400,7 +400,7 @@ fn Search.pass_verdicts_to_callers(edit self, first: Size, end: ProofOnly<Int>) 
   claim every call in 0..@callers.size { @is_passed_on(first, call) }
 
   count = @verdicts.size - first
-  calls_to = Groups.new(@callees, count)
+  calls_to = Buckets.new(@callees, count)
   var changed = List.filled_by(count, callee => callee)
   prove every each in 0..count { changed[each] == each and changed.has(each) }
   while changed.pop() is some(callee) {

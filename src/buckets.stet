@@ -1,12 +1,12 @@
-// Groups the positions of a list by the small number that's at each, with a counting sort.
+// Puts the positions of a list in buckets by the small number that's at each, with a counting sort.
 
 // Those of key k are positions[starts[k]..starts[k + 1]], in rising order.
-pub data Groups { starts: List<u32>, positions: List<u32> }
+pub data Buckets { starts: List<u32>, positions: List<u32> }
 
-pub fn Groups.new(keys: [u32], key_count: Size) -> Groups {
+pub fn Buckets.new(keys: [u32], key_count: Size) -> Buckets {
   claim result.starts.size == key_count + 1 and result.are_of(keys)
 
-  starts = group_starts(keys, key_count)
+  starts = bucket_starts(keys, key_count)
   var next = copy starts, positions = List.filled(keys.size, u32(0))
   for position, key in keys {
     invariant every k in 0..key_count {
@@ -18,70 +18,71 @@ pub fn Groups.new(keys: [u32], key_count: Size) -> Groups {
     next[key] += 1
   }
 
-  Groups { starts, positions }
+  Buckets { starts, positions }
 }
 
-pub fn Groups.members(self, key: Int) -> [u32] { @positions[@starts[key]..@starts[key + 1]] }
+pub fn Buckets.members(self, key: Int) -> [u32] { @positions[@starts[key]..@starts[key + 1]] }
 
-// Each position is in the group of its key, once, and in no other.
-pub spec fn Groups.are_of(self, keys: [u32]) -> Bool {
+// Each position is in the bucket of its key, once, and in no other.
+pub spec fn Buckets.are_of(self, keys: [u32]) -> Bool {
   are_starts(@starts, keys) and @positions.size == keys.size and every key in 0..@starts.size - 1 {
     @positions[@starts[key]..@starts[key + 1]] == positions_of(keys, key, keys.size)
   }
 }
 
-pub proof fn members_are(groups: Groups, keys: [u32], key: Int) {
-  require groups.are_of(keys), 0 <= key < groups.starts.size - 1
-  claim groups.members(key) == positions_of(keys, key, keys.size)
-  claim every position in groups.members(key) { position < keys.size and keys[position] == key }
+pub proof fn members_are(buckets: Buckets, keys: [u32], key: Int) {
+  require buckets.are_of(keys), 0 <= key < buckets.starts.size - 1
+  claim buckets.members(key) == positions_of(keys, key, keys.size)
+  claim every position in buckets.members(key) { position < keys.size and keys[position] == key }
   claim every position, each in keys {
-    if each == key { groups.members(key).has(u32(position)) }
+    if each == key { buckets.members(key).has(u32(position)) }
   }
 }
 
-// The groups lie end to end, and together have every position once.
-pub proof fn is_arrangement(groups: Groups, keys: [u32]) {
-  require groups.are_of(keys)
-  claim every at, position in groups.positions {
-    position < keys.size and groups.starts[keys[position]] <= at < groups.starts[keys[position] + 1]
+// The buckets lie end to end, and together have every position once.
+pub proof fn is_arrangement(buckets: Buckets, keys: [u32]) {
+  require buckets.are_of(keys)
+  claim every at, position in buckets.positions {
+    position < keys.size
+      and buckets.starts[keys[position]] <= at < buckets.starts[keys[position] + 1]
   }
 
   claim every i in 0..keys.size {
     every j in 0..keys.size {
-      if groups.positions[i] == groups.positions[j] { i == j }
+      if buckets.positions[i] == buckets.positions[j] { i == j }
     }
   }
 
-  claim every position in 0..keys.size { groups.positions.has(u32(position)) }
+  claim every position in 0..keys.size { buckets.positions.has(u32(position)) }
 
-  prove every at in 0..keys.size { is_placed(groups, keys, at) } by {
-    placed_before(groups, keys, at, groups.starts.size - 1)
+  prove every at in 0..keys.size { is_placed(buckets, keys, at) } by {
+    placed_before(buckets, keys, at, buckets.starts.size - 1)
   }
 
-  prove every position in 0..keys.size { groups.positions.has(u32(position)) } by {
+  prove every position in 0..keys.size { buckets.positions.has(u32(position)) } by {
     key = keys[position]
     counts_grow(keys, key, position + 1, keys.size)
   }
 }
 
 // What's at this place is where the counting sort puts it.
-spec fn is_placed(groups: Groups, keys: [u32], at: Int) -> Bool {
-  groups.positions.get(at) is some(position)
+spec fn is_placed(buckets: Buckets, keys: [u32], at: Int) -> Bool {
+  buckets.positions.get(at) is some(position)
     and keys.get(position) is some(key)
-    and key < groups.starts.size - 1
-    and groups.starts[key] <= at < groups.starts[key + 1]
-    and at == groups.starts[key] + count_before(keys, key, position)
+    and key < buckets.starts.size - 1
+    and buckets.starts[key] <= at < buckets.starts[key + 1]
+    and at == buckets.starts[key] + count_before(keys, key, position)
 }
 
-proof fn placed_before(groups: Groups, keys: [u32], at: Int, end: Int) {
-  require groups.are_of(keys), 0 <= end < groups.starts.size, 0 <= at < groups.starts[end]
-  claim is_placed(groups, keys, at)
+proof fn placed_before(buckets: Buckets, keys: [u32], at: Int, end: Int) {
+  require buckets.are_of(keys), 0 <= end < buckets.starts.size, 0 <= at < buckets.starts[end]
+  claim is_placed(buckets, keys, at)
 
-  if at < groups.starts[end - 1] { placed_before(groups, keys, at, end - 1) }
+  if at < buckets.starts[end - 1] { placed_before(buckets, keys, at, end - 1) }
 }
 
 // Returns just the `starts`, for a caller that places something other than positions.
-pub fn group_starts(keys: [u32], key_count: Size) -> List<u32> {
+pub fn bucket_starts(keys: [u32], key_count: Size) -> List<u32> {
   claim result.size == key_count + 1 and are_starts(result, keys)
 
   var starts = List.filled(key_count + 1, u32(0))
@@ -154,8 +155,8 @@ pub proof fn counts_grow(keys: [u32], key: Int, early: Int, late: Int) {
   claim count_before(keys, key, early) <= count_before(keys, key, late)
 }
 
-test "each group has the positions of its key" (keys: List<u8>, key: u8) {
-  groups = Groups.new(keys.map(byte => u32(byte % 4)), 4)
+test "each bucket has the positions of its key" (keys: List<u8>, key: u8) {
+  buckets = Buckets.new(keys.map(byte => u32(byte % 4)), 4)
   positions = List.filled_by(keys.size, at => u32(at))
-  expect groups.members(key % 4) == positions.filter(at => keys[at] % 4 == key % 4)
+  expect buckets.members(key % 4) == positions.filter(at => keys[at] % 4 == key % 4)
 }
