@@ -41,7 +41,7 @@ fn can_share(labels: [u32], calls: Graph, leaders: [u32]) -> Bool {
   if leaders.size != labels.size or calls.node_count != labels.size { return false }
   for id, leader in leaders {
     if leader >= labels.size or labels[id] != labels[leader] { return false }
-    if not call_same_bodies(calls.successors(id), calls.successors(leader), leaders) {
+    if not call_same_classes(calls.successors(id), calls.successors(leader), leaders) {
       return false
     }
   }
@@ -49,14 +49,16 @@ fn can_share(labels: [u32], calls: Graph, leaders: [u32]) -> Bool {
   true
 }
 
-pub fn call_same_bodies(callees: [u32], others: [u32], leaders: [u32]) -> Bool {
-  claim result == same_bodies(callees, others, leaders)
+// Returns whether two copies' calls lead to the same classes, call for call. A class is the copies
+// that have one number in `classes`, such as a body, a family or a plan's group.
+pub fn call_same_classes(callees: [u32], others: [u32], classes: [u32]) -> Bool {
+  claim result == same_classes(callees, others, classes)
 
   if callees.size != others.size { return false }
   for slot, callee in callees {
     other = others[slot]
-    if callee >= leaders.size or other >= leaders.size { return false }
-    if leaders[callee] != leaders[other] { return false }
+    if callee >= classes.size or other >= classes.size { return false }
+    if classes[callee] != classes[other] { return false }
   }
 
   true
@@ -74,14 +76,14 @@ spec fn matches_leader(labels: [u32], calls: Graph, leaders: [u32], id: Int) -> 
     and calls.node_count == labels.size
     and leaders[id] < labels.size
     and labels[id] == labels[leaders[id]]
-    and same_bodies(calls.successors(id), calls.successors(leaders[id]), leaders)
+    and same_classes(calls.successors(id), calls.successors(leaders[id]), leaders)
 }
 
-pub spec fn same_bodies(callees: [u32], others: [u32], leaders: [u32]) -> Bool {
+pub spec fn same_classes(callees: [u32], others: [u32], classes: [u32]) -> Bool {
   callees.size == others.size and every slot in 0..callees.size {
-    callees[slot] < leaders.size
-      and others[slot] < leaders.size
-      and leaders[callees[slot]] == leaders[others[slot]]
+    callees[slot] < classes.size
+      and others[slot] < classes.size
+      and classes[callees[slot]] == classes[others[slot]]
   }
 }
 

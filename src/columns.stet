@@ -27,11 +27,11 @@ pub data Table {
 pub fn Table.columns_of(self, id: Int) -> [Column]? {
   claim result == @listed(id)
 
-  try @columns[(try @seats.get(id)).group]
+  try @columns[(try @seats.get(id)).class]
 }
 
 pub spec fn Table.listed(self, id: Int) -> [Column]? {
-  try (try @columns.get((try @seats.get(id)).group))
+  try (try @columns.get((try @seats.get(id)).class))
 }
 
 // A shift unites two bodies of a family exactly if it accounts for each of their columns.
@@ -64,7 +64,7 @@ pub spec fn explains(column: [Int], i: Int, j: Int, shift: Shift) -> Bool {
 // `members` has the leaders of each family.
 type Families { bodies: read Bodies, members: List<List<u32>>, seats: List<Seat> }
   claim are_seated(@bodies, @members, @seats, @bodies.leaders.size)
-  claim have_one_target(@bodies, @members, @seats.map(seat => seat.group))
+  claim have_one_target(@bodies, @members, @seats.map(seat => seat.class))
   claim every leaders in @members {
     every a in leaders {
       every b in leaders { differ_only_in_offsets(@bodies.copies, a, b) }
@@ -164,7 +164,7 @@ fn Families.callers(self) -> List<List<Call>> {
     for slot, callee in @bodies.copies.calls.successors(leaders[0]) {
       invariant @lists_calls(callers, caller, slot)
 
-      callers[@seats[callee].group].push(Call { caller, slot })
+      callers[@seats[callee].class].push(Call { caller, slot })
     }
   }
 

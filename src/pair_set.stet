@@ -1,6 +1,6 @@
 // A set of pairs of copies, as one bit for each.
 //
-// The copies of a group have seats side by side, so a copy's pairs with one group share few words.
+// The copies of a class have seats side by side, so a copy's pairs with one class share few words.
 import ./buckets { Buckets, is_arrangement }
 
 pub type Pair = (u32, u32)
@@ -15,13 +15,13 @@ pub type PairSet {
     }
   }
 
-// `groups` has a number for each copy, which is below the number of copies.
-pub fn PairSet.new(groups: [u32]) -> PairSet {
+// `classes` has a number for each copy, which is below the number of copies.
+pub fn PairSet.new(classes: [u32]) -> PairSet {
   claim every pair: Pair { not result.holds(pair) }
 
-  order = Buckets.new(groups, groups.size)
-  proof is_arrangement(order, groups)
-  var seats = List.filled(groups.size, u32(0))
+  order = Buckets.new(classes, classes.size)
+  proof is_arrangement(order, classes)
+  var seats = List.filled(classes.size, u32(0))
   for seat, id in order.positions {
     invariant every done in 0..seat { seats[order.positions[done]] == done }
 

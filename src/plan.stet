@@ -35,7 +35,7 @@ pub fn write_map<E>(bodies: Bodies, stub_bytes: Int, add: fn([u8]) fails E) {
   names = plan.groups.map(group => copies.spelling(group.leaders[0]))
   for id, seat in plan.seats {
     offset = if plan.offset_of(id) is some(value) { "{value}" } else { "-" }
-    add("{copies.spelling(id)}\t{names[seat.group]}\t{offset}\n")
+    add("{copies.spelling(id)}\t{names[seat.class]}\t{offset}\n")
   }
 }
 

@@ -1,10 +1,11 @@
-// Puts bodies in groups by their labels, and finds each copy's place in those.
-import ./bodies { Bodies, call_same_bodies, same_bodies }
+// Puts the bodies that have the same label in a class, and finds each copy's seat in those. For
+// columns.stet a class is a family, and for sharing.stet it's a plan's group.
+import ./bodies { Bodies, call_same_classes, same_classes }
 
-// A copy's body is number `rank` in its group.
-pub data Seat { group: u32, rank: u32 }
+// A copy's body is number `rank` in its class.
+pub data Seat { class: u32, rank: u32 }
 
-// Returns the leaders of each group, and each copy's seat.
+// Returns the leaders of each class, and each copy's seat.
 pub fn arrange(bodies: Bodies, labels: [u32]) -> (List<List<u32>>, List<Seat>) {
   claim are_seated(bodies, result.0, result.1, bodies.leaders.size)
   claim have_labels(bodies, labels, result.1)
@@ -13,7 +14,7 @@ pub fn arrange(bodies: Bodies, labels: [u32]) -> (List<List<u32>>, List<Seat>) {
   for id, leader in bodies.leaders {
     invariant are_seated(bodies, members, seats, id) and seen.size == members.size
     invariant every done, seat in seats {
-      labels.get(bodies.leaders[done]) == seen.key_at(seat.group)
+      labels.get(bodies.leaders[done]) == seen.key_at(seat.class)
     }
 
     if leader != id {
@@ -22,10 +23,10 @@ pub fn arrange(bodies: Bodies, labels: [u32]) -> (List<List<u32>>, List<Seat>) {
     }
 
     seen.add(labels[id])
-    group = seen.position(labels[id]) else never
-    if group == members.size { members.push([]) }
-    seats.push(Seat { group: u32(group), rank: u32(members[group].size) })
-    members[group].push(leader)
+    class = seen.position(labels[id]) else never
+    if class == members.size { members.push([]) }
+    seats.push(Seat { class: u32(class), rank: u32(members[class].size) })
+    members[class].push(leader)
   }
 
   (members, seats)
@@ -33,13 +34,13 @@ pub fn arrange(bodies: Bodies, labels: [u32]) -> (List<List<u32>>, List<Seat>) {
 
 pub fn calls_have_one_target(bodies: Bodies, members: [List<u32>], seats: [Seat]) -> Bool {
   claim if result {
-    have_one_target(bodies, members, seats.map(seat => seat.group))
+    have_one_target(bodies, members, seats.map(seat => seat.class))
   }
 
   calls = bodies.copies.calls
-  groups = seats.map(seat => seat.group)
-  for id, group in groups {
-    if not call_same_bodies(calls.successors(id), calls.successors(members[group][0]), groups) {
+  classes = seats.map(seat => seat.class)
+  for id, class in classes {
+    if not call_same_classes(calls.successors(id), calls.successors(members[class][0]), classes) {
       return false
     }
   }
@@ -52,34 +53,34 @@ pub spec fn are_seated(bodies: Bodies, members: [List<u32>], seats: [Seat], end:
   seats.size == end
     and end <= bodies.leaders.size
     and (every id, seat in seats {
-      seat.group < members.size
-        and seat.rank < members[seat.group].size
-        and members[seat.group][seat.rank] == bodies.leaders[id]
+      seat.class < members.size
+        and seat.rank < members[seat.class].size
+        and members[seat.class][seat.rank] == bodies.leaders[id]
     })
-    and every group, leaders in members {
+    and every class, leaders in members {
       leaders.size > 0 and bodies.are_distinct(leaders) and every rank, leader in leaders {
-        leader < end and seats[leader].group == group and seats[leader].rank == rank
+        leader < end and seats[leader].class == class and seats[leader].rank == rank
       }
     }
 }
 
-// Each copy calls the same groups as the first copy of its own group does.
-pub spec fn have_one_target(bodies: Bodies, members: [List<u32>], groups: [u32]) -> Bool {
+// Each copy calls the same classes as the first copy of its own class does.
+pub spec fn have_one_target(bodies: Bodies, members: [List<u32>], classes: [u32]) -> Bool {
   calls = bodies.copies.calls
-  every id, group in groups {
+  every id, class in classes {
     id < calls.node_count
-      and group < members.size
-      and members[group].size > 0
-      and members[group][0] < calls.node_count
-      and same_bodies(calls.successors(id), calls.successors(members[group][0]), groups)
+      and class < members.size
+      and members[class].size > 0
+      and members[class][0] < calls.node_count
+      and same_classes(calls.successors(id), calls.successors(members[class][0]), classes)
   }
 }
 
-// Two copies are in one group exactly if their leaders have the same label.
+// Two copies are in one class exactly if their leaders have the same label.
 spec fn have_labels(bodies: Bodies, labels: [u32], seats: [Seat]) -> Bool {
   seats.size == bodies.leaders.size and every a in 0..seats.size {
     every b in 0..seats.size {
-      (seats[a].group == seats[b].group)
+      (seats[a].class == seats[b].class)
         == (labels.get(bodies.leaders[a]) == labels.get(bodies.leaders[b]))
     }
   }

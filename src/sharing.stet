@@ -33,7 +33,7 @@ pub type Plan {
   claim have_one_target(
     @bodies,
     @groups.map(group => group.leaders),
-    @seats.map(seat => seat.group),
+    @seats.map(seat => seat.class),
   )
   // Rule 6. Each copy is in exactly one group, with its body.
   claim are_seated(@bodies, @groups.map(group => group.leaders), @seats, @bodies.leaders.size)
@@ -44,7 +44,7 @@ pub type Plan {
   // Rule 8. A hot routine's body is alone, so it has no argument and no stub.
   claim every id, seat in @seats {
     if @bodies.copies.program.routines[@bodies.copies.routine_of(id)].is_hot {
-      @groups[seat.group].leaders.size == 1 and @groups[seat.group].argument is none
+      @groups[seat.class].leaders.size == 1 and @groups[seat.class].argument is none
     }
   }
 
@@ -76,7 +76,7 @@ pub fn Plan.check(
   prove groups.map(group => group.leaders) == members
   if not calls_have_one_target(bodies, members, seats) { return none }
   for id, seat in seats {
-    if bodies.copies.routine(id).is_hot and members[seat.group].size > 1 { return none }
+    if bodies.copies.routine(id).is_hot and members[seat.class].size > 1 { return none }
   }
 
   var routine_bytes = List.filled(bodies.copies.program.routines.size, i128(0))
@@ -116,7 +116,7 @@ fn unite(edit finder: Finder, bodies: Bodies, leaders: [u32]) -> Group? {
   }
 }
 
-pub fn Plan.group_of(self, id: Int) -> read Group { @groups[@seats[id].group] }
+pub fn Plan.group_of(self, id: Int) -> read Group { @groups[@seats[id].class] }
 
 // Returns the offset that the copy's stub passes, or none if its body is alone.
 pub fn Plan.offset_of(self, id: Int) -> Int? {
@@ -195,7 +195,7 @@ pub proof fn shared_code_finds_each_fact(plan: Plan, id: Size, path: [Int]) {
 
   require id < plan.seats.size
 
-  spec group = plan.groups[plan.seats[id].group]
+  spec group = plan.groups[plan.seats[id].class]
   claim if group.argument is some(argument)
       and reached(copies.calls, group.leaders[0], path) is some(first) {
     reached(copies.calls, id, path) is some(own)

@@ -40,7 +40,7 @@ fn check(bodies: Bodies, labels: [u32], stub_bytes: Int = 10) -> Plan? {
 test "each copy has its body's group and offset, whatever its own label" {
   bodies = example()
   plan = check(bodies, [7, 7, 2, 2, 4, 4, 6, 6]) else panic("this plan can be built")
-  expect plan.seats.map(seat => seat.group) == [0, 0, 1, 0, 2, 2, 3, 2]
+  expect plan.seats.map(seat => seat.class) == [0, 0, 1, 0, 2, 2, 3, 2]
   expect List.filled_by(8, id => plan.offset_of(id)) == [1, 3, none, 1, 1, 3, none, 1]
   expect plan.routine_bytes == [220, 60] and plan.bytes_before == 360 and plan.bytes_after == 280
 }

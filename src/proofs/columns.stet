@@ -46,14 +46,14 @@ spec fn Families.is_call(self, call: Call) -> Bool {
 // The seat of the body that the caller's body with this rank reaches.
 spec fn Families.callee(self, call: Call, rank: Int) -> Seat {
   if not @is_call(call) or not 0 <= rank < @members[call.caller].size {
-    return Seat { group: 0, rank: 0 }
+    return Seat { class: 0, rank: 0 }
   }
 
   @seats[@bodies.copies.callee(@members[call.caller][rank], call.slot)]
 }
 
 spec fn Families.leads_to(self, call: Call, family: Int) -> Bool {
-  @is_call(call) and @callee(call, 0).group == family
+  @is_call(call) and @callee(call, 0).class == family
 }
 
 spec fn Families.called(self, call: Call, trial: Trial) -> Trial {
@@ -76,7 +76,7 @@ spec fn Families.lists_calls(self, callers: [List<Call>], family: Int, slot: Int
     })
     and every call: Call {
       if @is_call(call) and (call.caller < family or (call.caller == family and call.slot < slot)) {
-        callers[@callee(call, 0).group].has(call)
+        callers[@callee(call, 0).class].has(call)
       }
     }
 }
@@ -128,7 +128,7 @@ spec fn Draft.follows_calls(self) -> Bool {
   every call: Call {
     every trial: Trial {
       if @hands_on(call, trial) {
-        @seems_to_allow(@families.callee(call, 0).group, @families.called(call, trial))
+        @seems_to_allow(@families.callee(call, 0).class, @families.called(call, trial))
       }
     }
   }
@@ -164,10 +164,10 @@ proof fn call_is_seated(families: Families, call: Call, rank: Int) {
 
   spec bodies = families.bodies
   spec seat = families.callee(call, rank)
-  claim seat.group == families.callee(call, 0).group
-    and seat.group < families.members.size
-    and seat.rank < families.members[seat.group].size
-    and families.members[seat.group][seat.rank]
+  claim seat.class == families.callee(call, 0).class
+    and seat.class < families.members.size
+    and seat.rank < families.members[seat.class].size
+    and families.members[seat.class][seat.rank]
       == bodies.leaders[bodies.copies.callee(families.members[call.caller][rank], call.slot)]
 }
 
@@ -220,14 +220,14 @@ proof fn telling_follows_calls(
     every trial: Trial {
       if after.hands_on(call, trial) {
         after.seems_to_allow(
-          after.families.callee(call, 0).group,
+          after.families.callee(call, 0).class,
           after.families.called(call, trial),
         )
       }
     }
   } by {
     if after.hands_on(call, trial) {
-      (callee, called) = (after.families.callee(call, 0).group, after.families.called(call, trial))
+      (callee, called) = (after.families.callee(call, 0).class, after.families.called(call, trial))
       prove before.hands_on(call, trial) and before.seems_to_allow(callee, called)
       prove callee != news.family or news.allows(called)
       prove start.seems_to_allow(callee, called)
@@ -260,7 +260,7 @@ proof fn allowed_down_to(draft: Draft, family: Int, trial: Trial, depth: Int) {
     if draft.hands_on(call, trial) {
       allowed_down_to(
         draft,
-        families.callee(call, 0).group,
+        families.callee(call, 0).class,
         families.called(call, trial),
         depth - 1,
       )
