@@ -21,27 +21,28 @@ type Block { start: u32, end: u32, marked: u32 = 0 }
 // A block was split from `parent` in `round`, unless that's 0.
 type Origin { parent: u32 = 0, round: u32 = 0 }
 
-type Seat { block: u32, position: u32 }
+// A node's block, and its position in `members`.
+type Location { block: u32, position: u32 }
 
 pub type Partition {
   blocks: List<Block>,
   origins: List<Origin>,  // for each block
   members: List<u32>,
-  seats: List<Seat>,  // for each node
+  locations: List<Location>,  // for each node
 }
-  claim @members.size == @seats.size <= u32.max_value(), @origins.size == @blocks.size
-  claim every node, seat in @seats {
-    seat.position < @members.size
-      and @members[seat.position] == node
-      and seat.block < @blocks.size
-      and @blocks[seat.block].start <= seat.position < @blocks[seat.block].end
+  claim @members.size == @locations.size <= u32.max_value(), @origins.size == @blocks.size
+  claim every node, location in @locations {
+    location.position < @members.size
+      and @members[location.position] == node
+      and location.block < @blocks.size
+      and @blocks[location.block].start <= location.position < @blocks[location.block].end
   }
   claim every position, node in @members {
-    node < @seats.size and @seats[node].position == position
+    node < @locations.size and @locations[node].position == position
   }
   claim every id, block in @blocks {
     block.start + block.marked <= block.end <= @members.size
-      and every position in block.start..block.end { @seats[@members[position]].block == id }
+      and every position in block.start..block.end { @locations[@members[position]].block == id }
   }
   claim every id, origin in @origins { origin.round == 0 or origin.parent < id }
 
@@ -67,16 +68,16 @@ pub fn Partition.first_members(self) -> List<u32> {
   }
 
   var firsts = List.filled(@blocks.size, u32(0))
-  for node, seat in reverse @seats {
-    invariant every done in node..@seats.size {
-      firsts[@seats[done].block] <= done
-        and @seats[firsts[@seats[done].block]].block == @seats[done].block
+  for node, location in reverse @locations {
+    invariant every done in node..@locations.size {
+      firsts[@locations[done].block] <= done
+        and @locations[firsts[@locations[done].block]].block == @locations[done].block
     }
 
-    firsts[seat.block] = u32(node)
+    firsts[location.block] = u32(node)
   }
 
-  @seats.map(seat => firsts[seat.block])
+  @locations.map(location => firsts[location.block])
 }
 
 // Returns how many edges two nodes have to follow in step before their labels can differ, or none
@@ -91,7 +92,7 @@ pub fn Partition.distance_to_difference(self, a: Size, b: Size) -> Int? {
     not @are_apart(a, b)
   }
 
-  var older = @seats[a].block, newer = @seats[b].block
+  var older = @locations[a].block, newer = @locations[b].block
   if older == newer { return none }
   loop {
     invariant older != newer and older < @origins.size and newer < @origins.size
@@ -108,23 +109,23 @@ pub fn Partition.distance_to_difference(self, a: Size, b: Size) -> Int? {
 }
 
 fn Partition.by_label(labels: [u32]) -> Partition {
-  claim result.seats.size == labels.size and result.is_unmarked()
-  claim every node, seat in result.seats { seat.block == labels[node] }
+  claim result.locations.size == labels.size and result.is_unmarked()
+  claim every node, location in result.locations { location.block == labels[node] }
   claim every origin in result.origins { origin.round == 0 }
 
   label_count = labels.max().map(last => Int(last) + 1) else 0
   buckets = Buckets.new(labels, label_count)
   proof is_arrangement(buckets, labels)
   Buckets { starts, positions: members } = take buckets
-  var seats = labels.map(label => Seat { block: label, position: 0 })
+  var locations = labels.map(label => Location { block: label, position: 0 })
   for position, node in members {
-    invariant every done in 0..position { seats[members[done]].position == done }
+    invariant every done in 0..position { locations[members[done]].position == done }
 
-    seats[node].position = u32(position)
+    locations[node].position = u32(position)
   }
 
   blocks = List.filled_by(label_count, i => Block { start: starts[i], end: starts[i + 1] })
-  Partition { blocks, origins: List.filled(label_count, Origin {}), members, seats }
+  Partition { blocks, origins: List.filled(label_count, Origin {}), members, locations }
 }
 
 fn Partition.refine(edit self, labels: [u32], edges: Graph) {
@@ -220,8 +221,8 @@ fn Partition.split_off(edit self, nodes: [u32], round: u32, edit touched: List<u
 
   for done, parent in touched {
     invariant every id, block in @blocks { block.marked == 0 or touched[done..].has(u32(id)) }
-    invariant every node, seat in @seats {
-      @blocks[seat.block].marked == 0 or @is_marked(node) == nodes.has(u32(node))
+    invariant every node, location in @locations {
+      @blocks[location.block].marked == 0 or @is_marked(node) == nodes.has(u32(node))
     }
 
     @split(parent, round)
@@ -230,8 +231,8 @@ fn Partition.split_off(edit self, nodes: [u32], round: u32, edit touched: List<u
 
 // Moves a node to the marked part of its block.
 fn Partition.mark(edit self, node: u32, edit touched: List<u32>) {
-  claim node < @seats.size and @has_blocks_of(old self)
-  claim every each in 0..@seats.size {
+  claim node < @locations.size and @has_blocks_of(old self)
+  claim every each in 0..@locations.size {
     @is_marked(each) == ((old self).is_marked(each) or (each == node and not @is_alone(node)))
   }
 
@@ -240,17 +241,17 @@ fn Partition.mark(edit self, node: u32, edit touched: List<u32>) {
     block.marked == 0 or (old @blocks)[id].marked > 0 or touched.has(u32(id))
   }
 
-  seat = @seats[node]
-  edit block = @blocks[seat.block]
+  location = @locations[node]
+  edit block = @blocks[location.block]
   position = block.start + block.marked
-  if block.end - block.start == 1 or seat.position < position { return }
-  if block.marked == 0 { touched.push(seat.block) }
+  if block.end - block.start == 1 or location.position < position { return }
+  if block.marked == 0 { touched.push(location.block) }
 
   block.marked += 1
   displaced = @members[position]
-  @members.swap(position, seat.position)
-  @seats[displaced].position = seat.position
-  @seats[node].position = position
+  @members.swap(position, location.position)
+  @locations[displaced].position = location.position
+  @locations[node].position = position
 }
 
 fn Partition.split(edit self, parent: u32, round: u32) {
@@ -264,16 +265,16 @@ fn Partition.split(edit self, parent: u32, round: u32) {
     }
   }
 
-  claim every node, seat in old @seats {
-    if seat.block == parent {
-      @seats[node].block == parent or @seats[node].block >= old @blocks.size
+  claim every node, location in old @locations {
+    if location.block == parent {
+      @locations[node].block == parent or @locations[node].block >= old @blocks.size
     } else {
-      @seats[node] == seat
+      @locations[node] == location
     }
   }
 
-  claim every a in 0..@seats.size {
-    every b in 0..@seats.size {
+  claim every a in 0..@locations.size {
+    every b in 0..@locations.size {
       if @are_apart(a, b) and not (old self).are_apart(a, b) {
         @round_apart(a, b) == round and (old self).is_marked(a) != (old self).is_marked(b)
       }
@@ -291,17 +292,17 @@ fn Partition.split(edit self, parent: u32, round: u32) {
   }
 
   for done, node in @members[smaller.start..smaller.end] {
-    invariant @seats.size == old @seats.size and every each, seat in old @seats {
-      @seats[each].position == seat.position
-        and @seats[each].block
-          == if smaller.start <= seat.position < smaller.start + done {
+    invariant @locations.size == old @locations.size and every each, location in old @locations {
+      @locations[each].position == location.position
+        and @locations[each].block
+          == if smaller.start <= location.position < smaller.start + done {
             @blocks.size
           } else {
-            Int(seat.block)
+            Int(location.block)
           }
     }
 
-    @seats[node].block = u32(@blocks.size)
+    @locations[node].block = u32(@blocks.size)
   }
 
   @blocks.push(smaller)
@@ -315,7 +316,7 @@ fn Partition.split(edit self, parent: u32, round: u32) {
   }
 }
 
-pub spec fn Partition.node_count(self) -> Int { @seats.size }
+pub spec fn Partition.node_count(self) -> Int { @locations.size }
 
 // Nodes with the same label have the same number of edges.
 pub spec fn labels_fix_degrees(labels: [u32], edges: Graph) -> Bool {
@@ -330,12 +331,18 @@ pub spec fn labels_fix_degrees(labels: [u32], edges: Graph) -> Bool {
 }
 
 pub spec fn Partition.are_apart(self, a: Int, b: Int) -> Bool {
-  0 <= a < @seats.size and 0 <= b < @seats.size and @seats[a].block != @seats[b].block
+  0 <= a < @locations.size
+    and 0 <= b < @locations.size
+    and @locations[a].block != @locations[b].block
 }
 
 // The round in which two nodes were put in different blocks.
 pub spec fn Partition.round_apart(self, a: Int, b: Int) -> Int {
-  if @are_apart(a, b) { round_between(@origins, @seats[a].block, @seats[b].block) } else { 0 }
+  if @are_apart(a, b) {
+    round_between(@origins, @locations[a].block, @locations[b].block)
+  } else {
+    0
+  }
 }
 
 spec fn round_between(origins: [Origin], x: Int, y: Int) -> Int {
@@ -352,7 +359,7 @@ spec fn round_between(origins: [Origin], x: Int, y: Int) -> Int {
 // Two nodes that are apart have different labels, or one of their edges leads to two that were
 // apart sooner.
 pub spec fn Partition.has_reasons(self, labels: [u32], edges: Graph) -> Bool {
-  labels.size == @seats.size and every a in 0..labels.size {
+  labels.size == @locations.size and every a in 0..labels.size {
     every b in 0..labels.size {
       if labels[a] != labels[b] {
         @are_apart(a, b)

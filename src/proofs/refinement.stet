@@ -12,15 +12,15 @@ proof fn rounds_commute(origins: [Origin], x: Int, y: Int) {
 }
 
 spec fn Partition.has_rounds_up_to(self, round: Int) -> Bool {
-  every a in 0..@seats.size {
-    every b in 0..@seats.size { @round_apart(a, b) <= round }
+  every a in 0..@locations.size {
+    every b in 0..@locations.size { @round_apart(a, b) <= round }
   }
 }
 
 // These nodes were apart from all the others before this round began.
 spec fn Partition.parted_before(self, nodes: [u32], round: Int) -> Bool {
-  every a in 0..@seats.size {
-    every b in 0..@seats.size {
+  every a in 0..@locations.size {
+    every b in 0..@locations.size {
       if nodes.has(u32(a)) != nodes.has(u32(b)) { @are_apart(a, b) and @round_apart(a, b) < round }
     }
   }
@@ -31,21 +31,21 @@ spec fn Partition.is_unmarked(self) -> Bool {
 }
 
 spec fn Partition.is_marked(self, node: Int) -> Bool {
-  require 0 <= node < @seats.size
+  require 0 <= node < @locations.size
 
-  block = @blocks[@seats[node].block]
-  @seats[node].position < block.start + block.marked
+  block = @blocks[@locations[node].block]
+  @locations[node].position < block.start + block.marked
 }
 
 spec fn Partition.is_alone(self, node: Int) -> Bool {
-  require 0 <= node < @seats.size
+  require 0 <= node < @locations.size
 
-  block = @blocks[@seats[node].block]
+  block = @blocks[@locations[node].block]
   block.end - block.start == 1
 }
 
 spec fn Partition.has_marked(self, nodes: [u32]) -> Bool {
-  every node in 0..@seats.size {
+  every node in 0..@locations.size {
     @is_marked(node) == (nodes.has(u32(node)) and not @is_alone(node))
   }
 }
@@ -53,9 +53,9 @@ spec fn Partition.has_marked(self, nodes: [u32]) -> Bool {
 // Only the marks and the order within each block have changed.
 spec fn Partition.has_blocks_of(self, earlier: Partition) -> Bool {
   @origins == earlier.origins
-    and @seats.size == earlier.seats.size
+    and @locations.size == earlier.locations.size
     and @blocks.size == earlier.blocks.size
-    and (every node, seat in @seats { seat.block == earlier.seats[node].block })
+    and (every node, location in @locations { location.block == earlier.locations[node].block })
     and every id, block in @blocks {
       block.start == earlier.blocks[id].start and block.end == earlier.blocks[id].end
     }
@@ -63,13 +63,13 @@ spec fn Partition.has_blocks_of(self, earlier: Partition) -> Bool {
 
 // Each block is inside an earlier one, and nodes that were apart still are, since the same round.
 spec fn Partition.refines(self, earlier: Partition) -> Bool {
-  @seats.size == earlier.seats.size
-    and (every node, seat in @seats {
-      earlier.blocks[earlier.seats[node].block].start <= @blocks[seat.block].start
-        and @blocks[seat.block].end <= earlier.blocks[earlier.seats[node].block].end
+  @locations.size == earlier.locations.size
+    and (every node, location in @locations {
+      earlier.blocks[earlier.locations[node].block].start <= @blocks[location.block].start
+        and @blocks[location.block].end <= earlier.blocks[earlier.locations[node].block].end
     })
-    and every a in 0..@seats.size {
-      every b in 0..@seats.size {
+    and every a in 0..@locations.size {
+      every b in 0..@locations.size {
         if earlier.are_apart(a, b) {
           @are_apart(a, b) and @round_apart(a, b) == earlier.round_apart(a, b)
         }
@@ -79,8 +79,8 @@ spec fn Partition.refines(self, earlier: Partition) -> Bool {
 
 // If two nodes are newly apart, that's since this round, and just one of them is among `nodes`.
 spec fn Partition.only_parted(self, earlier: Partition, nodes: [u32], round: Int) -> Bool {
-  every a in 0..@seats.size {
-    every b in 0..@seats.size {
+  every a in 0..@locations.size {
+    every b in 0..@locations.size {
       if @are_apart(a, b) and not earlier.are_apart(a, b) {
         @round_apart(a, b) == round and nodes.has(u32(a)) != nodes.has(u32(b))
       }
@@ -123,8 +123,8 @@ proof fn range_keeps_members(earlier: Partition, later: Partition, id: Int) {
   require later.refines(earlier), 0 <= id < earlier.blocks.size
 
   spec block = earlier.blocks[id]
-  claim every node, seat in earlier.seats {
-    later.members[block.start..block.end].has(u32(node)) == (seat.block == id)
+  claim every node, location in earlier.locations {
+    later.members[block.start..block.end].has(u32(node)) == (location.block == id)
   }
 }
 
