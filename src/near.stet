@@ -212,16 +212,16 @@ fn Gathering.add_matches_of(
         and identical(finder.bodies(), bodies)
         and finder.families == old finder.families
 
-      if can_join(edit finder, @matches[at], leaders, other, shift) { break }
+      if belongs_in(edit finder, @matches[at], leaders, other, shift) { break }
       at += 1
     }
 
-    @join(at, first, other, shift)
+    @add_member(at, first, other, shift)
   }
 }
 
 // Adds a body to a match, which is a new one with just `first` if `at` is past the end.
-fn Gathering.join(edit self, at: Size, first: Int, other: Int, shift: Shift) {
+fn Gathering.add_member(edit self, at: Size, first: Int, other: Int, shift: Shift) {
   spec before = old @matches
   claim at <= before.size and @matches.size == max(before.size, at + 1)
   claim every each, found in before { each == at or @matches[each] == found }
@@ -236,9 +236,10 @@ fn Gathering.join(edit self, at: Size, first: Int, other: Int, shift: Shift) {
   @unions[other].push(at)
 }
 
-// The newcomer is `shift` away from the match's first member. It has moved the same offsets as the
-// second member exactly when the shift between those two makes up the difference.
-fn can_join(
+// Returns whether the newcomer, which is `shift` away from the match's first member, belongs in the
+// match. It has moved the same offsets as the second member exactly when the shift between those
+// two makes up the difference.
+fn belongs_in(
   edit finder: Finder,
   near: NearMatch,
   leaders: [u32],

@@ -82,7 +82,7 @@ spec fn admits(verdict: Verdict, shift: Shift) -> Bool {
 }
 
 // Returns the verdict on two sets of facts together. It can change a verdict at most three times.
-fn join(a: Verdict, b: Verdict) -> Verdict {
+fn combine(a: Verdict, b: Verdict) -> Verdict {
   claim every shift: Shift {
     admits(result, shift) == (admits(a, shift) and admits(b, shift))
   }
@@ -318,7 +318,7 @@ fn Search.run(edit self, first: Size, short_size: Int, max_size: Int) -> Verdict
 
     // Nothing that a far pair calls can change its verdict.
     if @verdicts.value_at(at) is not :far { @add_callees(at, first) }
-    overall = join(overall, @verdicts.value_at(at))
+    overall = combine(overall, @verdicts.value_at(at))
     at += 1
     if at - first <= short_size and (overall is :far or at == @verdicts.size) {
       proof if at == @verdicts.size { overall_is_exact(self, overall, first) }
@@ -428,8 +428,8 @@ fn Search.absorb(edit self, caller: Int, callee: Int) -> Bool {
   claim @has_absorbed(old self, caller, callee)
   claim result == (@verdict(caller) != (old self).verdict(caller))
 
-  joined = join(@verdicts.value_at(caller), @verdicts.value_at(callee))
-  replace(edit @verdicts.value_at(caller), joined) != joined
+  combined = combine(@verdicts.value_at(caller), @verdicts.value_at(callee))
+  replace(edit @verdicts.value_at(caller), combined) != combined
 }
 
 fn own_verdict(copies: Copies, shapes: [u32], pair: Pair) -> Verdict {
@@ -449,7 +449,7 @@ fn own_verdict(copies: Copies, shapes: [u32], pair: Pair) -> Verdict {
 
     amount = others[at] - value
     if amount != 0 {
-      verdict = join(verdict, :near(Shift { amount, only: value }))
+      verdict = combine(verdict, :near(Shift { amount, only: value }))
     }
   }
 
@@ -465,7 +465,7 @@ fn column_verdict(columns: [Column], left: Int, right: Int) -> Verdict {
   for column in columns {
     amount = column[right] - column[left]
     if amount != 0 {
-      verdict = join(verdict, :near(Shift { amount, only: column[left] }))
+      verdict = combine(verdict, :near(Shift { amount, only: column[left] }))
       if verdict is :far { break }
     }
   }
