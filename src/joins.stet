@@ -64,22 +64,22 @@ fn usable_matches(edit finder: Finder, bodies: Bodies, sections: [Section]) -> M
   claim identical(finder.bodies(), searched)
 
   classes = hot.classes(bodies)
-  var sets = List<(i128, List<u32>)>()
+  var usable = List<(i128, List<u32>)>()
   for section in sections {
     if bodies.copies.program.routines[section.routine].is_hot { continue }
     for found in near.find_matches(edit finder, section.leaders) {
       // Each pair of a near match differs in the same callees, so if a hot routine keeps the first
       // two apart, it keeps them all apart.
-      set = found.members.map(member => section.leaders[member])
-      if classes[set[0]] == classes[set[1]] {
-        sets.push((found.most_saved(section.body_bytes), set))
+      leaders = found.members.map(member => section.leaders[member])
+      if classes[leaders[0]] == classes[leaders[1]] {
+        usable.push((found.most_saved(section.body_bytes), leaders))
       }
     }
   }
 
   // The sort is stable, so ties stay in the report's order.
-  sets.sort_by(((most_saved, _)) => -most_saved)
-  Matches.new(bodies, sets.map(((_, set)) => copy set))
+  usable.sort_by(((most_saved, _)) => -most_saved)
+  Matches.new(bodies, usable.map(((_, leaders)) => copy leaders))
 }
 
 fn Joins.new(bodies: Bodies, matches: Matches, stub_bytes: Int) -> Joins {

@@ -16,17 +16,17 @@ pub type Matches {
   by_body: Buckets,
 }
 
-// Takes each match's leaders. Any match that one of them calls has to be there too.
-pub fn Matches.new(bodies: Bodies, sets: [List<u32>]) -> Matches {
+// Any match that one of these calls has to be among them too.
+pub fn Matches.new(bodies: Bodies, leaders_by_match: [List<u32>]) -> Matches {
   var members = List<Member>(), starts: List<Int> = [0]
-  for id, set in sets {
-    for body in set { members.push(Member { body, match_id: u32(id) }) }
+  for id, leaders in leaders_by_match {
+    for body in leaders { members.push(Member { body, match_id: u32(id) }) }
     starts.push(members.size)
   }
 
   by_body = Buckets.new(members.map(member => member.body), bodies.leaders.size)
   var matches = Matches { members, starts, by_body }
-  matches.calls = matches.follow_calls(bodies, sets)
+  matches.calls = matches.follow_calls(bodies, leaders_by_match)
   matches
 }
 
@@ -38,15 +38,15 @@ pub fn Matches.start(self, id: Int) -> Int { @starts[id] }
 // Returns the members that this body is, in rising order.
 pub fn Matches.members_for(self, body: u32) -> [u32] { @by_body.members(body) }
 
-fn Matches.follow_calls(self, bodies: Bodies, sets: [List<u32>]) -> Graph {
+fn Matches.follow_calls(self, bodies: Bodies, leaders_by_match: [List<u32>]) -> Graph {
   // A body can be in thousands of matches, so their ids are put side by side to be scanned.
   ids = @by_body.positions.map(member => @members[member].match_id)
   starts = @by_body.starts
   var calls = Graph.new(), called = List<(Int, u32)>()
-  for set in sets {
+  for leaders in leaders_by_match {
     called.clear()
-    for slot in 0..bodies.copies.calls.successors(set[0]).size {
-      (first, second) = (callee(bodies, set[0], slot), callee(bodies, set[1], slot))
+    for slot in 0..bodies.copies.calls.successors(leaders[0]).size {
+      (first, second) = (callee(bodies, leaders[0], slot), callee(bodies, leaders[1], slot))
       if first == second { continue }
       id = common_match(
         ids[starts[first]..starts[first + 1]],
@@ -55,7 +55,7 @@ fn Matches.follow_calls(self, bodies: Bodies, sets: [List<u32>]) -> Graph {
       called.push((slot, id))
     }
 
-    for body in set {
+    for body in leaders {
       for (slot, id) in called {
         own = @members_for(callee(bodies, body, slot))
         calls.add(own[own.partition_point(member => member < @starts[id])])

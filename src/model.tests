@@ -189,22 +189,22 @@ fn caveat(varying: [List<Observation>]) -> Text {
   if has_others { " and find the others from it" } else { "" }
 }
 
-fn near_sets(world: World, leaders: [Instance]) -> List<List<Int>> {
-  var sets = Set<List<Int>>()
+fn near_matches(world: World, leaders: [Instance]) -> List<List<Int>> {
+  var matches = Set<List<Int>>()
   positions = List.filled_by(leaders.size, at => at)
   for i, a in leaders {
     for b in leaders[i + 1..] {
       if not one_argument_unites(world, [a, b]) { continue }
-      sets.add(positions.filter(at => one_argument_unites(world, [a, b, leaders[at]])))
+      matches.add(positions.filter(at => one_argument_unites(world, [a, b, leaders[at]])))
     }
   }
 
-  sets.keys()
+  matches.keys()
 }
 
-fn near_matches(world: World, leaders: [Instance], bytes: Int) -> Text {
+fn describe_near_matches(world: World, leaders: [Instance], bytes: Int) -> Text {
   var text = ""
-  for members in near_sets(world, leaders) {
+  for members in near_matches(world, leaders) {
     varying = varying_facts(world, members.map(at => copy leaders[at]))
     pair = first_difference(world, leaders[members[0]], leaders[members[1]]).0
     offsets = varying[0].map(value => "{value.numbers[0]}").join(", ")
@@ -238,7 +238,7 @@ pub fn expected_report(world: World, all_pairs: Bool) -> Text {
 
     leaders = bodies.map(body => copy body[0])
     text.add(refusals(world, leaders, all_pairs))
-    text.add(near_matches(world, leaders, summary.bytes))
+    text.add(describe_near_matches(world, leaders, summary.bytes))
     sections.push((saved, "{text}\n"))
     body_count += bodies.size
     before += i128(summary.bytes) * instances.size
@@ -332,7 +332,7 @@ fn planned_groups(world: World, stub: Int) -> List<List<List<Instance>>> {
   var matches = List<List<Instance>>(), plan = Plan { bodies: [], labels: [] }
   for bodies in bodies_by_routine(world) {
     leaders = leaders_of(bodies)
-    matches.extend(near_sets(world, leaders).map(set => set.map(at => copy leaders[at])))
+    matches.extend(near_matches(world, leaders).map(members => members.map(at => copy leaders[at])))
     plan.bodies.extend(bodies)
   }
 

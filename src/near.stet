@@ -1,10 +1,10 @@
-// Gathers a routine's bodies into the sets that passing one offset would unite.
+// Gathers a routine's bodies into near matches, each of which passing one offset would unite.
 part proofs/near
 
 import ./bodies { Bodies, reached }
 import ./copies { Copies }
 import ./differences { Difference }
-import ./lines { Points, Step, are_among, share_a_set }
+import ./candidates { Sieve, Step, are_among, share_a_list }
 import ./shifts { Finder, Shift, callees_are_united, columns_explain, explains_own_facts, unites }
 import ./types { is_rising }
 
@@ -14,16 +14,16 @@ pub data NearMatch { members: List<Int>, shifts: List<Shift> }
 
 type Gathering {
   matches: List<NearMatch> = [],
-  unions: List<List<Int>>,  // for each body, its places in `matches` since its set was begun
-  united_with: List<Int>,   // for each body, one that it's in a match with, or -1
+  match_ids: List<List<Int>>,  // for each body, its places in `matches` from its latest candidate
+  united_with: List<Int>,      // for each body, one that it's in a match with, or -1
 }
-  claim every body, places in @unions {
+  claim every body, places in @match_ids {
     every at in places { 0 <= at < @matches.size and @matches[at].members.has(body) }
   }
   claim every body, other in @united_with { other == -1 or are_together(@matches, other, body) }
 
-// Returns every largest set of these bodies that one argument unites, in order of their members.
-// Two sets can have one body in common, but no more.
+// Returns every near match among these bodies, in order of their members. Each is as large as it
+// can be, so two can have one body in common, but no more.
 pub fn find_matches(edit finder: Finder, leaders: [u32]) -> List<NearMatch> {
   spec bodies = old finder.bodies()
   proved require bodies.are_distinct(leaders)
@@ -38,7 +38,7 @@ pub fn find_matches(edit finder: Finder, leaders: [u32]) -> List<NearMatch> {
   if leaders.size < 2 { return [] }
 
   var gathering = Gathering {
-    unions: List.filled(leaders.size, List<Int>()),
+    match_ids: List.filled(leaders.size, List<Int>()),
     united_with: List.filled(leaders.size, -1),
   }
 
@@ -82,19 +82,19 @@ fn Gathering.add_family(edit self, edit finder: Finder, leaders: [u32], family: 
   proved require every found in @matches { found.is_real(bodies.copies, leaders) }
   claim identical(finder.bodies(), bodies) and finder.families == old finder.families
   claim every found in @matches { found.is_real(bodies.copies, leaders) }
-  claim keeps_unions(old @matches, @matches)
+  claim keeps_members(old @matches, @matches)
   claim covers(bodies.copies, leaders, @matches, family)
 
-  sets = likely_sets(finder, leaders, family)
-  for done, set in sets {
-    invariant every each in sets[..done] { covers(bodies.copies, leaders, @matches, each) }
+  candidates = find_candidates(finder, leaders, family)
+  for done, candidate in candidates {
+    invariant every each in candidates[..done] { covers(bodies.copies, leaders, @matches, each) }
 
-    @add_set(edit finder, leaders, set)
+    @add_matches_in(edit finder, leaders, candidate)
   }
 }
 
-// Returns sets of the family's bodies. Each near match is within just one of them.
-fn likely_sets(finder: Finder, leaders: [u32], family: [Int]) -> List<List<Int>> {
+// Returns lists of the family's bodies. Each near match is within just one of them.
+fn find_candidates(finder: Finder, leaders: [u32], family: [Int]) -> List<List<Int>> {
   spec copies = finder.bodies().copies
   proved require finder.bodies().are_distinct(leaders) and is_rising(family)
   proved require every body in family {
@@ -106,7 +106,7 @@ fn likely_sets(finder: Finder, leaders: [u32], family: [Int]) -> List<List<Int>>
   claim every a in family {
     every b in family {
       every shift: Shift {
-        if a != b and unites(copies, leaders[a], leaders[b], shift) { share_a_set(result, a, b) }
+        if a != b and unites(copies, leaders[a], leaders[b], shift) { share_a_list(result, a, b) }
       }
     }
   }
@@ -115,53 +115,55 @@ fn likely_sets(finder: Finder, leaders: [u32], family: [Int]) -> List<List<Int>>
   columns = finder.table.columns_of(leaders[family[0]]) else return [copy family]
   if family.size <= 4 * columns.size { return [copy family] }
 
-  points = Points { leaders, seats: finder.table.seats }
-  sets = points.lines(columns, family)
+  sieve = Sieve { leaders, seats: finder.table.seats }
+  candidates = sieve.candidates(columns, family)
   prove every a in family {
     every b in family {
       every shift: Shift {
-        if a != b and unites(copies, leaders[a], leaders[b], shift) { share_a_set(sets, a, b) }
+        if a != b and unites(copies, leaders[a], leaders[b], shift) {
+          share_a_list(candidates, a, b)
+        }
       }
     }
   } by {
     columns_explain(finder, leaders[family[0]], leaders[a], leaders[b], shift)
     if unites(copies, leaders[a], leaders[b], shift) {
-      prove points.moves_by(columns, a, b, Step { amount: shift.amount }.amount)
+      prove sieve.moves_by(columns, a, b, Step { amount: shift.amount }.amount)
     }
   }
 
-  sets
+  candidates
 }
 
-// Tries the pairs of these bodies.
-fn Gathering.add_set(edit self, edit finder: Finder, leaders: [u32], set: [Int]) {
+// Tries the pairs of a candidate's bodies.
+fn Gathering.add_matches_in(edit self, edit finder: Finder, leaders: [u32], candidate: [Int]) {
   spec bodies = old finder.bodies()
   proved require bodies.are_distinct(leaders)
-    and is_rising(set)
-    and every body in set { 0 <= body < leaders.size }
+    and is_rising(candidate)
+    and every body in candidate { 0 <= body < leaders.size }
   proved require every found in @matches { found.is_real(bodies.copies, leaders) }
   claim identical(finder.bodies(), bodies) and finder.families == old finder.families
   claim every found in @matches { found.is_real(bodies.copies, leaders) }
-  claim keeps_unions(old @matches, @matches)
-  claim covers(bodies.copies, leaders, @matches, set)
+  claim keeps_members(old @matches, @matches)
+  claim covers(bodies.copies, leaders, @matches, candidate)
 
-  // A match in another set has no two of these bodies, so it can't spare any pair a try.
-  for body in set { @unions[body].clear() }
+  // A match in another candidate has no two of these bodies, so it can't spare any pair a try.
+  for body in candidate { @match_ids[body].clear() }
 
-  for rank in 0..set.size {
+  for rank in 0..candidate.size {
     invariant identical(finder.bodies(), bodies) and finder.families == old finder.families
-    invariant every done in set[..rank] {
-      every later in set {
+    invariant every done in candidate[..rank] {
+      every later in candidate {
         later <= done or is_covered(bodies.copies, leaders, @matches, done, later)
       }
     }
 
     first_new = @matches.size
-    @add_matches_of(edit finder, leaders, set[rank], set[rank + 1..])
+    @add_matches_of(edit finder, leaders, candidate[rank], candidate[rank + 1..])
 
-    // If one argument unites the whole set, there's no other pair to try.
-    if @matches.size > first_new and @matches[first_new].members.size == set.size {
-      prove every body in set { @matches[first_new].members.has(body) }
+    // If one argument unites the whole candidate, there's no other pair to try.
+    if @matches.size > first_new and @matches[first_new].members.size == candidate.size {
+      prove every body in candidate { @matches[first_new].members.has(body) }
       return
     }
   }
@@ -182,11 +184,11 @@ fn Gathering.add_matches_of(
   proved require every found in @matches { found.is_real(bodies.copies, leaders) }
   claim identical(finder.bodies(), bodies) and finder.families == old finder.families
   claim every found in @matches { found.is_real(bodies.copies, leaders) }
-  claim keeps_unions(old @matches, @matches)
+  claim keeps_members(old @matches, @matches)
   claim every other in others { is_covered(bodies.copies, leaders, @matches, first, other) }
   claim every found in @matches[count..] { found.is_among(first, others) }
 
-  for earlier in @unions[first] {
+  for earlier in @match_ids[first] {
     invariant every body, other in @united_with {
       other == -1 or are_together(@matches, other, body)
     }
@@ -228,12 +230,12 @@ fn Gathering.add_member(edit self, at: Size, first: Int, other: Int, shift: Shif
   claim @matches[at].members
     == (if at < before.size { before[at].members } else { [first] }) + [other]
   claim @matches[at].shifts == if at < before.size { before[at].shifts + [shift] } else { [shift] }
-  claim keeps_unions(before, @matches)
+  claim keeps_members(before, @matches)
 
   if at == @matches.size { @matches.push(NearMatch { members: [first], shifts: [] }) }
   @matches[at].members.push(other)
   @matches[at].shifts.push(shift)
-  @unions[other].push(at)
+  @match_ids[other].push(at)
 }
 
 // Returns whether the newcomer, which is `shift` away from the match's first member, belongs in the

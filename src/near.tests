@@ -58,7 +58,7 @@ fn drawn_bodies(seed: Int) -> Bodies {
   bodies_of(input)
 }
 
-test "splitting a family into lines finds just the matches that trying every pair does" {
+test "splitting a family into candidates finds just the matches that trying every pair does" {
   set_time_limit(120s)
   var split_count = 0
   for seed in 0..300 {
@@ -69,12 +69,12 @@ test "splitting a family into lines finds just the matches that trying every pai
     expect matches == find_matches(edit searching, leaders)
 
     family = List.filled_by(leaders.size, at => at)
-    sets = likely_sets(tabulated, leaders, family)
-    if sets.size > 1 {
+    candidates = find_candidates(tabulated, leaders, family)
+    if candidates.size > 1 {
       split_count += 1
 
-      // Any other set would only take up memory.
-      expect sets.sorted() == matches.map(found => copy found.members)
+      // Any other candidate would only take up memory.
+      expect candidates.sorted() == matches.map(found => copy found.members)
     }
   }
 

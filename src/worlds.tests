@@ -75,7 +75,7 @@ pub fn World.with_near_matches(seed: Int) -> World {
   World.of_records(record_count, edit rng)
 }
 
-// The same, with f0 used on enough records that its bodies are split into lines.
+// The same, with f0 used on enough records that its bodies are split into candidates.
 pub fn World.with_many_bodies(seed: Int) -> World {
   var rng = random.new(seed)
   record_count = 12 + rng.below(12)

@@ -8,15 +8,16 @@ spec fn NearMatch.is_among(self, first: Int, others: [Int]) -> Bool {
     and (@members.size <= others.size or @members[1..] == others)
 }
 
-spec fn keeps_unions(before: [NearMatch], after: [NearMatch]) -> Bool {
+spec fn keeps_members(before: [NearMatch], after: [NearMatch]) -> Bool {
   before.size <= after.size and every at, found in before {
     every member in found.members { after[at].members.has(member) }
   }
 }
 
-spec fn covers(copies: Copies, leaders: [u32], matches: [NearMatch], family: [Int]) -> Bool {
-  every a in family {
-    every b in family { b <= a or is_covered(copies, leaders, matches, a, b) }
+// No near pair is missed among these bodies.
+spec fn covers(copies: Copies, leaders: [u32], matches: [NearMatch], among: [Int]) -> Bool {
+  every a in among {
+    every b in among { b <= a or is_covered(copies, leaders, matches, a, b) }
   }
 }
 
