@@ -12,6 +12,7 @@ import ./buckets { Buckets, members_are }
 import ./pair_set { Pair, PairSet }
 import ./refinement { Partition }
 import ./rows { Rows }
+import ./verdicts { Verdict, admits, combine, is_exact, is_far }
 
 // A search that visits no more pairs than this is cheaper to repeat than to remember.
 const short_search = 32
@@ -67,34 +68,6 @@ pub spec fn differ_only_in_offsets(copies: Copies, a: Int, b: Int) -> Bool {
     and every fact in 0..copies.fact_count(a) {
       copies.is_offset(a, fact) or copies.value(a, fact) == copies.value(b, fact)
     }
-}
-
-type Verdict = equal | near(Shift) | far
-
-// Whether the shift accounts for the differences that this verdict sums up.
-spec fn admits(verdict: Verdict, shift: Shift) -> Bool {
-  match verdict {
-    :equal => true
-    :near(least) =>
-      least.amount == shift.amount and (shift.only is none or shift.only == least.only)
-    :far => false
-  }
-}
-
-// Returns the verdict on two sets of facts together. It can change a verdict at most three times.
-fn combine(a: Verdict, b: Verdict) -> Verdict {
-  claim every shift: Shift {
-    admits(result, shift) == (admits(a, shift) and admits(b, shift))
-  }
-
-  match (a, b) {
-    (:equal, _) => b
-    (_, :equal) => a
-    (:near(x), :near(y)) if x.amount == y.amount => {
-      :near(Shift { amount: x.amount, only: if x.only == y.only { x.only } else { none } })
-    }
-    else => :far
-  }
 }
 
 // Each Pair here is two bodies that are reached by the same calls, given by their leaders.

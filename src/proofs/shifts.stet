@@ -95,16 +95,6 @@ spec fn is_start(copies: Copies, pair: Pair, verdict: Verdict) -> Bool {
   }
 }
 
-spec fn is_far(copies: Copies, pair: Pair) -> Bool {
-  every shift: Shift { not unites(copies, pair.0, pair.1, shift) }
-}
-
-spec fn is_exact(copies: Copies, pair: Pair, verdict: Verdict) -> Bool {
-  every shift: Shift {
-    admits(verdict, shift) == unites(copies, pair.0, pair.1, shift)
-  }
-}
-
 proof fn own_facts_come_first(copies: Copies, pair: Pair) {
   claim every shift: Shift {
     if unites(copies, pair.0, pair.1, shift) { explains_own_facts(copies, pair.0, pair.1, shift) }
