@@ -9,9 +9,9 @@ import ./bodies { Bodies, one_body_agrees }
 import ./columns { Column, Table, explains_all }
 import ./copies { Copies, labels_are_facts }
 import ./buckets { Buckets, members_are }
+import ./families { are_shapes, find_families, find_shapes }
 import ./pair_set { Pair, PairSet }
 import ./refinement { Partition }
-import ./rows { Rows }
 import ./verdicts { Verdict, admits, combine, is_exact, is_far }
 
 // A search that visits no more pairs than this is cheaper to repeat than to remember.
@@ -118,20 +118,10 @@ pub spec fn Finder.bodies(self) -> Bodies { @search.bodies }
 pub fn Finder.new(bodies: Bodies) -> Finder {
   claim identical(result.bodies(), bodies)
 
-  shapes = labels_without_offsets(bodies.copies)
-  partition = Partition.new(shapes, bodies.copies.calls)
-  prove every a in 0..shapes.size {
-    every b in 0..shapes.size {
-      every shift: Shift {
-        if unites(bodies.copies, a, b, shift) { not partition.are_apart(a, b) }
-      }
-    }
-  } by {
-    united_stay_together(bodies.copies, partition, shapes, a, b, shift)
-  }
+  shapes = find_shapes(bodies.copies)
+  families = find_families(bodies.copies, shapes)
 
   // Only leaders are paired, so the other copies are kept out of their way.
-  families = partition.first_members()
   far = PairSet.new(List.filled_by(families.size, id => if bodies.leaders[id] == id {
     families[id]
   } else {
@@ -167,40 +157,6 @@ fn Finder.tabulate(edit self, max_width: Int) {
   claim identical(@bodies(), old @bodies())
 
   @table = Table.new(@search.bodies, @families, max_width)
-}
-
-fn labels_without_offsets(copies: Copies) -> List<u32> {
-  claim are_shapes(copies, result)
-
-  var rows = Rows.new(), row = List<Int>(), labels = List<u32>()
-  for id in 0..copies.count() {
-    invariant labels.size == id and every done, label in labels {
-      label < rows.all.size and is_row_without_offsets(copies, done, rows.all[label])
-    }
-
-    row.clear()
-    row.push(copies.routine_id(id))
-    for at, value in copies.fact_values(id) {
-      invariant row.size == at + 1 and row[0] == copies.routine_of(id)
-      invariant every fact in 0..at {
-        row[fact + 1] == if copies.is_offset(id, fact) { 0 } else { copies.value(id, fact) }
-      }
-
-      row.push(if copies.routine(id).facts.key_at(at).kind is :offset { 0 } else { value })
-    }
-
-    labels.push(rows.add(row))
-  }
-
-  prove every a in 0..labels.size {
-    every b in 0..labels.size {
-      (rows.all[labels[a]] == rows.all[labels[b]]) == differ_only_in_offsets(copies, a, b)
-    }
-  } by {
-    rows_show_differences(copies, a, b, rows.all[labels[a]], rows.all[labels[b]])
-  }
-
-  labels
 }
 
 // Returns how two copies differ, if they don't share a body and one offset would unite them.

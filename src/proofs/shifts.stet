@@ -1,28 +1,6 @@
 // The lemmas about near matches, and what holds partway through a search for one.
 part of shifts
 
-spec fn are_shapes(copies: Copies, shapes: [u32]) -> Bool {
-  shapes.size == copies.labels.size and every a in 0..shapes.size {
-    every b in 0..shapes.size {
-      (shapes[a] == shapes[b]) == differ_only_in_offsets(copies, a, b)
-    }
-  }
-}
-
-spec fn is_row_without_offsets(copies: Copies, id: Int, row: [Int]) -> Bool {
-  0 <= id < copies.labels.size
-    and row.size == copies.fact_count(id) + 1
-    and row[0] == copies.routine_of(id)
-    and every fact in 0..copies.fact_count(id) {
-      row[fact + 1] == if copies.is_offset(id, fact) { 0 } else { copies.value(id, fact) }
-    }
-}
-
-proof fn rows_show_differences(copies: Copies, a: Int, b: Int, left: [Int], right: [Int]) {
-  require is_row_without_offsets(copies, a, left), is_row_without_offsets(copies, b, right)
-  claim (left == right) == differ_only_in_offsets(copies, a, b)
-}
-
 // A shift that unites two copies unites each pair of their callees.
 pub proof fn callees_are_united(copies: Copies, a: Int, b: Int, shift: Shift) {
   require unites(copies, a, b, shift)
@@ -47,7 +25,7 @@ proof fn at_depth(copies: Copies, a: Int, b: Int, shift: Shift, depth: Depth) {
 }
 
 // The refinement never parts two united copies, if its labels ignore what the shift explains.
-proof fn united_stay_together(
+pub proof fn united_stay_together(
   copies: Copies,
   partition: Partition,
   labels: [u32],
