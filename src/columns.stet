@@ -1,5 +1,4 @@
 // Lists the offsets in which each family's bodies differ, so that comparing two needs no search.
-// A family is the bodies that differ in nothing but offsets, at any depth of calls.
 //
 // Any chain of calls and any fact at its end make a column, with a value for each body of a family.
 // There's no end to the chains in a recursion, but they mostly repeat a few columns, such as one
@@ -8,11 +7,13 @@ part proofs/columns
 
 import ./bodies { Bodies }
 import ./copies { Copies }
+import ./pair_set { Pair }
 import ./seating { Seat, are_seated, arrange, calls_have_one_target, have_one_target }
 import ./shifts {
   Depth, Shift, callees_are_united, differ_only_in_offsets, explains_own_facts, explains_values,
   leaders_down_to, leaders_stand_for_copies, one_body_down_to, unites, unites_down_to,
 }
+import ./verdicts { Verdict, admits, combine }
 
 // One offset's value in each body of a family, by rank.
 pub type Column = List<Int>
@@ -28,6 +29,36 @@ pub fn Table.columns_of(self, id: Int) -> [Column]? {
   claim result == @listed(id)
 
   try @columns[(try @seats.get(id)).class]
+}
+
+// Returns the verdict on two bodies of one family, if the table has that family's columns.
+pub fn Table.compare(self, pair: Pair) -> Verdict? {
+  claim (result is none) == (@listed(pair.0) is none)
+  claim if result is some(verdict) and @listed(pair.0) is some(columns) {
+    pair.1 < @seats.size and every shift: Shift {
+      admits(verdict, shift)
+        == explains_all(columns, @seats[pair.0].rank, @seats[pair.1].rank, shift)
+    }
+  }
+
+  column_verdict(try @columns_of(pair.0), @seats[pair.0].rank, @seats[pair.1].rank)
+}
+
+fn column_verdict(columns: [Column], left: Int, right: Int) -> Verdict {
+  claim every shift: Shift {
+    admits(result, shift) == explains_all(columns, left, right, shift)
+  }
+
+  var verdict = Verdict.equal
+  for column in columns {
+    amount = column[right] - column[left]
+    if amount != 0 {
+      verdict = combine(verdict, :near(Shift { amount, only: column[left] }))
+      if verdict is :far { break }
+    }
+  }
+
+  verdict
 }
 
 pub spec fn Table.listed(self, id: Int) -> [Column]? {

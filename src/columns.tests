@@ -1,5 +1,5 @@
+import ./finder { Finder }
 import ./helpers { bodies_with_records, use_each }
-import ./shifts { Finder }
 
 // Returns the columns of f<A>, f<B> and f<C>, whose types differ in x and y but not in z.
 fn columns_for(summaries: Str, max_width: Int) -> List<Column>? {

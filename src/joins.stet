@@ -5,12 +5,12 @@
 // that are sure to be refused or undone are skipped.
 import graph { Graph }
 import ./bodies { Bodies }
+import ./finder { Finder }
 import ./hot
 import ./matches { Matches }
 import ./near
 import ./prospects { Parts }
 import ./savings { Section }
-import ./shifts { Finder }
 
 // A body's place in its group's tree. `size` and `match_id` only matter in a root.
 type Node {

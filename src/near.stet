@@ -5,7 +5,8 @@ import ./bodies { Bodies, reached }
 import ./copies { Copies }
 import ./differences { Difference }
 import ./candidates { Sieve, Step, are_among, share_a_list }
-import ./shifts { Finder, Shift, callees_are_united, columns_explain, explains_own_facts, unites }
+import ./finder { Finder, columns_explain }
+import ./shifts { Shift, callees_are_united, explains_own_facts, unites }
 import ./types { is_rising }
 
 // Bodies that one argument unites, as positions in a list of leaders. `shifts` has the shift from

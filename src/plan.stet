@@ -1,11 +1,11 @@
 // Chooses which near matches to use, and writes the plan.
 import ./bodies { Bodies }
 import ./buckets { Buckets }
+import ./finder { Finder }
 import ./joins
 import ./report { describe_bytes }
 import ./savings { Savings }
 import ./sharing { Group, Plan }
-import ./shifts { Finder }
 
 // Writes a section for each routine that has a group of two or more, and then the totals.
 pub fn write<E>(bodies: Bodies, stub_bytes: Int, add: fn([u8]) fails E) {

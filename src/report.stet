@@ -3,9 +3,9 @@
 import ./bodies { Bodies }
 import ./differences
 import ./buckets { Buckets }
+import ./finder { Finder }
 import ./near { NearMatch }
 import ./savings { Savings, Section }
-import ./shifts { Finder }
 
 // Each body is compared with the one before it, or with `all_pairs`, with every one before it.
 pub fn write<E>(bodies: Bodies, all_pairs: Bool, add: fn([u8]) fails E) {

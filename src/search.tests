@@ -1,7 +1,7 @@
 import ./families { find_families, find_shapes }
+import ./finder { Finder }
 import ./helpers { bodies_of }
 import ./model
-import ./shifts { Finder }
 import ./worlds { World }
 
 fn search_of(bodies: Bodies) -> Search {

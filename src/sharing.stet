@@ -3,10 +3,10 @@
 // joins.stet proposes the groups, and this checks them before anything is printed.
 import ./bodies { Bodies, merged_copies_agree, reached }
 import ./differences { Difference }
+import ./finder { Finder }
 import ./near { NearMatch, one_offset_unites }
 import ./savings { Savings }
 import ./seating { Seat, are_seated, arrange, calls_have_one_target, have_one_target }
-import ./shifts { Finder }
 
 // Bodies that keep one copy of their routine's code. A body that's alone has no argument.
 pub data Group { leaders: List<u32>, argument: Argument? }

@@ -1,7 +1,7 @@
 // Says whether two copies share a body, and if not, which calls lead to their difference.
 import ./bodies { Bodies }
 import ./differences
-import ./shifts { Finder }
+import ./finder { Finder }
 
 pub fn explain(bodies: Bodies, a: Size, b: Size) -> Text {
   copies = bodies.copies

@@ -165,17 +165,3 @@ pub proof fn only_one_body_needs_no_shift(bodies: Bodies, a: Int, b: Int) {
     }
   }
 }
-
-// A shift that unites two bodies of a family accounts for each of its columns.
-pub proof fn columns_explain(finder: Finder, first: Int, a: Int, b: Int, shift: Shift) {
-  spec bodies = finder.bodies()
-
-  require every id in [first, a, b] { 0 <= id < bodies.leaders.size and bodies.leaders[id] == id }
-  require finder.families[a] == finder.families[first], finder.families[b] == finder.families[first]
-
-  claim if finder.table.listed(first) is some(columns) and unites(bodies.copies, a, b, shift) {
-    a < finder.table.seats.size
-      and b < finder.table.seats.size
-      and explains_all(columns, finder.table.seats[a].rank, finder.table.seats[b].rank, shift)
-  }
-}
