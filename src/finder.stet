@@ -1,7 +1,8 @@
 // Decides whether passing one offset as an argument would unite two copies, and by what shift.
 //
 // Copies of different families are far apart. Within a family, the answer comes from the table in
-// columns.stet if that has the family, and otherwise from the search in search.stet.
+// columns.stet if that has the family, and otherwise from the search in search.stet. Whether to
+// build the table is chosen here too, which changes the time that's taken but no answer.
 import ./bodies { Bodies }
 import ./columns { Table, explains_all }
 import ./families { find_families, find_shapes }
@@ -11,6 +12,11 @@ import ./verdicts { admits, is_exact }
 
 // A family with more columns than this is searched instead, which bounds the table's memory.
 const max_columns = 64
+
+// The work on a family is wasted if it turns out to have too many columns. That costs little if
+// it's allowed a few, and one more for every so many pairs that a search would try for each body.
+const cheap_columns = 4
+const pairs_per_column = 8
 
 pub type Finder {
   pub readonly families: List<u32>,  // It's the same for copies that differ in nothing but offsets.
@@ -50,21 +56,23 @@ pub fn Finder.with_table(bodies: Bodies) -> Finder {
   claim identical(result.bodies(), bodies)
 
   var finder = Finder.new(bodies)
+  if table_width(bodies, finder.families) is some(width) { finder.tabulate(width) }
+  finder
+}
+
+// Returns the most columns that a family may have, or none if there are so few pairs of bodies that
+// it's quicker to search them all.
+fn table_width(bodies: Bodies, families: [u32]) -> Int? {
   var sizes = List.filled(bodies.leaders.size, u32(0)), pair_count = 0, body_count = 0
   for id, leader in bodies.leaders {
     if leader != id { continue }
-    pair_count += sizes[finder.families[id]]
-    sizes[finder.families[id]] += 1
+    pair_count += sizes[families[id]]
+    sizes[families[id]] += 1
     body_count += 1
   }
 
-  // A family may turn out to have too many columns. That wastes little if the limit is a few, and
-  // beyond those, a small part of the pairs that each body is in.
-  if pair_count > body_count {
-    finder.tabulate(min(4 + pair_count / body_count / 8, max_columns))
-  }
-
-  finder
+  if pair_count <= body_count { return none }
+  min(cheap_columns + pair_count / body_count / pairs_per_column, max_columns)
 }
 
 fn Finder.tabulate(edit self, max_width: Int) {

@@ -46,3 +46,19 @@ test "a table of any width gives the plain version's verdicts, and needs no sear
 
   expect listed_count >= 1000 and searched_count >= 1000
 }
+
+// Returns the table's width for a routine that has `count` bodies, all in one family.
+fn width_for(count: Int) -> Int? {
+  var input = "type u8 size 1\nroutine f<T> bytes 1\nreads T.key\n"
+  for i in 0..count {
+    input.add("type S{i} size {count}\nfield key u8 at {i}\nuse f<S{i}>\n")
+  }
+
+  bodies = bodies_of(input)
+  table_width(bodies, Finder.new(bodies).families)
+}
+
+test "a few bodies get no table, and more bodies get a wider one" {
+  expect width_for(each(0, 1, 3)) is none
+  expect width_for(4) == 4 and width_for(100) == 10 and width_for(each(1000, 2000)) == 64
+}

@@ -9,6 +9,10 @@ import ./finder { Finder, columns_explain }
 import ./shifts { Shift, callees_are_united, explains_own_facts, unites }
 import ./types { is_rising }
 
+// Splitting a family takes several passes for each column. So if it has no more than this many
+// bodies for each, they're quicker to try in pairs.
+const bodies_per_column = 4
+
 // Bodies that one argument unites, as positions in a list of leaders. `shifts` has the shift from
 // the first of them to each of the others.
 pub data NearMatch { members: List<Int>, shifts: List<Shift> }
@@ -112,9 +116,8 @@ fn find_candidates(finder: Finder, leaders: [u32], family: [Int]) -> List<List<I
     }
   }
 
-  // Splitting takes several passes for each column, so a few bodies are quicker to try in pairs.
   columns = finder.table.columns_of(leaders[family[0]]) else return [copy family]
-  if family.size <= 4 * columns.size { return [copy family] }
+  if family.size <= bodies_per_column * columns.size { return [copy family] }
 
   sieve = Sieve { leaders, seats: finder.table.seats }
   candidates = sieve.candidates(columns, family)
