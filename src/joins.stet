@@ -1,30 +1,22 @@
 // Chooses which bodies to join into groups, by trying each near match once.
 //
-// The groups are a union-find whose merges can be undone, so a join that's refused or doesn't pay
-// costs only the time that it took to try. That can still be the time for a whole program, so joins
-// that are sure to be refused or undone are skipped.
+// A join that's refused or doesn't pay is undone. Trying it can take the time for a whole program,
+// so joins that are sure to be refused or undone are skipped.
 import graph { Graph }
 import ./bodies { Bodies }
 import ./finder { Finder }
+import ./grouping { Grouping }
 import ./hot
 import ./matches { Matches }
 import ./near
 import ./prospects { Parts }
 import ./savings { Section }
 
-// A body's place in its group's tree. `size` and `match_id` only matter in a root.
-type Node {
-  parent: u32,
-  size: u32 = 1,
-  match_id: u32 = 0,  // the near match that has the whole group, unless that's just one body
-}
-
 type Joins {
   bodies: read Bodies,
   matches: read Matches,
   stub_bytes: Int,
-  nodes: List<Node>,       // for each copy, though only leaders are joined
-  merged: List<u32> = [],  // the roots that were put below another, in order
+  grouping: Grouping,
   bytes_saved: i128 = 0,
   // A member is blocked if it is, or its calls lead to, a body that's in a group of another match.
   // Every join of it would be refused, and perhaps only after a long chain of calls.
@@ -32,7 +24,7 @@ type Joins {
   callers: Graph,  // between members
   // Whether each match might pay. Keeping any joins makes this out of date, and so none.
   prospects: List<Bool>? = none,
-  undone_count: Int = 0,  // the merges undone since the prospects were last found
+  undone_before: Int = 0,  // how many merges had been undone when the prospects were last found
 }
 
 type Checkpoint { merge_count: Size, bytes_saved: i128 }
@@ -54,7 +46,7 @@ pub fn choose(
     if joins.could_pay(id) { joins.try_match(id) }
   }
 
-  List.filled_by(bodies.leaders.size, id => joins.root(u32(id)))
+  List.filled_by(bodies.leaders.size, id => joins.grouping.root(u32(id)))
 }
 
 // Returns the matches that no hot routine rules out, in the order in which to try them.
@@ -83,17 +75,18 @@ fn usable_matches(edit finder: Finder, bodies: Bodies, sections: [Section]) -> M
 }
 
 fn Joins.new(bodies: Bodies, matches: Matches, stub_bytes: Int) -> Joins {
-  nodes = List.filled_by(bodies.leaders.size, id => Node { parent: u32(id) })
+  grouping = Grouping.new(bodies.leaders.size)
   is_blocked = List.filled(matches.members.size, false)
-  Joins { bodies, matches, stub_bytes, nodes, is_blocked, callers: matches.calls.reversed() }
+  Joins { bodies, matches, stub_bytes, grouping, is_blocked, callers: matches.calls.reversed() }
 }
 
 // Finding the prospects takes a pass over all the matches, so it waits until undone merges have
 // wasted about as much time as that.
 fn Joins.could_pay(edit self, id: Int) -> Bool {
-  if @prospects is none and @undone_count > @matches.members.size + @matches.calls.targets.size {
+  wasted = @grouping.undone_count - @undone_before
+  if @prospects is none and wasted > @matches.members.size + @matches.calls.targets.size {
     @prospects = @find_prospects()
-    @undone_count = 0
+    @undone_before = @grouping.undone_count
   }
 
   @prospects is not some(known) or known[id]
@@ -105,10 +98,9 @@ fn Joins.find_prospects(self) -> List<Bool> {
   })
 
   for at, member in @matches.members {
-    node = @nodes[member.body]
-    if @is_blocked[at] or node.parent != member.body { continue }
+    if @is_blocked[at] or not @grouping.is_root(member.body) { continue }
     edit own = parts[member.match_id]
-    if node.size == 1 { own.alone += 1 } else { own.groups += 1 }
+    if @grouping.is_alone(member.body) { own.alone += 1 } else { own.groups += 1 }
   }
 
   prospects.find(@matches, parts, @stub_bytes)
@@ -137,13 +129,12 @@ fn Joins.try_match(edit self, id: Int) {
 // The merges since the checkpoint are for good, so their bodies are lost to their other matches.
 fn Joins.keep(edit self, checkpoint: Checkpoint) {
   var lost = List<Int>()
-  for child in @merged[checkpoint.merge_count..] {
-    match_id = @nodes[@root(child)].match_id
-    for body in [child, @nodes[child].parent] {
+  for merge in @grouping.merges[checkpoint.merge_count..] {
+    root = @grouping.root(merge.parent)
+    for body in [merge.child, merge.parent] {
       for member in @matches.members_for(body) {
-        if @matches.members[member].match_id != match_id and not @is_blocked[member] {
-          lost.push(member)
-        }
+        match_id = @matches.members[member].match_id
+        if not @grouping.is_within(root, match_id) and not @is_blocked[member] { lost.push(member) }
       }
     }
   }
@@ -162,12 +153,15 @@ fn Joins.try_join(edit self, first: u32, second: u32) -> Bool {
   while pairs.get(done) is some((left, right)) {
     done += 1
     match_id = matches.members[left].match_id
-    left_root = @root(matches.members[left].body)
-    right_root = @root(matches.members[right].body)
+    left_root = @grouping.root(matches.members[left].body)
+    right_root = @grouping.root(matches.members[right].body)
 
     // The callees of a group are already joined.
     if left_root == right_root { continue }
-    if not @is_within(left_root, match_id) or not @is_within(right_root, match_id) {
+
+    // One offset unites a group only if all of its bodies are in one near match.
+    if not @grouping.is_within(left_root, match_id)
+        or not @grouping.is_within(right_root, match_id) {
       @roll_back(start)
       return false
     }
@@ -180,42 +174,18 @@ fn Joins.try_join(edit self, first: u32, second: u32) -> Bool {
   true
 }
 
-// One offset unites a group only if all of its bodies are in one near match.
-fn Joins.is_within(self, root: u32, match_id: u32) -> Bool {
-  @nodes[root].size == 1 or @nodes[root].match_id == match_id
-}
-
-fn Joins.root(self, body: u32) -> u32 {
-  var at = body
-  while @nodes[at].parent != at { at = @nodes[at].parent }
-  at
-}
-
-// Puts the smaller tree below the larger.
+// One copy of the code goes, and a body that was alone now needs a stub.
 fn Joins.merge(edit self, left: u32, right: u32, match_id: u32) {
-  (root, child) = if @nodes[left].size < @nodes[right].size { (right, left) } else { (left, right) }
-
-  // One copy of the code goes, and a body that was alone now needs a stub.
-  new_stubs = Int(@nodes[root].size == 1) + Int(@nodes[child].size == 1)
-  @bytes_saved += @bodies.copies.routine(root).bytes - i128(@stub_bytes) * new_stubs
-
-  @nodes[child].parent = root
-  @nodes[root].match_id = match_id
-  @nodes[root].size += @nodes[child].size
-  @merged.push(child)
+  new_stubs = Int(@grouping.is_alone(left)) + Int(@grouping.is_alone(right))
+  @bytes_saved += @bodies.copies.routine(left).bytes - i128(@stub_bytes) * new_stubs
+  @grouping.merge(left, right, match_id)
 }
 
 fn Joins.checkpoint(self) -> Checkpoint {
-  Checkpoint { merge_count: @merged.size, bytes_saved: @bytes_saved }
+  Checkpoint { merge_count: @grouping.merges.size, bytes_saved: @bytes_saved }
 }
 
 fn Joins.roll_back(edit self, checkpoint: Checkpoint) {
-  for child in reverse @merged[checkpoint.merge_count..] {
-    root = replace(edit @nodes[child].parent, child)
-    @nodes[root].size -= @nodes[child].size
-  }
-
-  @undone_count += @merged.size - checkpoint.merge_count
-  @merged.truncate(checkpoint.merge_count)
+  @grouping.roll_back(checkpoint.merge_count)
   @bytes_saved = checkpoint.bytes_saved
 }
