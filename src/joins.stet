@@ -1,16 +1,15 @@
-// Chooses which bodies to join into groups, by trying each near match once.
+// Chooses which bodies to join into groups, by the rule in README.md's "Plans".
 //
-// A join that's refused or doesn't pay is undone. Trying it can take the time for a whole program,
-// so joins that are sure to be refused or undone are skipped.
-import graph { Graph }
+// `Joins` is that rule. It keeps its groups in a Grouping, which can undo a join that's refused or
+// doesn't pay. `Shortcuts` only saves time, and the plan would be the same without it.
 import ./bodies { Bodies }
 import ./finder { Finder }
 import ./grouping { Grouping }
 import ./hot
 import ./matches { Matches }
 import ./near
-import ./prospects { Parts }
 import ./savings { Section }
+import ./shortcuts { Shortcuts }
 
 type Joins {
   bodies: read Bodies,
@@ -18,13 +17,6 @@ type Joins {
   stub_bytes: Int,
   grouping: Grouping,
   bytes_saved: i128 = 0,
-  // A member is blocked if it is, or its calls lead to, a body that's in a group of another match.
-  // Every join of it would be refused, and perhaps only after a long chain of calls.
-  is_blocked: List<Bool>,
-  callers: Graph,  // between members
-  // Whether each match might pay. Keeping any joins makes this out of date, and so none.
-  prospects: List<Bool>? = none,
-  undone_before: Int = 0,  // how many merges had been undone when the prospects were last found
 }
 
 type Checkpoint { merge_count: Size, bytes_saved: i128 }
@@ -42,8 +34,15 @@ pub fn choose(
 
   matches = usable_matches(edit finder, bodies, sections)
   var joins = Joins.new(bodies, matches, stub_bytes)
+  var shortcuts = Shortcuts.new(bodies, matches, stub_bytes)
   for id in 0..matches.count() {
-    if joins.could_pay(id) { joins.try_match(id) }
+    shortcuts.refresh_prospects(joins.grouping)
+    if not shortcuts.could_pay(id) { continue }
+
+    first_merge = joins.grouping.merges.size
+    if joins.try_match(id, shortcuts.is_blocked) {
+      shortcuts.note_kept(joins.grouping, first_merge)
+    }
   }
 
   List.filled_by(bodies.leaders.size, id => joins.grouping.root(u32(id)))
@@ -75,45 +74,20 @@ fn usable_matches(edit finder: Finder, bodies: Bodies, sections: [Section]) -> M
 }
 
 fn Joins.new(bodies: Bodies, matches: Matches, stub_bytes: Int) -> Joins {
-  grouping = Grouping.new(bodies.leaders.size)
-  is_blocked = List.filled(matches.members.size, false)
-  Joins { bodies, matches, stub_bytes, grouping, is_blocked, callers: matches.calls.reversed() }
+  Joins { bodies, matches, stub_bytes, grouping: Grouping.new(bodies.leaders.size) }
 }
 
-// Finding the prospects takes a pass over all the matches, so it waits until undone merges have
-// wasted about as much time as that.
-fn Joins.could_pay(edit self, id: Int) -> Bool {
-  wasted = @grouping.undone_count - @undone_before
-  if @prospects is none and wasted > @matches.members.size + @matches.calls.targets.size {
-    @prospects = @find_prospects()
-    @undone_before = @grouping.undone_count
-  }
-
-  @prospects is not some(known) or known[id]
-}
-
-fn Joins.find_prospects(self) -> List<Bool> {
-  var parts = List.filled_by(@matches.count(), id => Parts {
-    body_bytes: @bodies.copies.routine(@matches.members[@matches.start(id)].body).bytes,
-  })
-
-  for at, member in @matches.members {
-    if @is_blocked[at] or not @grouping.is_root(member.body) { continue }
-    edit own = parts[member.match_id]
-    if @grouping.is_alone(member.body) { own.alone += 1 } else { own.groups += 1 }
-  }
-
-  prospects.find(@matches, parts, @stub_bytes)
-}
-
-fn Joins.try_match(edit self, id: Int) {
+// Joins each of the match's members to the first earlier one that's allowed, and undoes those joins
+// unless they made the program smaller. Returns whether they were kept. It skips the members that
+// are marked in `is_blocked`, since all of their joins would be refused.
+fn Joins.try_match(edit self, id: Int, is_blocked: [Bool]) -> Bool {
   start = @checkpoint()
 
   // Each earlier member is in a group with one of these. A join that's refused stays refused as the
   // groups grow, so the first body of each group is the only one to try.
   var firsts = List<u32>()
   for member in @matches.start(id)..@matches.start(id + 1) {
-    if @is_blocked[member] { continue }
+    if is_blocked[member] { continue }
     var is_joined = false
     for first in firsts {
       is_joined = @try_join(first, u32(member))
@@ -123,25 +97,9 @@ fn Joins.try_match(edit self, id: Int) {
     if not is_joined { firsts.push(u32(member)) }
   }
 
-  if @bytes_saved > start.bytes_saved { @keep(start) } else { @roll_back(start) }
-}
-
-// The merges since the checkpoint are for good, so their bodies are lost to their other matches.
-fn Joins.keep(edit self, checkpoint: Checkpoint) {
-  var lost = List<Int>()
-  for merge in @grouping.merges[checkpoint.merge_count..] {
-    root = @grouping.root(merge.parent)
-    for body in [merge.child, merge.parent] {
-      for member in @matches.members_for(body) {
-        match_id = @matches.members[member].match_id
-        if not @grouping.is_within(root, match_id) and not @is_blocked[member] { lost.push(member) }
-      }
-    }
-  }
-
-  // allow(slow-guard): It loops over `lost`, as the call itself does.
-  _ = @callers.mark_reached(edit @is_blocked, lost, (_, _) => true)
-  @prospects = none
+  has_paid = @bytes_saved > start.bytes_saved
+  if not has_paid { @roll_back(start) }
+  has_paid
 }
 
 // Joins two members of a near match and all that they reach by the same calls, or else returns

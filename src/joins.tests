@@ -86,10 +86,12 @@ test "a join that a group far down would refuse isn't tried" {
   var finder = Finder.new(bodies)
   matches = usable_matches(edit finder, bodies, Savings.new(bodies).sections)
   var joins = Joins.new(bodies, matches, 10)
-  joins.try_match(0)
+  var shortcuts = Shortcuts.new(bodies, matches, 10)
+  expect joins.try_match(0, shortcuts.is_blocked)
+  shortcuts.note_kept(joins.grouping, 0)
 
   // h<A> and h<B> are now a group, and these can't be joined with C's.
-  blocked = List.filled_by(matches.members.size, at => at).filter(at => joins.is_blocked[at])
+  blocked = List.filled_by(matches.members.size, at => at).filter(at => shortcuts.is_blocked[at])
   expect blocked.map(at => bodies.copies.spelling(matches.members[at].body))
     == ["h<A>", "f<A>", "g<A>"]
 }
@@ -145,12 +147,14 @@ test "no match that would pay is ruled out, and most that wouldn't are" {
     bodies = bodies_of(world.input())
     var finder = Finder.new(bodies)
     matches = usable_matches(edit finder, bodies, Savings.new(bodies).sections)
-    var joins = Joins.new(bodies, matches, rng.below(9))
+    stub_bytes = rng.below(9)
+    var joins = Joins.new(bodies, matches, stub_bytes)
+    var shortcuts = Shortcuts.new(bodies, matches, stub_bytes)
     for id in 0..matches.count() {
-      (could_pay, before) = (joins.find_prospects()[id], joins.bytes_saved)
-      joins.try_match(id)
-      if joins.bytes_saved > before {
+      (could_pay, before) = (shortcuts.find_prospects(joins.grouping)[id], joins.checkpoint())
+      if joins.try_match(id, shortcuts.is_blocked) {
         expect could_pay
+        shortcuts.note_kept(joins.grouping, before.merge_count)
         kept_count += 1
       } else if could_pay {
         missed_count += 1
@@ -173,4 +177,17 @@ test "a match that was ruled out is tried if joins that were kept since might ma
   }
 
   expect groups_of(List.filled_by(6, x => (x, 0)), routines) == "top<A> top<B>, h<C> h<A> h<B>"
+}
+
+test "the shortcuts don't change which bodies are joined" (seed: u32, stub: u8) {
+  bodies = bodies_of(World.with_many_bodies(seed).input())
+  (sections, stub_bytes) = (Savings.new(bodies).sections, Int(stub % 32))
+  var finder = Finder.new(bodies)
+  matches = usable_matches(edit finder, bodies, sections)
+  var joins = Joins.new(bodies, matches, stub_bytes)
+  none_blocked = List.filled(matches.members.size, false)
+  for id in 0..matches.count() { _ = joins.try_match(id, none_blocked) }
+
+  labels = choose(edit finder, bodies, sections, stub_bytes)
+  for id, label in labels { expect label == joins.grouping.root(u32(id)) }
 }
