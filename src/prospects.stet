@@ -20,7 +20,7 @@ pub fn find(matches: Matches, parts: [Parts], stub_bytes: Int) -> List<Bool> {
   recursions = calls.strongly_connected_components()
   own = List.filled_by(
     recursions.count,
-    at => most_saved(recursions.members(at), parts, stub_bytes),
+    at => best_net_saving(recursions.members(at), parts, stub_bytes),
   )
   var all_gains = i128(0)
   for saved in own { all_gains += max(saved, 0) }
@@ -45,9 +45,10 @@ pub fn find(matches: Matches, parts: [Parts], stub_bytes: Int) -> List<Bool> {
   recursions.labels.map(at => gains[at] > losses[at])
 }
 
-// Returns the most that a recursion's own routines can save when a caller's bodies are joined. If
-// it has no group yet, that has to join two of its bodies, so this can be below 0.
-fn most_saved(recursion: [u32], parts: [Parts], stub_bytes: Int) -> i128 {
+// Returns the most that a recursion's own routines can save, less their stubs, when a caller's
+// bodies are joined. If it has no group yet, that has to join two of its bodies, so this can be
+// below 0.
+fn best_net_saving(recursion: [u32], parts: [Parts], stub_bytes: Int) -> i128 {
   Parts { alone, groups, .. } = parts[recursion[0]]
   if alone + groups < 2 { return 0 }
 
