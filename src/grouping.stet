@@ -1,4 +1,4 @@
-// The groups of a plan while it's being chosen, as a union-find whose merges can be undone.
+// The groups of a plan while it's being chosen, as a union-find whose links can be undone.
 //
 // Each group is a tree of bodies, and goes by its root.
 
@@ -10,12 +10,12 @@ type Node {
 }
 
 // Two roots, of which `child` was put below `parent`.
-pub data Merge { child: u32, parent: u32 }
+pub data Link { child: u32, parent: u32 }
 
 pub type Grouping {
-  nodes: List<Node>,                      // for each copy, though only leaders are merged
-  pub readonly merges: List<Merge> = [],  // those that haven't been undone, in order
-  pub readonly undone_count: Int = 0,     // how many others there have been
+  nodes: List<Node>,                    // for each copy, though only leaders are linked
+  pub readonly links: List<Link> = [],  // those that haven't been undone, in order
+  pub readonly undone_count: Int = 0,   // how many others there have been
 }
 
 // Each body begins alone.
@@ -39,34 +39,34 @@ pub fn Grouping.is_within(self, root: u32, match_id: u32) -> Bool {
 }
 
 // Takes the roots of two groups that are within the match. The smaller tree goes below the larger.
-pub fn Grouping.merge(edit self, left: u32, right: u32, match_id: u32) {
+pub fn Grouping.link(edit self, left: u32, right: u32, match_id: u32) {
   (root, child) = if @nodes[left].size < @nodes[right].size { (right, left) } else { (left, right) }
   @nodes[child].parent = root
   @nodes[root].match_id = match_id
   @nodes[root].size += @nodes[child].size
-  @merges.push(Merge { child, parent: root })
+  @links.push(Link { child, parent: root })
 }
 
-// Undoes all but the first `merge_count` merges.
-pub fn Grouping.roll_back(edit self, merge_count: Size) {
-  for merge in reverse @merges[merge_count..] {
-    @nodes[merge.child].parent = merge.child
-    @nodes[merge.parent].size -= @nodes[merge.child].size
+// Undoes all but the first `link_count` links.
+pub fn Grouping.roll_back(edit self, link_count: Size) {
+  for link in reverse @links[link_count..] {
+    @nodes[link.child].parent = link.child
+    @nodes[link.parent].size -= @nodes[link.child].size
   }
 
-  @undone_count += @merges.size - merge_count
-  @merges.truncate(merge_count)
+  @undone_count += @links.size - link_count
+  @links.truncate(link_count)
 }
 
 test "rolling back restores the groups, and frees the bodies that are alone again" {
   var grouping = Grouping.new(4)
-  grouping.merge(0, 1, 7)
-  grouping.merge(2, 3, 7)
-  grouping.merge(0, 2, 7)
+  grouping.link(0, 1, 7)
+  grouping.link(2, 3, 7)
+  grouping.link(0, 2, 7)
   expect List.filled_by(4, body => grouping.root(u32(body))) == [0, 0, 0, 0]
 
   grouping.roll_back(1)
   expect List.filled_by(4, body => grouping.root(u32(body))) == [0, 0, 2, 3]
   expect grouping.is_within(0, 7) and not grouping.is_within(0, 8) and grouping.is_within(2, 8)
-  expect grouping.merges.size == 1 and grouping.undone_count == 2
+  expect grouping.links.size == 1 and grouping.undone_count == 2
 }

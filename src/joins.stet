@@ -19,7 +19,7 @@ type Joins {
   bytes_saved: i128 = 0,
 }
 
-type Checkpoint { merge_count: Size, bytes_saved: i128 }
+type Checkpoint { link_count: Size, bytes_saved: i128 }
 
 // Returns a number for each copy. Two leaders have the same one if their bodies are in one group.
 pub fn choose(
@@ -39,10 +39,8 @@ pub fn choose(
     shortcuts.refresh_prospects(joins.grouping)
     if not shortcuts.could_pay(id) { continue }
 
-    first_merge = joins.grouping.merges.size
-    if joins.try_match(id, shortcuts.is_blocked) {
-      shortcuts.note_kept(joins.grouping, first_merge)
-    }
+    first_link = joins.grouping.links.size
+    if joins.try_match(id, shortcuts.is_blocked) { shortcuts.note_kept(joins.grouping, first_link) }
   }
 
   List.filled_by(bodies.leaders.size, id => joins.grouping.root(u32(id)))
@@ -124,7 +122,7 @@ fn Joins.try_join(edit self, first: u32, second: u32) -> Bool {
       return false
     }
 
-    @merge(left_root, right_root, match_id)
+    @link(left_root, right_root, match_id)
     others = matches.calls.successors(right)
     for at, callee in matches.calls.successors(left) { pairs.push((callee, others[at])) }
   }
@@ -133,17 +131,17 @@ fn Joins.try_join(edit self, first: u32, second: u32) -> Bool {
 }
 
 // One copy of the code goes, and a body that was alone now needs a stub.
-fn Joins.merge(edit self, left: u32, right: u32, match_id: u32) {
+fn Joins.link(edit self, left: u32, right: u32, match_id: u32) {
   new_stubs = Int(@grouping.is_alone(left)) + Int(@grouping.is_alone(right))
   @bytes_saved += @bodies.copies.routine(left).bytes - i128(@stub_bytes) * new_stubs
-  @grouping.merge(left, right, match_id)
+  @grouping.link(left, right, match_id)
 }
 
 fn Joins.checkpoint(self) -> Checkpoint {
-  Checkpoint { merge_count: @grouping.merges.size, bytes_saved: @bytes_saved }
+  Checkpoint { link_count: @grouping.links.size, bytes_saved: @bytes_saved }
 }
 
 fn Joins.roll_back(edit self, checkpoint: Checkpoint) {
-  @grouping.roll_back(checkpoint.merge_count)
+  @grouping.roll_back(checkpoint.link_count)
   @bytes_saved = checkpoint.bytes_saved
 }

@@ -129,7 +129,7 @@ test "a near match that's ruled out doesn't use up a callee" {
   expect groups_of(offsets, "{routines} hot; reads T.x") == "g<A> g<C>, h<A> h<C>"
 }
 
-// A World seldom wastes enough merges to have its prospects found, so this finds them at each turn.
+// A World seldom wastes enough links to have its prospects found, so this finds them at each turn.
 test "no match that would pay is ruled out, and most that wouldn't are" {
   set_time_limit(120s)
   var kept_count = 0, ruled_out_count = 0, missed_count = 0
@@ -154,7 +154,7 @@ test "no match that would pay is ruled out, and most that wouldn't are" {
       (could_pay, before) = (shortcuts.find_prospects(joins.grouping)[id], joins.checkpoint())
       if joins.try_match(id, shortcuts.is_blocked) {
         expect could_pay
-        shortcuts.note_kept(joins.grouping, before.merge_count)
+        shortcuts.note_kept(joins.grouping, before.link_count)
         kept_count += 1
       } else if could_pay {
         missed_count += 1

@@ -16,7 +16,7 @@ pub type Shortcuts {
   callers: Graph,  // between members
   // Whether each match might pay. Keeping any joins makes this out of date, and so none.
   prospects: List<Bool>? = none,
-  undone_before: Int = 0,  // how many merges had been undone when the prospects were last found
+  undone_before: Int = 0,  // how many links had been undone when the prospects were last found
 }
 
 pub fn Shortcuts.new(bodies: Bodies, matches: Matches, stub_bytes: Int) -> Shortcuts {
@@ -27,7 +27,7 @@ pub fn Shortcuts.new(bodies: Bodies, matches: Matches, stub_bytes: Int) -> Short
 // If this is false, no joins of the match's bodies would make the program smaller.
 pub fn Shortcuts.could_pay(self, id: Int) -> Bool { @prospects is not some(known) or known[id] }
 
-// Finding the prospects takes a pass over all the matches, so this waits until undone merges have
+// Finding the prospects takes a pass over all the matches, so this waits until undone links have
 // wasted about as much time as that.
 pub fn Shortcuts.refresh_prospects(edit self, grouping: Grouping) {
   wasted = grouping.undone_count - @undone_before
@@ -51,12 +51,12 @@ pub fn Shortcuts.find_prospects(self, grouping: Grouping) -> List<Bool> {
   prospects.find(@matches, parts, @stub_bytes)
 }
 
-// The merges from `first_merge` on are for good, so their bodies are lost to their other matches.
-pub fn Shortcuts.note_kept(edit self, grouping: Grouping, first_merge: Size) {
+// The links from `first_link` on are for good, so their bodies are lost to their other matches.
+pub fn Shortcuts.note_kept(edit self, grouping: Grouping, first_link: Size) {
   var lost = List<Int>()
-  for merge in grouping.merges[first_merge..] {
-    root = grouping.root(merge.parent)
-    for body in [merge.child, merge.parent] {
+  for link in grouping.links[first_link..] {
+    root = grouping.root(link.parent)
+    for body in [link.child, link.parent] {
       for member in @matches.members_for(body) {
         match_id = @matches.members[member].match_id
         if not grouping.is_within(root, match_id) and not @is_blocked[member] { lost.push(member) }
