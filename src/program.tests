@@ -76,6 +76,18 @@ test "a type can't contain itself, except behind a pointer" {
   expect problem("{a}field a *A at 0\ntype *A size {size}") == "accepted"
 }
 
+test "of several mistakes in fields, each kind is found in its own turn" {
+  start = "type *Raw size 8\ntype *Box size 8 pointers 0\n"
+  stray = "type Stray size 8 pointers 0\nfield raw *Raw at 0\n"
+  cycle = "type Cycle size 8\nfield own Cycle at 0\n"
+  unlisted = "type Unlisted size 8\nfield box *Box at 0\n"
+  outside = "type Outside size 8\nfield box *Box at 1\n"
+  expect problem(start + stray + cycle) == "6: the field makes Cycle contain itself"
+  expect problem(start + stray + cycle + unlisted + outside)
+    == "8: the field puts a pointer at 0, which Unlisted doesn't list"
+  expect problem(start + stray + cycle + outside + unlisted) == "8: the field ends outside Outside"
+}
+
 test "a byte-order mark is skipped" {
   expect problem(concat([[0xef, 0xbb, 0xbf], "type A size 1"])) == "accepted"
 }
