@@ -130,55 +130,30 @@ pub fn Types.read_field(edit self, owner: TypeId, edit line: Line) {
   @fields[(owner, name)] = Field { type_id, offset: line.byte_count(), line: line.number }
 }
 
-// Once every layout is read, this checks that each field fits in its type. A pointer that the type
-// left out would let copies merge that the garbage collector has to tell apart.
+// Once every layout is read, this checks each field against its own type and its owner. Only the
+// first mistake is reported, so the order of these checks decides which one the user sees.
 pub fn Types.check_fields(self) {
   for (owner, _), field in @fields {
-    if @field_problem(owner, field) is some(message) { fail BadInput { line: field.line, message } }
+    @check_fit(owner, field)
+    @check_unlisted_pointers(owner, field)
   }
 
   @check_containment()
 
   // A type's fields are all read together.
   for run in @fields.entry_list().chunks_by(entry => entry.key.0) {
-    @check_pointer_fields(run[0].key.0, run.map(entry => entry.value))
+    @check_stray_pointers(run[0].key.0, run.map(entry => entry.value))
   }
 }
 
-// If a pointer type left out a pointer that its holder lists, it would be merged with a number.
-fn Types.check_pointer_fields(self, owner: TypeId, fields: [Field]) {
-  bare = fields.filter(field => {
-    @target(field.type_id) is not none and @pointers_of(field.type_id).is_empty()
-  })
+fn Field.error(self, message: Str) -> BadInput { BadInput { line: @line, message } }
 
-  if bare.is_empty() { return }
-
-  listed = @pointers_of(owner)
-  var is_put = List.filled(listed.size, false)
-  for field in fields {
-    for position in @pointers_of(field.type_id) {
-      is_put[listed.partition_point(other => other < field.offset + position)] = true
-    }
-  }
-
-  strays = List.filled_by(listed.size, at => at).filter(at => not is_put[at]).map(at => listed[at])
-  for field in bare {
-    position = strays.get(strays.partition_point(other => other < field.offset)) else continue
-    if position - field.offset < @checked_layout(field.type_id).size {
-      fail BadInput {
-        line: field.line,
-        message: "{@spelling(owner)} lists a pointer at {position}, "
-          + "but the field's type {@spelling(field.type_id)} lists none",
-      }
-    }
+fn Types.check_fit(self, owner: TypeId, field: Field) {
+  inner = @layout(field.type_id) else fail field.error("{@spelling(field.type_id)} has no layout")
+  if field.offset > @known_layout(owner).size - inner.size {
+    fail field.error("the field ends outside {@spelling(owner)}")
   }
 }
-
-fn Types.checked_layout(self, id: TypeId) -> Layout {
-  @layout(id) else panic("a field's type and its holder have been checked for layouts")
-}
-
-fn Types.pointers_of(self, id: TypeId) -> [Int] { @pointer_positions(@checked_layout(id).pointers) }
 
 // A type that holds nothing but itself fits in itself, so the sizes don't rule that out.
 fn Types.check_containment(self) {
@@ -187,28 +162,70 @@ fn Types.check_containment(self) {
   cycles = holds.cycles()
   for (owner, _), field in @fields {
     if cycles[Int(owner)] is some(cycle) and cycles[Int(field.type_id)] == cycle {
-      fail BadInput {
-        line: field.line,
-        message: "the field makes {@spelling(owner)} contain itself",
-      }
+      fail field.error("the field makes {@spelling(owner)} contain itself")
     }
   }
 }
 
-fn Types.field_problem(self, owner: TypeId, field: Field) -> Text? {
-  outer = @layout(owner) else panic("a field is only read after its type's layout")
-  inner = @layout(field.type_id) else return "{@spelling(field.type_id)} has no layout"
-  if field.offset > outer.size - inner.size { return "the field ends outside {@spelling(owner)}" }
-
-  listed = @pointer_positions(outer.pointers)
-  for inner_position in @pointer_positions(inner.pointers) {
+// The rule on a field's pointers has two directions. In this one, the owner has to list each
+// pointer that the field puts in it. If it left one out, copies could merge that the garbage
+// collector has to tell apart.
+fn Types.check_unlisted_pointers(self, owner: TypeId, field: Field) {
+  listed = @pointers_of(owner)
+  for inner_position in @pointers_of(field.type_id) {
     position = field.offset + inner_position
-    if listed.get(listed.partition_point(other => other < position)) != position {
-      return "the field puts a pointer at {position}, which {@spelling(owner)} doesn't list"
+    if listed.get(first_from(listed, position)) != position {
+      fail field.error(
+        "the field puts a pointer at {position}, which {@spelling(owner)} doesn't list"
+      )
+    }
+  }
+}
+
+// In the other direction, a pointer is a stray if the owner lists it but no field puts it there. A
+// `*` field whose type lists no pointers can't hold a stray, or it would be merged with a number.
+fn Types.check_stray_pointers(self, owner: TypeId, fields: [Field]) {
+  bare = fields.filter(field => {
+    @target(field.type_id) is not none and @pointers_of(field.type_id).is_empty()
+  })
+
+  if bare.is_empty() { return }
+
+  strays = @stray_pointers(owner, fields)
+  for field in bare {
+    position = strays.get(first_from(strays, field.offset)) else continue
+    if position - field.offset < @known_layout(field.type_id).size {
+      fail field.error(
+        "{@spelling(owner)} lists a pointer at {position}, "
+          + "but the field's type {@spelling(field.type_id)} lists none"
+      )
+    }
+  }
+}
+
+// The fields have to have passed `check_unlisted_pointers`.
+fn Types.stray_pointers(self, owner: TypeId, fields: [Field]) -> List<Int> {
+  listed = @pointers_of(owner)
+  var is_put = List.filled(listed.size, false)
+  for field in fields {
+    for inner_position in @pointers_of(field.type_id) {
+      is_put[first_from(listed, field.offset + inner_position)] = true
     }
   }
 
-  none
+  List.filled_by(listed.size, at => at).filter(at => not is_put[at]).map(at => listed[at])
+}
+
+// Returns the index of the first of these rising positions that's at `start` or beyond it.
+fn first_from(positions: [Int], start: Int) -> Int {
+  positions.partition_point(position => position < start)
+}
+
+fn Types.pointers_of(self, id: TypeId) -> [Int] { @pointer_positions(@known_layout(id).pointers) }
+
+// An owner's layout is read before its fields, and `check_fit` has found that of a field's type.
+fn Types.known_layout(self, id: TypeId) -> Layout {
+  @layout(id) else panic("a field's owner and its type have layouts")
 }
 
 // These are `find`, `layout` and `target` for claims, which may ask about any number.
