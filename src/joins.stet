@@ -2,6 +2,7 @@
 //
 // `Joins` is that rule. It keeps its groups in a Grouping, which can undo a join that's refused or
 // doesn't pay. `Shortcuts` only saves time, and the plan would be the same without it.
+import hint
 import ./bodies { Bodies }
 import ./finder { Finder }
 import ./grouping { Grouping }
@@ -79,6 +80,7 @@ fn Joins.new(bodies: Bodies, matches: Matches, stub_bytes: Int) -> Joins {
 // unless they made the program smaller. Returns whether they were kept. It skips the members that
 // are marked in `is_blocked`, since all of their joins would be refused.
 fn Joins.try_match(edit self, id: Int, is_blocked: [Bool]) -> Bool {
+  hint.no_inline()  // Inside `choose`, its loops run short of registers.
   start = @checkpoint()
 
   // Each earlier member is in a group with one of these. A join that's refused stays refused as the

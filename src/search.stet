@@ -3,6 +3,7 @@
 // it again.
 part proofs/search
 
+import hint
 import ./bodies { Bodies }
 import ./buckets { Buckets, members_are }
 import ./copies { Copies }
@@ -99,6 +100,7 @@ fn Search.run(edit self, first: Size) -> Verdict {
   claim @is_settled_before(@verdicts.size)
   claim if result is :far { @verdicts.size <= max(@max_remembered, first) }
 
+  hint.no_inline()  // Inside `compare`, its loops run short of registers.
   var overall = Verdict.equal, at = first
   @callers.clear()
   @callees.clear()
