@@ -1,36 +1,65 @@
 # share-code
-A compiler makes a copy of a generic routine for every type that it's used with. This command reads the types' layouts and a summary of each routine, and finds the copies that can share one body because they depend on the same sizes, offsets and pointer positions. It reports the bytes saved, a concrete difference for each merge that it refuses, and the near matches that passing one offset as an argument would unite. It can also plan which of those to use.
+A compiler makes a separate copy of a generic routine for every type that it's used with, which makes programs large. Many of those copies could be the same machine code, because their types agree on every size, offset and pointer position that the routine depends on. This command finds them, so that a compiler can keep just one.
 
-Build it with `stet build`, which writes tmp/main.
+## An example
+Run `stet build`, which writes the command to tmp/main. The commands below then run just as they're shown, from the project's folder.
 
-    $ tmp/main report examples/lists.layout
-    find: 4 copies in 3 bodies, 200 bytes saved
-      body 1: find<User> = find<File>
-      body 2: find<Job>
-      body 3: find<Tag>
-      1 and 2 differ 1 call down: the offset of T.key is 8 in matches<User> but 16 in matches<Job>
-      2 and 3 differ 1 call down: the offset of T.key is 16 in matches<Job> but 8 in matches<Tag>
-      near match of 1, 2: pass the offset of T.key in matches (8, 16) to save up to 200 bytes
-    ...
-    total: 11 copies in 8 bodies, 350 bytes saved (1310 before, 960 after)
+The input gives each type's *layout*, which is its size and where its fields and pointers are. It gives each routine's *summary*, which is the size of its code and a list of what it reads, copies and calls. The `use` lines say which copies the program needs.
 
-Each body is compared with the one before it. Add `--all-pairs` to compare every pair, or ask about any two copies:
+    $ cat examples/small.layout
+    type u64 size 8
+
+    type User size 16
+      field id u64 at 0
+    type File size 32
+      field id u64 at 0
+    type Job size 16
+      field id u64 at 8
+
+    routine hash<T> bytes 100
+      reads T.id
+
+    use hash<User>
+    use hash<File>
+    use hash<Job>
+
+A *body* is one piece of code, which several copies may share. `report` lists each routine's bodies, and says what keeps them apart.
+
+    $ tmp/main report examples/small.layout
+    hash: 3 copies in 2 bodies, 100 bytes saved
+      body 1: hash<User> = hash<File>
+      body 2: hash<Job>
+      1 and 2 differ: the offset of T.id is 0 in hash<User> but 8 in hash<Job>
+      near match of 1, 2: pass the offset of T.id in hash (0, 8) to save up to 100 bytes
+
+    total: 3 copies in 2 bodies, 100 bytes saved (300 before, 200 after)
+
+User and File have different sizes, but `hash` only reads `id`, which they both have at 0. So their copies are *merged*, and share a body. Job has its `id` at 8, and needs another. The two bodies are a *near match*, because one could do for both if it were passed that offset as an argument.
+
+`plan` chooses which near matches are worth using. The bodies that it *joins* form a *group*, which keeps one copy of the code. Each of them becomes a *stub*, which is a few bytes of code that pass its offset and jump to the group's code.
+
+    $ tmp/main plan examples/small.layout
+    hash: 2 bodies to 1, 80 bytes saved
+      pass the offset of T.id in hash
+        0: hash<User> = hash<File>
+        8: hash<Job>
+
+    total: 2 bodies to 1, 80 bytes saved (200 before, 120 after)
+
+The 120 bytes that are left are one copy of `hash`, and two stubs of 10 bytes each. The command writes no code itself, so it's up to the compiler to follow the plan.
+
+## The commands
+- `report FILE [--all-pairs]` prints the report. It compares each body with the one before it, or with `--all-pairs`, with every other body of its routine.
+- `plan FILE [--stub N] [--map]` prints the plan. "Plans" below explains its options.
+- `why FILE FIRST SECOND` says whether two copies share a body, and if they don't, where they differ.
+
+examples/lists.layout is a larger input, with pointers, calls and a recursion. Two of its copies differ only in a routine that they call:
 
     $ tmp/main why examples/lists.layout 'find<File>' 'find<Job>'
     find<File> and find<Job> can't share a body:
       line 29 calls matches<File> and matches<Job>
       the offset of T.key is 8 in matches<File> but 16 in matches<Job>
       near match: pass that offset to unite them
-
-`plan FILE [--stub N] [--map]` chooses which near matches to use:
-
-    $ tmp/main plan examples/lists.layout
-    find: 3 bodies to 2, 180 bytes saved
-      pass the offset of T.key in matches
-        8: find<User> = find<File>
-        16: find<Job>
-    ...
-    total: 8 bodies to 6, 220 bytes saved (960 before, 740 after)
 
 The file `-` is standard input. The exit code is 1 for a mistake in the input, 2 for a wrong command line or a file that can't be read, and 3 if output was lost. If the reader of a pipe goes away, as `head` does, it's 141.
 
@@ -74,7 +103,7 @@ A type has to list each pointer that its fields' types list. In the other direct
 - No other field of that type puts a pointer at that position, as a union's other member may.
 
 **Otherwise, summaries and layouts are trusted.** If one leaves something out, copies that differ in it are merged.
-- Alignment isn't a fact, and nor is what a type means. Code that uses aligned loads, adds floats or calls a type's own method depends on more than a summary can say.
+- Alignment isn't compared, and nor is what a type means. Code that uses aligned loads, adds floats or calls a type's own method depends on more than a summary can say.
 - A pointer that's left out of both its own type's layout and its holder's goes unnoticed.
 - `scans T.a` uses only the field's type, as `measures T.a` and `calls f<T.a>` do. If the field's place matters, add `addresses T.a`.
 
@@ -90,12 +119,10 @@ The plan takes each of the report's near matches once, largest "save up to" firs
 
 `--map` is for a compiler to read. It prints only a line for each copy, in the order in which they're found. The three columns are separated by tabs: the copy, the first copy of its group's first body, and its offset, or `-` if its body is alone.
 
-    $ tmp/main plan examples/lists.layout --map
-    find<User>	find<User>	8
-    find<File>	find<User>	8
-    find<Job>	find<User>	16
-    find<Tag>	find<Tag>	-
-    ...
+    $ tmp/main plan examples/small.layout --map
+    hash<User>	hash<User>	0
+    hash<File>	hash<User>	0
+    hash<Job>	hash<User>	8
 
 ### Hot routines
 A stub costs a jump on every call, and an offset takes up a register. To spare a routine both, end its `routine` line with `hot`.
@@ -107,7 +134,9 @@ A stub costs a jump on every call, and an offset takes up a register. To spare a
 As the name of a routine, a type or a field, `hot` marks nothing.
 
 ## What's proved and what's tested
-Apart from the one on the last line's end, the proofs begin once the input has been read into layouts, and into each routine's list of facts and calls. They end just before the answers are put into words. A fact is a size, an offset or a set of pointer positions that a summary depends on, and src/meaning.stet says what its value is in a copy. The proofs trust the lookup of a field by its name, and that reading an entry of the library's maps and sets (`key_at`) returns.
+In short, a merge, a difference, a near match or a plan that the command finds is right, either by a proof or by a proved check that every run makes. Reading the input, choosing a plan's joins and printing the answers are only tested.
+
+A *fact* is a size, an offset or a set of pointer positions that a summary depends on, and src/meaning.stet says what its value is in a copy. Apart from the one on the last line's end, the proofs begin once the input has been read into layouts, and into each routine's list of facts and calls. They end just before the answers are put into words. The proofs trust the lookup of a field by its name, and that reading an entry of the library's maps and sets (`key_at`) returns.
 
 Bytes are counted from the `routine` lines and `--stub` alone. Code that takes an offset is assumed to be no larger than code that doesn't.
 
@@ -131,10 +160,10 @@ Bytes are counted from the `routine` lines and `--stub` alone. Code that takes a
 
 Apart from the search for a difference, these are about runs that finish. None of them says that valid input is accepted.
 
-**Only tested**
+**Only tested.** Tests check each of these, but nothing proves them.
 - Reading the command line and the input, which includes the `hot` mark and the rules on a field's pointers, and working out the facts that each line of a summary uses.
-- That valid input gets a report, and a mistake is refused with its line, without a crash or an endless run. A separate, plain reader judges thousands of damaged and drawn inputs.
-- Speed and memory, on large inputs, of which a dozen are drawn.
+- That valid input gets a report, and a mistake is refused with its line, without a crash or an endless run. A separate, plain reader judges thousands of damaged and random inputs.
+- Speed and memory, on large inputs, of which a dozen are drawn at random.
 - That the checks on merges, near matches and plans never have to stop the command.
 - That a plan makes the joins that "Plans" describes, that it skips none that would be kept, and that a mark rules out only those that "Hot routines" describes. A plan that joined nothing would pass every proof.
 - That `report` and `why` print the same with a mark as without it.

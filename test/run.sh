@@ -24,6 +24,23 @@ diff "$examples/lists.report" out
 expect_exit 0 "$PROGRAM" plan "$examples/lists.layout"
 diff "$examples/lists.plan" out
 
+# Each command that README.md shows has to print just what's shown below it.
+awk '
+  /^    \$ / { is_shown = 1; blanks = "" }
+  /^[^ ]/ { is_shown = 0 }
+  is_shown && $0 == "" { blanks = blanks "\n"; next }
+  is_shown { print blanks substr($0, 5); blanks = "" }
+' "$(dirname "$0")/../README.md" > shown
+expect_text shown '$ tmp/main plan'
+mkdir tmp
+ln -s "$PROGRAM" tmp/main
+ln -s "$examples" examples
+sed -n 's/^\$ //p' shown | while read -r line; do
+  echo "\$ $line"
+  sh -c "$line"
+done > printed
+diff shown printed
+
 echo 'use missing' > bad
 expect_exit 1 "$PROGRAM" report bad
 expect_text err 'line 1: missing has no summary'
