@@ -171,15 +171,41 @@ Apart from the search for a difference, these are about runs that finish. None o
 - That `report`, `why` and `plan` print those answers, all of them and in order, and that a plan's bytes saved or lost are the change in its size. All that they print is compared with a slow, plain version's on a thousand or more random programs.
 
 ## Speed
-Grouping is Hopcroft's algorithm, and takes O(calls × log copies). Two million copies take 1.3 s and 260 MB, and 40 million take 31 s and 5 GB. Planning two million copies in 1,242 bodies takes about 1.5 s, grouping included. If any routine is hot, a plan makes one more pass of that algorithm, which adds about a tenth to its memory.
+Expect an answer in a second or two for a program of up to a few million copies. Some unusual shapes of input take minutes, and they're listed below.
 
-Near matches come from a table of the offsets in which a routine's bodies differ, in them or in anything they call. 3,000 records of six fields, used by 100 routines that call each other, take about a second to report or plan, and so do the 90,000 bodies of a routine of two types. 4,400 types used by 1,000 routines take about 10 s and 1.3 GB. A plan skips the joins that it can tell would be refused or wouldn't pay, so 20,000 routines that call each other take half a second, whatever `--stub` is.
+| The input | Its time and memory |
+|-|-|
+| Two million copies in 1,242 bodies | 1.3 s and 260 MB to report, and about 1.5 s to plan |
+| 40 million copies | 31 s and 5 GB |
+| 3,000 records of six fields, used by 100 routines that call each other | about a second to report or plan |
+| A routine of two types that has 90,000 bodies | about a second to report or plan |
+| 20,000 routines that call each other | half a second to plan, whatever `--stub` is |
+| 4,400 types, used by 1,000 routines | about 10 s and 1.3 GB |
 
-These grow faster than the input, and **most can take minutes:**
-- **The copies** can be every arrangement of a routine's types. A recursion that shuffles 10 of them makes 3.6 million.
-- **Each difference** takes time for its depth, so a chain of 50,000 calls that differs only at the end takes from half a minute to a minute.
-- **Bodies that differ in too many offsets** for the table are compared in pairs, by a search of their callees. The table has room for 64 if routines have about 1,000 bodies each, and for fewer below that, such as 10 for 100 bodies. 3,000 records of 70 fields, used by 100 routines that call each other, take 2.5 minutes. Types that point to each other can have an offset for each depth, and 10,000 that do so at random take from 10 s to a minute.
-- **That search** keeps about half a gigabyte of verdicts, and beyond that a bit for each pair that isn't near. But it can't stop while its two copies still look near, so two rings of 5,000 and 5,001 types can take 1.8 GB. Near pairs that it had no room for are searched again. With 70 fields that move together, the plan of 4,400 types and 1,000 routines hadn't finished after 10 minutes.
-- **Many offsets with few values each** are slow to group. 100,000 records of 40 fields, each in one of two places, take a minute.
-- **A join that's tried and undone** takes time for all the calls that it followed. 20,000 routines that only call later ones take a minute to plan, if many would pay alone but their callees lose more. A chain of types in which every pair is a near match takes 6 s for 1,000 types, and 3.5 minutes for 3,000.
-- **Each field** is checked against all of its type's pointers, so a union of 20,000 fields with 20,000 pointers each takes about 5 s.
+Finding the bodies takes time in proportion to the calls between copies, times the logarithm of the number of copies. If any routine is hot, a plan does that work a second time, and needs about a tenth more memory.
+
+For these shapes, the time grows faster than the input, and **most can take minutes:**
+- **A recursion that shuffles its types** can make a copy for every arrangement of them. With 10 types, that's 3.6 million copies.
+- **A long chain of calls** is followed again for each difference in the report. A chain of 50,000 calls that differs only at the end takes from half a minute to a minute.
+- **Bodies that differ in many offsets,** in them or in anything they call, have to be compared two at a time. That begins past 64 offsets if routines have about 1,000 bodies each, and sooner if they have fewer, such as past 10 offsets for 100 bodies. 3,000 records of 70 fields, used by 100 routines that call each other, take 2.5 minutes. Types that point to each other can have another offset at each depth, and 10,000 that do so at random take from 10 s to a minute.
+- **Those comparisons can also fill memory.** The command remembers about half a gigabyte of their results, and beyond that, one bit for each pair that isn't a near match. But a comparison can't stop while its two bodies still look like one, so two rings of 5,000 and 5,001 types that each point to the next can take 1.8 GB. Near matches that there was no room to remember are compared again. With 70 fields that move together, the plan of 4,400 types and 1,000 routines hadn't finished after 10 minutes.
+- **Many offsets with few values each** make near matches slow to find. 100,000 records of 40 fields, each in one of two places, take a minute.
+- **A join that a plan tries and then undoes** takes time for all the calls that it followed. 20,000 routines that only call later ones take a minute to plan, if many would pay alone but their callees lose more. A chain of types in which every pair is a near match takes 6 s for 1,000 types, and 3.5 minutes for 3,000.
+- **A large union** is slow to read, since each field is checked against all of its type's pointers. One of 20,000 fields with 20,000 pointers each takes about 5 s.
+
+## Finding your way in the code
+Each file in src/ begins by saying what it does. A run goes through them in this order.
+
+| To | See |
+|-|-|
+| read the input | program.stet, with syntax, types and routine |
+| find the copies | copies.stet |
+| find the bodies, by Hopcroft's algorithm | bodies.stet, with refinement |
+| compare two bodies | differences.stet, and finder.stet with families, columns and search. shifts.stet says what a near match means |
+| gather the near matches | near.stet, with candidates |
+| choose a plan, and check it | joins.stet, with matches, grouping, hot and shortcuts, and then sharing.stet |
+| print the answer | report.stet, plan.stet and why.stet |
+
+The code has a few words of its own. A body goes by its *leader*, which is its first copy. A *family* is the bodies that differ in nothing but offsets, and a *shift* is the amount by which a near match's offsets differ between two of them. A *class* is any copies that have the same label, as those of a body, a family or a group do.
+
+`stet prove --thorough` checks the proofs, and `stet test --thorough --scripts` runs the tests. The .tests files sit beside the code that they test, and large inputs go in test/large.sh. NOTES.md has the rules that the comments cite by number, and the details that this page leaves out.
