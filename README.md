@@ -134,7 +134,7 @@ A stub costs a jump on every call, and an offset takes up a register. To spare a
 As the name of a routine, a type or a field, `hot` marks nothing.
 
 ## What's proved and what's tested
-In short, a merge, a difference, a near match or a plan that the command finds is right, either by a proof or by a proved check that every run makes. Reading the input, choosing a plan's joins and printing the answers are only tested.
+In short, no merge is wrong or missed, each difference and near match is real, and a plan can be built. Each of those rests on a proof, or on a proved check that's made as the command runs. Reading the input, choosing a plan's joins and printing the answers are only tested.
 
 A *fact* is a size, an offset or a set of pointer positions that a summary depends on, and src/meaning.stet says what its value is in a copy. Apart from the one on the last line's end, the proofs begin once the input has been read into layouts, and into each routine's list of facts and calls. They end just before the answers are put into words. The proofs trust the lookup of a field by its name, and that reading an entry of the library's maps and sets (`key_at`) returns.
 
@@ -171,7 +171,7 @@ Apart from the search for a difference, these are about runs that finish. None o
 - That `report`, `why` and `plan` print those answers, all of them and in order, and that a plan's bytes saved or lost are the change in its size. All that they print is compared with a slow, plain version's on a thousand or more random programs.
 
 ## Speed
-Expect an answer in a second or two for a program of up to a few million copies. Some unusual shapes of input take minutes, and they're listed below.
+Expect an answer in a second or two for an ordinary program of up to about two million copies. Some unusual shapes of input take minutes, and they're listed below.
 
 | The input | Its time and memory |
 |-|-|
