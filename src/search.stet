@@ -67,7 +67,6 @@ pub fn Search.compare(edit self, pair: Pair) -> Verdict {
   // A search has to go on while its pair still looks near, but a far one leaves no more than this.
   claim if result is :far { @verdicts.size <= max(@max_remembered, old @verdicts.size) }
 
-  proof own_facts_come_first(@bodies.copies, pair)
   if own_verdict(@bodies.copies, @shapes, pair) is :far { return :far }
   if @verdicts.size > @max_remembered { @forget_all() }
 

@@ -15,12 +15,6 @@ spec fn is_start(copies: Copies, pair: Pair, verdict: Verdict) -> Bool {
   }
 }
 
-proof fn own_facts_come_first(copies: Copies, pair: Pair) {
-  claim every shift: Shift {
-    if unites(copies, pair.0, pair.1, shift) { explains_own_facts(copies, pair.0, pair.1, shift) }
-  }
-}
-
 // The bodies that a pair's call number `slot` leads to.
 spec fn called_pair(bodies: Bodies, pair: Pair, slot: Int) -> Pair {
   opaque
