@@ -2,7 +2,6 @@
 //
 // `Joins` is that rule. It keeps its groups in a Grouping, which can undo a join that's refused or
 // doesn't pay. `Shortcuts` only saves time, and the plan would be the same without it.
-import hint
 import ./bodies { Bodies }
 import ./finder { Finder }
 import ./grouping { Grouping }
@@ -35,15 +34,7 @@ pub fn choose(
 
   matches = usable_matches(edit finder, bodies, sections)
   var joins = Joins.new(bodies, matches, stub_bytes)
-  var shortcuts = Shortcuts.new(bodies, matches, stub_bytes)
-  for id in 0..matches.count() {
-    shortcuts.refresh_prospects(joins.grouping)
-    if not shortcuts.could_pay(id) { continue }
-
-    first_link = joins.grouping.links.size
-    if joins.try_match(id, shortcuts.is_blocked) { shortcuts.note_kept(joins.grouping, first_link) }
-  }
-
+  joins.try_all()
   List.filled_by(bodies.leaders.size, id => joins.grouping.root(u32(id)))
 }
 
@@ -76,11 +67,22 @@ fn Joins.new(bodies: Bodies, matches: Matches, stub_bytes: Int) -> Joins {
   Joins { bodies, matches, stub_bytes, grouping: Grouping.new(bodies.leaders.size) }
 }
 
+// Tries each match in turn, unless the shortcuts show that its joins would be undone.
+fn Joins.try_all(edit self) {
+  var shortcuts = Shortcuts.new(@bodies, @matches, @stub_bytes)
+  for id in 0..@matches.count() {
+    shortcuts.refresh_prospects(@grouping)
+    if not shortcuts.could_pay(id) { continue }
+
+    first_link = @grouping.links.size
+    if @try_match(id, shortcuts.is_blocked) { shortcuts.note_kept(@grouping, first_link) }
+  }
+}
+
 // Joins each of the match's members to the first earlier one that's allowed, and undoes those joins
 // unless they made the program smaller. Returns whether they were kept. It skips the members that
 // are marked in `is_blocked`, since all of their joins would be refused.
 fn Joins.try_match(edit self, id: Int, is_blocked: [Bool]) -> Bool {
-  hint.no_inline()  // Inside `choose`, its loops run short of registers.
   start = @checkpoint()
 
   // Each earlier member is in a group with one of these. A join that's refused stays refused as the

@@ -3,7 +3,6 @@
 // it again.
 part proofs/search
 
-import hint
 import ./bodies { Bodies }
 import ./buckets { Buckets, members_are }
 import ./copies { Copies }
@@ -60,7 +59,7 @@ pub fn Search.new(bodies: Bodies, take shapes: List<u32>, families: [u32]) -> Se
 }
 
 // Returns the verdict on this pair and all that it calls.
-pub fn Search.compare(edit self, pair: Pair) -> Verdict {
+pub inline fn Search.compare(edit self, pair: Pair) -> Verdict {
   proved require @is_settled()
   claim @is_settled() and is_exact(@bodies.copies, pair, result)
 
@@ -99,7 +98,6 @@ fn Search.run(edit self, first: Size) -> Verdict {
   claim @is_settled_before(@verdicts.size)
   claim if result is :far { @verdicts.size <= max(@max_remembered, first) }
 
-  hint.no_inline()  // Inside `compare`, its loops run short of registers.
   var overall = Verdict.equal, at = first
   @callers.clear()
   @callees.clear()
