@@ -9,8 +9,8 @@ type Node {
   match_id: u32 = 0,  // the near match that has the whole group, unless that's just one body
 }
 
-// Two roots, of which `child` was put below `parent`.
-pub data Link { child: u32, parent: u32 }
+// Two roots, of which `child` was put below `parent`, and how many of them had been alone.
+pub data Link { child: u32, parent: u32, alone_count: u8 }
 
 pub type Grouping {
   nodes: List<Node>,                    // for each copy, though only leaders are linked
@@ -41,10 +41,11 @@ pub fn Grouping.is_within(self, root: u32, match_id: u32) -> Bool {
 // Takes the roots of two groups that are within the match. The smaller tree goes below the larger.
 pub fn Grouping.link(edit self, left: u32, right: u32, match_id: u32) {
   (root, child) = if @nodes[left].size < @nodes[right].size { (right, left) } else { (left, right) }
+  alone_count = u8(Int(@is_alone(root)) + Int(@is_alone(child)))
   @nodes[child].parent = root
   @nodes[root].match_id = match_id
   @nodes[root].size += @nodes[child].size
-  @links.push(Link { child, parent: root })
+  @links.push(Link { child, parent: root, alone_count })
 }
 
 // Undoes all but the first `link_count` links.

@@ -11,15 +11,7 @@ import ./near
 import ./savings { Section }
 import ./shortcuts { Shortcuts }
 
-type Joins {
-  bodies: read Bodies,
-  matches: read Matches,
-  stub_bytes: Int,
-  grouping: Grouping,
-  bytes_saved: i128 = 0,
-}
-
-type Checkpoint { link_count: Size, bytes_saved: i128 }
+type Joins { bodies: read Bodies, matches: read Matches, stub_bytes: Int, grouping: Grouping }
 
 // Returns a number for each copy. Two leaders have the same one if their bodies are in one group.
 pub fn choose(
@@ -83,7 +75,7 @@ fn Joins.try_all(edit self) {
 // unless they made the program smaller. Returns whether they were kept. It skips the members that
 // are marked in `is_blocked`, since all of their joins would be refused.
 fn Joins.try_match(edit self, id: Int, is_blocked: [Bool]) -> Bool {
-  start = @checkpoint()
+  first_link = @grouping.links.size
 
   // Each earlier member is in a group with one of these. A join that's refused stays refused as the
   // groups grow, so the first body of each group is the only one to try.
@@ -99,15 +91,15 @@ fn Joins.try_match(edit self, id: Int, is_blocked: [Bool]) -> Bool {
     if not is_joined { firsts.push(u32(member)) }
   }
 
-  has_paid = @bytes_saved > start.bytes_saved
-  if not has_paid { @roll_back(start) }
+  has_paid = @bytes_saved_since(first_link) > 0
+  if not has_paid { @grouping.roll_back(first_link) }
   has_paid
 }
 
 // Joins two members of a near match and all that they reach by the same calls, or else returns
 // false and changes nothing.
 fn Joins.try_join(edit self, first: u32, second: u32) -> Bool {
-  start = @checkpoint()
+  first_link = @grouping.links.size
   matches = @matches
   var pairs: List<(u32, u32)> = [(first, second)], done = 0
   while pairs.get(done) is some((left, right)) {
@@ -122,11 +114,11 @@ fn Joins.try_join(edit self, first: u32, second: u32) -> Bool {
     // One offset unites a group only if all of its bodies are in one near match.
     if not @grouping.is_within(left_root, match_id)
         or not @grouping.is_within(right_root, match_id) {
-      @roll_back(start)
+      @grouping.roll_back(first_link)
       return false
     }
 
-    @link(left_root, right_root, match_id)
+    @grouping.link(left_root, right_root, match_id)
     others = matches.calls.successors(right)
     for at, callee in matches.calls.successors(left) { pairs.push((callee, others[at])) }
   }
@@ -134,18 +126,12 @@ fn Joins.try_join(edit self, first: u32, second: u32) -> Bool {
   true
 }
 
-// One copy of the code goes, and a body that was alone now needs a stub.
-fn Joins.link(edit self, left: u32, right: u32, match_id: u32) {
-  new_stubs = Int(@grouping.is_alone(left)) + Int(@grouping.is_alone(right))
-  @bytes_saved += @bodies.copies.routine(left).bytes - i128(@stub_bytes) * new_stubs
-  @grouping.link(left, right, match_id)
-}
+// With each link, one copy of the code goes, and a body that was alone now needs a stub.
+fn Joins.bytes_saved_since(self, first_link: Size) -> i128 {
+  var saved = i128(0)
+  for link in @grouping.links[first_link..] {
+    saved += @bodies.copies.routine(link.child).bytes - i128(@stub_bytes) * link.alone_count
+  }
 
-fn Joins.checkpoint(self) -> Checkpoint {
-  Checkpoint { link_count: @grouping.links.size, bytes_saved: @bytes_saved }
-}
-
-fn Joins.roll_back(edit self, checkpoint: Checkpoint) {
-  @grouping.roll_back(checkpoint.link_count)
-  @bytes_saved = checkpoint.bytes_saved
+  saved
 }

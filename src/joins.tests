@@ -151,10 +151,11 @@ test "no match that would pay is ruled out, and most that wouldn't are" {
     var joins = Joins.new(bodies, matches, stub_bytes)
     var shortcuts = Shortcuts.new(bodies, matches, stub_bytes)
     for id in 0..matches.count() {
-      (could_pay, before) = (shortcuts.find_prospects(joins.grouping)[id], joins.checkpoint())
+      could_pay = shortcuts.find_prospects(joins.grouping)[id]
+      first_link = joins.grouping.links.size
       if joins.try_match(id, shortcuts.is_blocked) {
         expect could_pay
-        shortcuts.note_kept(joins.grouping, before.link_count)
+        shortcuts.note_kept(joins.grouping, first_link)
         kept_count += 1
       } else if could_pay {
         missed_count += 1

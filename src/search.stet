@@ -58,7 +58,8 @@ pub fn Search.new(bodies: Bodies, take shapes: List<u32>, families: [u32]) -> Se
   Search { bodies, shapes, verdicts: Map(), far }
 }
 
-// Returns the verdict on this pair and all that it calls.
+// Returns the verdict on this pair and all that it calls. It's inline so that `run` isn't, which
+// makes a long search a little quicker.
 pub inline fn Search.compare(edit self, pair: Pair) -> Verdict {
   proved require @is_settled()
   claim @is_settled() and is_exact(@bodies.copies, pair, result)
